@@ -1,0 +1,20 @@
+test "a tenth of the intake is lost" {
+  var battery = Battery.new(1000, 500)
+  battery.take_in(500)
+  expect battery.charge == 450
+}
+
+test "it gives no more than its rate, or than it holds above the floor" {
+  var battery = Battery.new(1000, 500)
+  battery.take_in(500)
+  battery.take_in(500)
+  expect battery.can_give(0) == 500
+  expect battery.can_give(battery.level(70)) == 200
+  expect battery.can_give(battery.level(100)) == 0
+}
+
+test "it fills to the last watt-hour" (capacity: u16) {
+  var battery = Battery.new(capacity, 100_000)
+  battery.take_in(battery.can_take())
+  expect battery.charge == capacity and battery.can_take() == 0
+}

@@ -1,0 +1,115 @@
+// Shares out one step's energy. This is the only place where a customer is cut.
+import ./battery { Battery, charging_loss }
+import ./customers { Customer, Loads, Priorities }
+import ./units { Wh }
+
+pub data Supply { wind: Wh = 0, sun: Wh = 0, diesel: Wh = 0 }
+
+pub fn Supply.total(self) -> Wh { @wind + @sun + @diesel }
+
+pub data Request {
+  // What each customer can't do without in this step.
+  needs: Loads,
+  // Work on flexible jobs that could still wait.
+  early_work: Wh = 0,
+  priorities: Priorities = Priorities {},
+  // The charge that only the first priority may use.
+  kept: Wh = 0,
+}
+
+// Where the energy came from and went, in one step or in several.
+pub type Flows {
+  pub readonly supply: Supply = Supply {},
+  pub readonly discharged: Wh = 0,
+  pub readonly served: Loads = Loads {},
+  pub readonly early_work: Wh = 0,
+  pub readonly stored: Wh = 0,
+  pub readonly lost: Wh = 0,
+  pub readonly spilled: Wh = 0,
+  // What was needed and not served.
+  pub readonly cut: Loads = Loads {},
+}
+  // No energy appears or vanishes.
+  claim @supply.wind + @supply.sun + @supply.diesel + @discharged
+    == @served.homes + @served.dairy + @served.freezer + @early_work + @stored + @lost + @spilled
+
+pub fn Flows.zero() -> Flows { Flows {} }
+
+pub fn Flows.used(self) -> Wh { @served.total() + @early_work }
+
+// Nobody is cut while a customer of lower priority gets anything.
+pub spec fn cuts_lowest_first(flows: Flows, priorities: Priorities) -> Bool {
+  (flows.cut.get(priorities.first) == 0 or flows.served.get(priorities.second) == 0)
+    and (flows.cut.get(priorities.first) == 0 or flows.served.get(priorities.last) == 0)
+    and (flows.cut.get(priorities.second) == 0 or flows.served.get(priorities.last) == 0)
+}
+
+// Nobody is cut while energy goes elsewhere, or while the battery could give them more. `after` is
+// the battery at the end of the step.
+pub spec fn cuts_only_as_needed(flows: Flows, after: Battery, first: Customer, kept: Int) -> Bool {
+  every customer: Customer {
+    if flows.cut.get(customer) > 0 {
+      flows.spilled + flows.stored + flows.lost + flows.early_work == 0
+        and (flows.discharged == after.rate
+          or after.charge <= if customer == first { 0 } else { kept })
+    }
+  }
+}
+
+pub fn settle(supply: Supply, request: Request, edit battery: Battery) -> Flows {
+  claim result.supply == supply and result.early_work <= request.early_work
+  claim every customer: Customer {
+    result.served.get(customer) + result.cut.get(customer) == request.needs.get(customer)
+  }
+
+  claim cuts_lowest_first(result, request.priorities)
+  claim cuts_only_as_needed(result, battery, request.priorities.first, request.kept)
+
+  // The flows are what really happened to the battery.
+  claim battery.charge == old battery.charge + result.stored - result.discharged
+  claim battery.capacity == old battery.capacity and battery.rate == old battery.rate
+  claim result.discharged <= battery.rate and result.stored + result.lost <= battery.rate
+
+  // Nothing is spilled that the battery could have taken.
+  claim if result.spilled > 0 {
+    result.discharged == 0
+      and (battery.charge == battery.capacity or result.stored + result.lost == battery.rate)
+  }
+
+  // The charge that's kept goes to nobody but the first priority.
+  claim if result.discharged > 0 and battery.charge < request.kept {
+    result.used() == result.served.get(request.priorities.first)
+  }
+
+  generated = supply.total()
+  for_first = generated + battery.can_give(0)
+  for_others = generated + battery.can_give(request.kept)
+  (served, cut) = serve(request.needs, request.priorities, for_first, for_others)
+  early_work = min(request.early_work, max(for_others - served.total(), 0))
+  used = served.total() + early_work
+
+  if used > generated {
+    discharged = used - generated
+    battery.discharge(discharged)
+    return Flows { supply, discharged, served, early_work, cut }
+  }
+
+  intake = min(generated - used, battery.can_take())
+  battery.take_in(intake)
+  lost = charging_loss(intake)
+  spilled = generated - used - intake
+  Flows { supply, served, early_work, stored: intake - lost, lost, spilled, cut }
+}
+
+// Returns what each customer is served, and what each is cut.
+fn serve(needs: Loads, priorities: Priorities, for_first: Wh, for_others: Wh) -> (Loads, Loads) {
+  var served = Loads {}, cut = Loads {}
+  for customer in priorities.in_order() {
+    available = if customer == priorities.first { for_first } else { for_others }
+    share = min(needs.get(customer), max(available - served.total(), 0))
+    served.set(customer, share)
+    cut.set(customer, needs.get(customer) - share)
+  }
+
+  (served, cut)
+}
