@@ -1,7 +1,8 @@
-// Invents a year of weather. The same seed always gives the same year.
+// Invents a year of weather, and forecasts of it. The same seed always gives the same of both.
 import random { Rng }
 import ./calendar { Step, steps_per_day, steps_per_year }
 import ./drift { Drift }
+import ./forecast { Forecast, Quality, forecast_steps }
 import ./sky { Sky, midday, winter }
 import ./units { steps_per_hour }
 
@@ -55,4 +56,30 @@ pub fn Weather.at(self, step: Step) -> Sky {
   require step < invented_steps
 
   @skies[step]
+}
+
+// A forecast is the real weather spoiled in two ways. All of it comes too early or too late, and
+// its numbers drift off, more so the further ahead they are.
+pub fn Weather.forecast(self, issued_at: Step, quality: Quality) -> Forecast {
+  require issued_at < steps_per_year
+
+  var rng = random.stream(@seed, 1 + issued_at), skies = List<Sky>()
+  var wind_error = Drift.new(8.0, edit rng), cloud_error = Drift.new(8.0, edit rng)
+  var temperature_error = Drift.new(24.0, edit rng)
+  most_early = (quality.error * 2.0 * F64(steps_per_hour)).to_int() else panic("it's a few hours")
+  early_by = rng.between(-most_early, most_early)
+  for lead in 0..forecast_steps {
+    // There's no weather before the first step, so a late forecast repeats that one.
+    real = @at(max(issued_at + lead + early_by, 0))
+    spread = quality.error * (0.6 + F64(lead) / F64(forecast_steps))
+    skies.push(
+      Sky.nearest(
+        F64(real.wind) / 10.0 * (0.2 * spread * wind_error.next(edit rng)).exp(),
+        F64(real.cloud) + 20.0 * spread * cloud_error.next(edit rng),
+        F64(real.temperature) + 1.2 * spread * temperature_error.next(edit rng),
+      )
+    )
+  }
+
+  Forecast { issued_at, skies }
 }

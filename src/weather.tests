@@ -19,3 +19,30 @@ test "a year has seasons, calms and storms" {
   expect weather.skies.count(sky => sky.wind < 30) > 500
   expect weather.skies.any(sky => sky.wind > 250)
 }
+
+// Returns the mean error in the wind, in hundredths of a meter per second.
+fn wind_error(weather: Weather, quality: Quality, lead: Step) -> Int {
+  var total = 0
+  for day in 0..365 {
+    now = day * steps_per_day
+    total += (
+      weather.forecast(now, quality).at(now + lead).wind - weather.at(now + lead).wind
+    ).abs()
+  }
+
+  total * 10 / 365
+}
+
+test "every forecast is wrong, a worse one by more, and more so further ahead" {
+  weather = Weather.invent(1)
+  fair = wind_error(weather, :fair, 4)
+  expect 20 < wind_error(weather, :good, 4) < fair < wind_error(weather, :poor, 4) < 300
+  expect fair < wind_error(weather, :fair, 90)
+}
+
+test "the first and last steps can be forecast, and the same way each time" {
+  weather = Weather.invent(4)
+  for now in [0, steps_per_year - 1] {
+    expect weather.forecast(now, :poor) == weather.forecast(now, :poor)
+  }
+}
