@@ -1,0 +1,57 @@
+// What students can build, and the power that it gives.
+import ./battery { Battery }
+import ./calendar { Step }
+import ./sky { Sky, Wind }
+import ./units { Wh, from_kw }
+
+// The island has this many sites for each kind of equipment.
+pub const max_count = 99
+
+pub type Count = Int where 0 <= it <= max_count
+
+pub const turbine_kw = 100
+pub const solar_kw = 50
+pub const battery_kw = 100
+pub const battery_kwh = 200
+
+// A turbine starts to turn, reaches full power, and shuts down to save itself at these winds.
+const start_wind = 30
+const full_wind = 120
+const storm_wind = 250
+
+pub data Equipment { turbines: Count = 0, solar_fields: Count = 0, batteries: Count = 0 }
+
+pub fn is_storm(sky: Sky) -> Bool { sky.wind >= storm_wind }
+
+fn turbine_energy(wind: Wind) -> Wh {
+  if wind <= start_wind or wind >= storm_wind { return 0 }
+  from_kw(turbine_kw) * (min(wind, full_wind).pow(3) - start_wind.pow(3))
+    / (full_wind.pow(3) - start_wind.pow(3))
+}
+
+pub fn Equipment.wind_energy(self, sky: Sky) -> Wh { @turbines * turbine_energy(sky.wind) }
+
+// Panels are rated for 1,000 watts of sunlight on each square meter.
+pub fn Equipment.sun_energy(self, sky: Sky, step: Step) -> Wh {
+  @solar_fields * from_kw(solar_kw) * sky.sunlight(step) / 1000
+}
+
+pub fn Equipment.empty_battery(self) -> Battery {
+  Battery.new(@batteries * battery_kwh * 1000, from_kw(@batteries * battery_kw))
+}
+
+test turbine_energy {
+  0   => 0
+  30  => 0
+  75  => 5803
+  120 => 25_000
+  249 => 25_000
+  250 => 0
+}
+
+test "solar fields give power by day only" {
+  equipment = Equipment { solar_fields: 2 }
+  june = 172 * 96
+  expect equipment.sun_energy(Sky {}, june) == 0
+  expect 24_000 < equipment.sun_energy(Sky {}, june + 48) <= 25_000
+}
