@@ -36,6 +36,14 @@ pub fn Loads.plus(self, other: Loads) -> Loads {
   }
 }
 
+pub fn Loads.minus(self, other: Loads) -> Loads {
+  Loads {
+    homes: @homes - other.homes,
+    dairy: @dairy - other.dairy,
+    freezer: @freezer - other.freezer,
+  }
+}
+
 // The last is the first to be cut.
 pub data Priorities {
   first: Customer = :homes,
