@@ -1,15 +1,8 @@
-import ./battery { intake_for }
+import ./fixtures { charged }
 
 const needs = Loads { homes: 100, dairy: 50, freezer: 80 }
 
-fn battery_with(charge: Wh) -> Battery {
-  var battery = Battery.new(200, 120)
-  while battery.charge < charge {
-    battery.take_in(min(intake_for(charge - battery.charge), battery.can_take()))
-  }
-
-  battery
-}
+fn battery_with(charge: Wh) -> Battery { charged(Battery.new(200, 120), charge) }
 
 test "a surplus charges the battery, and the rest is spilled" {
   var battery = battery_with(0)

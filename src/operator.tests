@@ -1,0 +1,48 @@
+import ./fixtures { calm, present_at, turning, windy }
+import ./sky { Sky }
+import ./units { from_kw }
+
+const calm_all_day = turning(0, calm, 0, calm)
+const windy_all_day = turning(0, windy, 0, windy)
+
+test "the diesel starts just in time for a lull that's forecast" {
+  present = present_at(0, windy, 0, Diesel.cold())
+  policy = Policy { diesel_reserve: 100 }
+  expect decide(present, turning(0, windy, 5, calm), policy).diesel == :stop
+  expect decide(present, turning(0, windy, 4, calm), policy).reason == :short_soon
+}
+
+test "a higher reserve starts the diesel sooner" {
+  // Five steps take 144 kWh of the 400.
+  present = present_at(0, calm, 400, Diesel.cold())
+  expect decide(present, calm_all_day, Policy { diesel_reserve: 30 }).reason == :enough
+  expect decide(present, calm_all_day, Policy { diesel_reserve: 35 }).reason == :short_soon
+  expect decide(present, calm_all_day, Policy { last_reserve: 35 }).reason == :short_soon
+}
+
+test "it believes the present over the forecast" {
+  orders = decide(present_at(0, calm, 0, Diesel.cold()), windy_all_day, Policy {})
+  expect orders.reason == :short_now and orders.diesel is :run(_)
+}
+
+test "a running diesel covers the gap, and refills the reserve" {
+  policy = Policy { diesel_reserve: 25 }
+  expect decide(present_at(0, calm, 200, Diesel.warm()), calm_all_day, policy).diesel
+    == :run(from_kw(115))
+  expect decide(present_at(0, calm, 191, Diesel.warm()), calm_all_day, policy).diesel
+    == :run(from_kw(115) + 10_000)
+}
+
+test "it charges the battery before a peak that's too much for the diesel" {
+  frost = Sky { temperature: -5 }
+  present = present_at(15 * 4, frost, 0, Diesel.warm())
+  orders = decide(present, turning(48, frost, 0, frost), Policy { diesel_reserve: 0 })
+  expect orders.diesel is :run(wanted) and wanted > present.gap(15 * 4, frost)
+}
+
+test "the diesel stops only if it can rest for two hours" {
+  present = present_at(0, windy, 800, Diesel.warm())
+  policy = Policy { diesel_reserve: 100 }
+  expect decide(present, turning(0, windy, 12, calm), policy).reason == :stopping
+  expect decide(present, turning(0, windy, 11, calm), policy).reason == :covering
+}

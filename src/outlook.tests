@@ -1,0 +1,16 @@
+import ./fixtures { calm, present_at, turning, windy }
+import ./units { from_kw }
+
+test "the forecast's error now fades out over four hours" {
+  present = present_at(0, calm, 0, Diesel.cold())
+  forecast = turning(0, windy, 0, windy)
+  expect [0, 4, 8, 16].map(lead => present.expected_sky(forecast, lead).wind) == [0, 38, 75, 150]
+}
+
+test "the gaps follow the forecast, and include the jobs that will be due" {
+  gaps = present_at(0, calm, 0, Diesel.cold()).gaps(turning(0, calm, 2, windy))
+  expect gaps[1] == from_kw(115) and gaps[2] == -from_kw(285)
+
+  // The hot water is due from 11:00.
+  expect gaps[11 * 4] - gaps[11 * 4 - 1] == from_kw(60)
+}
