@@ -11,7 +11,7 @@ pub data Request {
   // What each customer can't do without in this step.
   needs: Loads,
   // Work on flexible jobs that could still wait.
-  early_work: Wh = 0,
+  early_work: Loads = Loads {},
   priorities: Priorities = Priorities {},
   // The charge that only the first priority may use.
   kept: Wh = 0,
@@ -22,7 +22,7 @@ pub type Flows {
   pub readonly supply: Supply = Supply {},
   pub readonly discharged: Wh = 0,
   pub readonly served: Loads = Loads {},
-  pub readonly early_work: Wh = 0,
+  pub readonly early_work: Loads = Loads {},
   pub readonly stored: Wh = 0,
   pub readonly lost: Wh = 0,
   pub readonly spilled: Wh = 0,
@@ -31,11 +31,13 @@ pub type Flows {
 }
   // No energy appears or vanishes.
   claim @supply.wind + @supply.sun + @supply.diesel + @discharged
-    == @served.homes + @served.dairy + @served.freezer + @early_work + @stored + @lost + @spilled
+    == exact_total(@served) + exact_total(@early_work) + @stored + @lost + @spilled
+
+pub spec fn exact_total(loads: Loads) -> Int { loads.homes + loads.dairy + loads.freezer }
 
 pub fn Flows.zero() -> Flows { Flows {} }
 
-pub fn Flows.used(self) -> Wh { @served.total() + @early_work }
+pub fn Flows.used(self) -> Wh { @served.total() + @early_work.total() }
 
 // Nobody is cut while a customer of lower priority gets anything.
 pub spec fn cuts_lowest_first(flows: Flows, priorities: Priorities) -> Bool {
@@ -49,7 +51,7 @@ pub spec fn cuts_lowest_first(flows: Flows, priorities: Priorities) -> Bool {
 pub spec fn cuts_only_as_needed(flows: Flows, after: Battery, first: Customer, kept: Int) -> Bool {
   every customer: Customer {
     if flows.cut.get(customer) > 0 {
-      flows.spilled + flows.stored + flows.lost + flows.early_work == 0
+      flows.spilled + flows.stored + flows.lost + exact_total(flows.early_work) == 0
         and (flows.discharged == after.rate
           or after.charge <= if customer == first { 0 } else { kept })
     }
@@ -57,9 +59,10 @@ pub spec fn cuts_only_as_needed(flows: Flows, after: Battery, first: Customer, k
 }
 
 pub fn settle(supply: Supply, request: Request, edit battery: Battery) -> Flows {
-  claim result.supply == supply and result.early_work <= request.early_work
+  claim result.supply == supply
   claim every customer: Customer {
     result.served.get(customer) + result.cut.get(customer) == request.needs.get(customer)
+      and result.early_work.get(customer) <= request.early_work.get(customer)
   }
 
   claim cuts_lowest_first(result, request.priorities)
@@ -84,9 +87,11 @@ pub fn settle(supply: Supply, request: Request, edit battery: Battery) -> Flows 
   generated = supply.total()
   for_first = generated + battery.can_give(0)
   for_others = generated + battery.can_give(request.kept)
-  (served, cut) = serve(request.needs, request.priorities, for_first, for_others)
-  early_work = min(request.early_work, max(for_others - served.total(), 0))
-  used = served.total() + early_work
+  served = share_out(request.needs, request.priorities, for_first, for_others)
+  cut = request.needs.minus(served)
+  for_jobs = max(for_others - served.total(), 0)
+  early_work = share_out(request.early_work, request.priorities, for_jobs, for_jobs)
+  used = served.total() + early_work.total()
 
   if used > generated {
     discharged = used - generated
@@ -101,15 +106,13 @@ pub fn settle(supply: Supply, request: Request, edit battery: Battery) -> Flows 
   Flows { supply, served, early_work, stored: intake - lost, lost, spilled, cut }
 }
 
-// Returns what each customer is served, and what each is cut.
-fn serve(needs: Loads, priorities: Priorities, for_first: Wh, for_others: Wh) -> (Loads, Loads) {
-  var served = Loads {}, cut = Loads {}
+// Gives each customer in turn what it wants, until the total reaches the limit for that customer.
+fn share_out(wanted: Loads, priorities: Priorities, for_first: Wh, for_others: Wh) -> Loads {
+  var given = Loads {}
   for customer in priorities.in_order() {
-    available = if customer == priorities.first { for_first } else { for_others }
-    share = min(needs.get(customer), max(available - served.total(), 0))
-    served.set(customer, share)
-    cut.set(customer, needs.get(customer) - share)
+    limit = if customer == priorities.first { for_first } else { for_others }
+    given.set(customer, min(wanted.get(customer), max(limit - given.total(), 0)))
   }
 
-  (served, cut)
+  given
 }

@@ -1,12 +1,13 @@
 import ./fixtures { charged }
 
 const needs = Loads { homes: 100, dairy: 50, freezer: 80 }
+const early_work = Loads { homes: 5, freezer: 15 }
 
 fn battery_with(charge: Wh) -> Battery { charged(Battery.new(200, 120), charge) }
 
 test "a surplus charges the battery, and the rest is spilled" {
   var battery = battery_with(0)
-  flows = settle(Supply { wind: 300, sun: 100 }, Request { needs, early_work: 20 }, edit battery)
+  flows = settle(Supply { wind: 300, sun: 100 }, Request { needs, early_work }, edit battery)
   expect flows.used() == 250 and flows.cut.total() == 0
   expect (flows.stored, flows.lost, flows.spilled) == (108, 12, 30)
   expect battery.charge == 108
@@ -20,8 +21,8 @@ test "the battery covers a gap" {
 
 test "the lowest priority is cut first, and by no more than is missing" {
   var battery = battery_with(10)
-  flows = settle(Supply { wind: 120 }, Request { needs, early_work: 20 }, edit battery)
-  expect flows.cut == Loads { dairy: 20, freezer: 80 } and flows.early_work == 0
+  flows = settle(Supply { wind: 120 }, Request { needs, early_work }, edit battery)
+  expect flows.cut == Loads { dairy: 20, freezer: 80 } and flows.early_work.total() == 0
 
   priorities = Priorities { first: :freezer, second: :dairy, last: :homes }
   reversed = settle(Supply { wind: 140 }, Request { needs, priorities }, edit battery)
@@ -38,4 +39,10 @@ test "a full battery can't give more than its rate" {
   var battery = battery_with(200)
   flows = settle(Supply {}, Request { needs }, edit battery)
   expect flows.discharged == 120 and flows.cut.total() == 110
+}
+
+test "early work gets only what's left, by priority" {
+  var battery = battery_with(0)
+  flows = settle(Supply { wind: 240 }, Request { needs, early_work }, edit battery)
+  expect flows.served == needs and flows.early_work == Loads { homes: 5, freezer: 5 }
 }

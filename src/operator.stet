@@ -1,8 +1,10 @@
-// The automatic operator. It decides when the diesel runs, from the present and the forecast alone.
+// The automatic operator. It decides when the diesel and the flexible jobs run, from the present
+// and the forecast alone.
 import ./battery { Battery, Percent, charging_loss, intake_for }
-import ./customers { Priorities }
+import ./customers { Customer, Loads, Priorities }
 import ./diesel { Command, Diesel, max_output, warm_up_steps }
 import ./forecast { Forecast }
+import ./jobs { Jobs, job_of }
 import ./outlook { Present }
 import ./units { Wh, steps_per_hour }
 
@@ -10,6 +12,8 @@ import ./units { Wh, steps_per_hour }
 pub data Policy {
   // The diesel is started in time to keep this much, if the forecast is right.
   diesel_reserve: Percent = 20,
+  // Flexible jobs run early only on power that isn't needed to keep this much.
+  job_reserve: Percent = 60,
   // Only the first priority may use this much.
   last_reserve: Percent = 0,
   priorities: Priorities = Priorities {},
@@ -17,7 +21,7 @@ pub data Policy {
 
 pub type Reason = enough | short_now | short_soon | warming | covering | stopping
 
-pub data Orders { diesel: Command, reason: Reason }
+pub data Orders { diesel: Command, reason: Reason, early_work: Loads }
 
 // If the diesel isn't started now, it can't help for this many steps.
 const start_notice = warm_up_steps + 1
@@ -30,10 +34,41 @@ pub fn decide(present: Present, forecast: Forecast, policy: Policy) -> Orders us
   gaps = present.gaps(forecast)
   reserve = battery.level(max(policy.diesel_reserve, policy.last_reserve))
   reason = diesel_reason(gaps, battery, present.diesel, reserve)
-  if reason is :enough | :stopping { return Orders { diesel: :stop, reason } }
+  is_on = reason is not :enough and reason is not :stopping
 
-  target = max(charge_needed(gaps[1..], battery, reserve, 0) else battery.capacity, reserve)
-  Orders { diesel: :run(max(-spare_power(gaps[0], battery, target), 0)), reason }
+  // The charge to end this step with. While the diesel is off, no job may bring its start closer.
+  wait = if is_on { max(warm_up_steps - present.diesel.warmed - 1, 0) } else { stop_notice }
+  target = max(charge_needed(gaps[1..], battery, reserve, wait) else battery.capacity, reserve)
+  from_diesel = max(-spare_power(gaps[0], battery, target), 0)
+
+  spare = max(spare_power(gaps[0], battery, max(target, battery.level(policy.job_reserve))), 0)
+  free = min(spare, max(-gaps[0], 0))
+  most = if reason is :covering { free + max(max_output - from_diesel, 0) } else { spare }
+  early_work = choose_early_work(present.jobs, gaps, policy.priorities, free, most)
+
+  output = from_diesel + max(early_work.total() - free, 0)
+  Orders { diesel: if is_on { :run(output) } else { :stop }, reason, early_work }
+}
+
+// Every job takes `free` wind and sun. Only one that can't count on more of that before its
+// deadline goes on to the battery or the diesel, which bring the total up to `most`.
+fn choose_early_work(jobs: Jobs, gaps: [Int], priorities: Priorities, free: Wh, most: Wh) -> Loads {
+  var work = Loads {}
+  for customer in priorities.in_order() {
+    limit = if is_worth_delaying(jobs, customer, gaps) { free } else { most }
+    work.set(customer, min(jobs.could_do_early(customer), max(limit - work.total(), 0)))
+  }
+
+  work
+}
+
+// Returns whether a surplus could still do the job: either one is forecast, or the deadline is
+// further off than the operator looks.
+fn is_worth_delaying(jobs: Jobs, customer: Customer, gaps: [Int]) -> Bool {
+  job = job_of(customer)
+  steps_left = job.steps_left(jobs.now)
+  steps_left > gaps.size
+    or gaps[..steps_left].sum(gap => (-gap).clamp(0, job.rate)) >= jobs.remaining.get(customer)
 }
 
 fn diesel_reason(gaps: [Int], battery: Battery, diesel: Diesel, reserve: Wh) -> Reason {

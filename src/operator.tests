@@ -46,3 +46,25 @@ test "the diesel stops only if it can rest for two hours" {
   expect decide(present, turning(0, windy, 12, calm), policy).reason == :stopping
   expect decide(present, turning(0, windy, 11, calm), policy).reason == :covering
 }
+
+test "jobs take spare wind, once the battery holds their reserve" {
+  breeze = Sky { ..windy, wind: 90 }
+  forecast = turning(0, breeze, 0, breeze)
+  present = present_at(0, breeze, 400, Diesel.cold())
+  surplus = -present.gap(0, breeze)
+  expect 0 < surplus < from_kw(60)
+  expect decide(present, forecast, Policy { job_reserve: 50 }).early_work
+    == Loads { homes: surplus }
+  expect decide(present, forecast, Policy { job_reserve: 55 }).early_work == Loads {}
+}
+
+test "a job waits for wind that's forecast, and otherwise shares the running diesel" {
+  (now, policy) = (9 * 4, Policy { diesel_reserve: 25 })
+  present = present_at(now, calm, 200, Diesel.warm())
+  expect decide(present, turning(now, calm, 4, windy), policy).early_work == Loads {}
+
+  // The ice has until midnight, which is too far off to give up on.
+  orders = decide(present, turning(now, calm, 0, calm), policy)
+  expect orders.early_work == Loads { homes: from_kw(60), dairy: from_kw(40) }
+  expect orders.diesel == :run(from_kw(240))
+}
