@@ -62,7 +62,7 @@ pub fn Jobs.could_do_early(self, customer: Customer) -> Wh {
 // Moves on a step. Work that was due is part of its customer's needs, so by now it has been done or
 // reported as cut.
 pub fn Jobs.advance(edit self, early: Loads) {
-  require Customer.all.all(customer => early.get(customer) <= @could_do_early(customer))
+  proved require every customer: Customer { early.get(customer) <= @could_do_early(customer) }
 
   // Work only goes off the list by being due or being done early, and that includes at midnight.
   claim @now == old @now + 1

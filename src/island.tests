@@ -1,0 +1,61 @@
+import ./customers { Loads, Priorities }
+import ./fixtures { calm, turning, windy }
+import ./forecast { forecast_steps, issue_interval }
+import ./units { from_kw }
+
+// Runs four windy hours and then two calm ones. The forecast has the lull `late_by` steps late.
+fn through_a_lull(equipment: Equipment, policy: Policy, late_by: Size) -> List<Record> {
+  var island = Island.new(equipment), records = List<Record>()
+  forecast = turning(0, windy, 16 + late_by, calm)
+  for step in 0..24 {
+    records.push(island.step(if step < 16 { windy } else { calm }, forecast, policy))
+  }
+
+  records
+}
+
+test "a lull that's forecast finds the diesel warm" {
+  records = through_a_lull(Equipment { turbines: 3 }, Policy {}, 0)
+  expect records[11..17].map(record => record.diesel)
+    == [:off, :warming, :warming, :warming, :warming, :running]
+  expect records.all(record => record.flows.cut.total() == 0)
+}
+
+test "a lull that comes by surprise is a blackout until the diesel is warm" {
+  records = through_a_lull(Equipment { turbines: 3 }, Policy {}, 40)
+  expect records[15..21].map(record => record.flows.cut.total() > 0)
+    == [false, true, true, true, true, false]
+}
+
+test "a battery rides out the surprise, or as much of it as the first priorities need" {
+  expect through_a_lull(Equipment { turbines: 3, batteries: 2 }, Policy {}, 40)
+    .all(record => record.flows.cut.total() == 0)
+
+  policy = Policy { priorities: Priorities { first: :freezer, second: :homes, last: :dairy } }
+  records = through_a_lull(Equipment { turbines: 3, batteries: 1 }, policy, 40)
+  expect records[16].flows.cut == Loads { dairy: from_kw(15) }
+}
+
+// Each kind of weather lasts for two hours, and they take turns.
+fn sky_at(skies: [Sky; 7], step: Step) -> Sky { skies[step / 8 % 7] }
+
+test "a day's books agree with the battery and the jobs" (
+  equipment: Equipment,
+  policies: [Policy; 2],
+  real: [Sky; 7],
+  predicted: [Sky; 7],
+) {
+  var island = Island.new(equipment), generated = 0, gone = 0, work = 0
+  for now in 0..96 {
+    issued_at = now - now % issue_interval
+    skies = List.filled_by(forecast_steps, lead => sky_at(predicted, issued_at + lead))
+    sky = sky_at(real, now)
+    flows = island.step(sky, Forecast { issued_at, skies }, policies[now / 10 % 2]).flows
+    generated += flows.supply.total()
+    gone += flows.used() + flows.lost + flows.spilled
+    work += flows.used() + flows.cut.total() - demand.needs(now, sky).total()
+    expect generated == gone + island.battery.charge
+  }
+
+  expect work == 620_000
+}
