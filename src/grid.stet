@@ -39,6 +39,23 @@ pub fn Flows.zero() -> Flows { Flows {} }
 
 pub fn Flows.used(self) -> Wh { @served.total() + @early_work.total() }
 
+pub fn Flows.plus(self, other: Flows) -> Flows {
+  Flows {
+    supply: Supply {
+      wind: @supply.wind + other.supply.wind,
+      sun: @supply.sun + other.supply.sun,
+      diesel: @supply.diesel + other.supply.diesel,
+    },
+    discharged: @discharged + other.discharged,
+    served: @served.plus(other.served),
+    early_work: @early_work.plus(other.early_work),
+    stored: @stored + other.stored,
+    lost: @lost + other.lost,
+    spilled: @spilled + other.spilled,
+    cut: @cut.plus(other.cut),
+  }
+}
+
 // Nobody is cut while a customer of lower priority gets anything.
 pub spec fn cuts_lowest_first(flows: Flows, priorities: Priorities) -> Bool {
   (flows.cut.get(priorities.first) == 0 or flows.served.get(priorities.second) == 0)

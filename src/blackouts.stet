@@ -1,0 +1,31 @@
+// What a blackout is, and what caused it.
+import ./calendar { Step }
+import ./customers { Loads }
+import ./equipment { Equipment, is_storm }
+import ./island { Record }
+
+pub table Cause  | title: Str               | explanation: Str {
+  wrong_forecast | "Forecast was wrong"     | "The gap came sooner or deeper than expected, and the diesel wasn't warm yet."
+  storm          | "Storm stopped turbines" | "The turbines shut down at 25 m/s, and the diesel wasn't warm yet."
+  overload       | "Diesel was too small"   | "The diesel ran flat out, and the island needed more than that."
+  kept_back      | "Last reserve was kept"  | "The battery could have helped, but its charge was kept for the first priority."
+}
+
+// Returns why somebody was cut in this step, or none if nobody was.
+pub fn cause_of(record: Record, equipment: Equipment) -> Cause? {
+  claim (result is none) == (record.flows.cut.total() == 0)
+
+  cut = record.flows.cut.total()
+  if cut == 0 { return none }
+  if cut <= min(record.battery.charge, record.battery.rate - record.flows.discharged) {
+    return :kept_back
+  }
+
+  if record.diesel is :running { return :overload }
+  if equipment.turbines > 0 and is_storm(record.sky) { :storm } else { :wrong_forecast }
+}
+
+// An unbroken run of steps with the same cause, from `start` until just before `end`.
+pub data Blackout { start: Step, end: Step, cause: Cause, cut: Loads }
+
+pub fn Blackout.steps(self) -> Size { @end - @start }

@@ -1,0 +1,53 @@
+import ./customers { Loads }
+import ./fixtures { calm, turning, windy }
+import ./island { Island }
+import ./operator { Policy }
+import ./sky { Sky }
+import ./units { from_kw }
+
+// Runs six hours that are all forecast to be windy, but whose last two are like `surprise`.
+fn surprised_by(surprise: Sky, equipment: Equipment, policy: Policy = Policy {}) -> Logbook {
+  var island = Island.new(equipment), logbook = Logbook.new(equipment)
+  forecast = turning(0, windy, 0, windy)
+  for step in 0..24 {
+    logbook.add(island.step(if step < 16 { windy } else { surprise }, forecast, policy))
+  }
+
+  logbook
+}
+
+fn outline(logbook: Logbook) -> List<(Step, Step, Cause)> {
+  logbook.blackouts.map(blackout => (blackout.start, blackout.end, blackout.cause))
+}
+
+test "a lull that wasn't forecast is one blackout, with all that was cut" {
+  logbook = surprised_by(calm, Equipment { turbines: 3 })
+  cut = Loads { homes: 35_000, dairy: 15_000, freezer: 65_000 }
+  expect logbook.blackouts == [Blackout { start: 16, end: 20, cause: :wrong_forecast, cut }]
+  expect logbook.totals == totals_of(logbook.records)
+  expect logbook.totals.dark_steps == 4 and logbook.totals.diesel_steps == 8
+}
+
+test "a storm is named as the cause" {
+  expect outline(surprised_by(Sky { ..calm, wind: 250 }, Equipment { turbines: 3 }))
+    == [(16, 20, :storm)]
+}
+
+test "a new cause starts a new blackout" {
+  frost = Sky { wind: 0, temperature: -30 }
+  logbook = surprised_by(frost, Equipment { turbines: 3 })
+  expect outline(logbook) == [(16, 20, :wrong_forecast), (20, 24, :overload)]
+
+  // Heating and the morning's milking bring the need to 315 kW, and the diesel gives 240.
+  expect logbook.records[20].flows.cut == Loads { dairy: from_kw(40), freezer: from_kw(35) }
+}
+
+test "the last reserve is blamed only if it could have prevented the cut" {
+  policy = Policy { last_reserve: 100 }
+  expect outline(surprised_by(calm, Equipment { turbines: 6, batteries: 2 }, policy))
+    == [(16, 20, :kept_back)]
+
+  // One battery can't give the 115 kW that's missing.
+  expect outline(surprised_by(calm, Equipment { turbines: 6, batteries: 1 }, policy))
+    == [(16, 20, :wrong_forecast)]
+}
