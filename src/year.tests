@@ -1,0 +1,65 @@
+import ./blackouts { Cause }
+import ./calendar { steps_per_day }
+import ./forecast { forecast_steps }
+
+const modest = Plan { equipment: Equipment { turbines: 3, solar_fields: 4, batteries: 1 } }
+const two_months = 60 * steps_per_day
+
+fn logbook_after(steps: Size, plan: Plan, policy: Policy) -> Logbook {
+  var year = Year.new(plan)
+  year.run(steps, policy)
+  year.logbook
+}
+
+test "a whole year ends on time, and its books balance" {
+  set_time_limit(120s)
+  var year = Year.new(modest)
+  year.run(steps_per_year - 1, Policy {})
+  expect not year.is_over()
+  year.run(1000, Policy {})
+  expect year.is_over() and year.logbook.records.size == 35_040
+
+  flows = year.logbook.totals.flows
+  expect flows.supply.total()
+    == flows.used() + flows.lost + flows.spilled + year.island.battery.charge
+  for cause in [Cause.wrong_forecast, :storm, :overload] {
+    expect year.logbook.blackouts.any(blackout => blackout.cause == cause)
+  }
+}
+
+test "the result doesn't depend on how fast the year is run" {
+  var year = Year.new(modest)
+  for _ in 0..100 { year.run(7, Policy {}) }
+  expect year.logbook.records == logbook_after(700, modest, Policy {}).records
+}
+
+test "a higher reserve costs fuel, and prevents blackouts" {
+  set_time_limit(120s)
+  low = logbook_after(two_months, modest, Policy { diesel_reserve: 10 }).totals
+  high = logbook_after(two_months, modest, Policy { diesel_reserve: 90 }).totals
+  expect high.fuel_milliliters > low.fuel_milliliters and high.flows.spilled > low.flows.spilled
+  expect high.dark_steps * 2 < low.dark_steps
+}
+
+test "a better forecast prevents blackouts" {
+  set_time_limit(120s)
+  good = logbook_after(two_months, Plan { ..modest, quality: :good }, Policy {}).totals
+  poor = logbook_after(two_months, Plan { ..modest, quality: :poor }, Policy {}).totals
+  expect good.dark_steps < poor.dark_steps
+}
+
+// This checks both the operator's planning and the causes in the report.
+test "an exact forecast is never blamed for a blackout, even with no reserve" {
+  set_time_limit(120s)
+  equipment = Equipment { turbines: 5, solar_fields: 6, batteries: each(0, 1, 4) }
+  weather = Weather.invent(1)
+  var island = Island.new(equipment), logbook = Logbook.new(equipment)
+  for now in 0..two_months {
+    skies = List.filled_by(forecast_steps, lead => weather.at(now + lead))
+    policy = Policy { diesel_reserve: 0, job_reserve: 0 }
+    logbook.add(island.step(skies[0], Forecast { issued_at: now, skies }, policy))
+  }
+
+  expect logbook.records.count(record => record.reason is :short_soon) > 10
+  expect logbook.blackouts.filter(blackout => blackout.cause is not :overload) == []
+}
