@@ -1,0 +1,14 @@
+// The screen on which students equip the island before a year starts.
+import extra/term_ui as ui
+import ./app { App }
+import ./dials
+import ./look
+
+pub fn show(edit app: App) {
+  ui.row(height: :fill, gap: 2, padding: (0, 1), () => {
+    ui.column(width: :fixed(dials.width), () => dials.show(edit app))
+  })
+
+  ui.label(app.dial.hint())
+  look.key_line([("↑↓", "choose"), ("←→", "change"), ("q", "quit")])
+}

@@ -1,0 +1,19 @@
+// The styles and small widgets that the screens share.
+import extra/term_ui as ui
+import extra/tui { Run, Style }
+
+pub const muted = Style { dim: true }
+pub const strong = Style { bold: true }
+
+pub fn heading(title: Str) { ui.label(title, style: Style { bold: true, color: :blue }) }
+
+// Shows each key with what it does, on one row.
+pub fn key_line(keys: [(Str, Str)]) {
+  var runs = List<Run>()
+  for (key, action) in keys {
+    runs.push(Run { text: key, style: strong })
+    runs.push(Run { text: " {action}  ", style: muted })
+  }
+
+  ui.styled_text(runs, wraps: false)
+}
