@@ -1,14 +1,43 @@
 // The state of the interface, and what students can do to it. There's nothing about the screen
 // here.
-import ./choices { Choices, Dial }
+import ./choices { Choices, Dial, policy_dials }
+import ./playback { Playback }
 
-pub data App { choices: Choices = Choices {}, dial: Dial = :turbines }
+pub data App {
+  choices: Choices = Choices {},
+  dial: Dial = :turbines,
+  // This is none while the island is being built.
+  playback: Playback? = none,
+  // Whether students are being asked if they want to abandon the year.
+  is_confirming: Bool = false,
+}
 
-pub fn App.dials(self) -> List<Dial> { copy Dial.all }
+pub fn App.dials(self) -> List<Dial> {
+  if @playback is none { copy Dial.all } else { copy policy_dials }
+}
 
 // Selects the dial that's this many rows further down, going round at the ends.
 pub fn App.move_selection(edit self, rows: Int) {
   dials = @dials()
   at = dials.find(@dial) else panic("the selected dial is on the screen")
   @dial = dials[(at + rows).floor_mod(dials.size)]
+}
+
+pub fn App.start_year(edit self) {
+  @playback = Playback.new(@choices.plan, @choices.policy)
+  @dial = :diesel_reserve
+}
+
+pub fn App.ask_for_new_year(edit self) {
+  if @playback is some(playback) and not playback.year.is_over() {
+    @is_confirming = true
+  } else {
+    @back_to_building()
+  }
+}
+
+pub fn App.back_to_building(edit self) {
+  @playback = none
+  @is_confirming = false
+  @dial = :turbines
 }

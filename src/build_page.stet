@@ -10,5 +10,6 @@ pub fn show(edit app: App) {
   })
 
   ui.label(app.dial.hint())
-  look.key_line([("↑↓", "choose"), ("←→", "change"), ("q", "quit")])
+  look.key_line([("↑↓", "choose"), ("←→", "change"), ("Enter", "start the year"), ("q", "quit")])
+  if ui.is_pressed(:enter) { app.start_year() }
 }

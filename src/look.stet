@@ -4,8 +4,17 @@ import extra/tui { Run, Style }
 
 pub const muted = Style { dim: true }
 pub const strong = Style { bold: true }
+pub const alarm = Style { color: :red, bold: true }
 
 pub fn heading(title: Str) { ui.label(title, style: Style { bold: true, color: :blue }) }
+
+// Shows a name on the left, and its value on the right.
+pub fn figure(name: Str, value: Str, style: Style = Style {}) {
+  ui.row(padding: (1, 0), () => {
+    ui.label(name, style: style, width: :fill)
+    ui.label(value, style: style)
+  })
+}
 
 // Shows each key with what it does, on one row.
 pub fn key_line(keys: [(Str, Str)]) {

@@ -1,11 +1,72 @@
-// The frame around every page, and the keys that work everywhere.
+// The frame around every page, and the keys that work on more than one.
 import extra/term_ui as ui
 import extra/tui { Style }
 import ./app { App }
 import ./build_page
+import ./calendar { date_text, time_text }
+import ./live_page
+import ./look
+import ./playback { Playback }
+
+const bar = Style { reverse: true }
 
 pub fn show(edit app: App) {
-  ui.label(" Wind and Sun Island", style: Style { reverse: true, bold: true })
-  build_page.show(edit app)
+  title_bar(app)
+  if app.playback is none { build_page.show(edit app) } else { year_pages(edit app) }
   if ui.is_pressed(:char('q')) { ui.quit() }
+}
+
+fn title_bar(app: App) {
+  ui.row(padding: (1, 0), style: bar, () => {
+    ui.label("Wind and Sun Island", style: Style { ..bar, bold: true })
+    ui.spacer()
+    if app.playback is some(playback) { ui.label(clock_text(playback), style: bar) }
+  })
+}
+
+fn clock_text(playback: Playback) -> Text {
+  if playback.year.is_over() { return "The year is over" }
+
+  shown = playback.year.now() - 1
+  pace = if playback.is_paused { "paused" } else { playback.speed.title }
+  "{date_text(shown)} {time_text(shown)} {pace.pad_start(9)}"
+}
+
+fn year_pages(edit app: App) {
+  live_page.show(edit app)
+  look.key_line([
+    ("↑↓←→", "orders"),
+    ("Space", "pause"),
+    ("+-", "speed"),
+    ("e", "end year"),
+    ("n", "new year"),
+    ("q", "quit"),
+  ])
+
+  time_keys(edit app)
+  if ui.is_pressed(:char('n')) { app.ask_for_new_year() }
+  if app.is_confirming { abandon_dialog(edit app) }
+}
+
+fn time_keys(edit app: App) {
+  edit playback = app.playback else return
+  policy = app.choices.policy
+  if playback.is_moving() and not app.is_confirming and ui.every("beat", playback.speed.beat) {
+    playback.year.run(playback.speed.steps, policy)
+  }
+
+  if ui.is_pressed(:char(' ')) { playback.is_paused = not playback.is_paused }
+  if ui.is_pressed(:char('+')) or ui.is_pressed(:char('=')) { playback.change_speed(1) }
+  if ui.is_pressed(:char('-')) { playback.change_speed(-1) }
+  if ui.is_pressed(:char('.')) { playback.single_step(policy) }
+  if ui.is_pressed(:char('b')) { playback.skip_to_blackout(policy) }
+  if ui.is_pressed(:char('e')) { playback.skip_to_end(policy) }
+}
+
+fn abandon_dialog(edit app: App) {
+  ui.dialog("abandon", "Abandon this year?", () => {
+    look.key_line([("y", "abandon it"), ("Esc", "carry on")])
+    if ui.is_pressed(:char('y')) { app.back_to_building() }
+    if ui.is_pressed(:escape) { app.is_confirming = false }
+  })
 }

@@ -31,3 +31,48 @@ test "the selection goes round from the top to the bottom" {
   var player = Player {}
   expect player.press("{up}{right}").contains("Freezer priority ‹  2nd ›")
 }
+
+// Lets time pass, in beats of the quickest timer.
+fn Player.wait(edit self, time: Duration) {
+  for _ in 0..time.ms() / 125 {
+    @session.advance(125ms)
+    _ = @frame()
+  }
+}
+
+fn Player.now(self) -> Int {
+  @app.playback.map(playback => playback.year.now()) else panic("no year")
+}
+
+test "the year runs at the speed that's shown, and not while it's paused" {
+  var player = Player {}
+  expect player.press("\r").contains("1 Jan 00:00 6 hours/s")
+  player.wait(1s)
+  expect player.press("+").contains("1 Jan 06:00   1 day/s")
+  player.wait(1s)
+  expect player.press(" ").contains("2 Jan 06:00    paused")
+  player.wait(1s)
+  expect player.press(".").contains("2 Jan 06:15    paused")
+}
+
+test "orders can change during the year, and equipment can't" {
+  var player = Player {}
+  screen = player.press("\r{right}{up}{right}")
+  expect player.app.choices.policy.diesel_reserve == 25
+  expect screen.contains("Freezer priority ‹  2nd ›") and not screen.contains("Turbines")
+}
+
+test "b stops at the next blackout, and shows who was cut and why" {
+  var player = Player {}
+  screen = player.press("\rb")
+  expect screen.contains("CUT BY") and screen.contains("Blackouts     1 (15 min)")
+  expect screen.contains("paused") and screen.contains("↳ ")
+}
+
+test "a year that isn't over is abandoned only after y, and waits for the answer" {
+  var player = Player {}
+  expect player.press("\rn").contains("Abandon this year?")
+  player.wait(1s)
+  expect not player.press("\x1b").contains("Abandon") and player.now() == 1
+  expect player.press("ny").contains("start the year")
+}

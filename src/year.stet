@@ -2,7 +2,7 @@
 import ./calendar { Step, steps_per_year }
 import ./equipment { Equipment }
 import ./forecast { Forecast, Quality, issue_interval }
-import ./island { Island }
+import ./island { Island, Record }
 import ./logbook { Logbook }
 import ./operator { Policy }
 import ./weather { Weather }
@@ -32,6 +32,8 @@ pub fn Year.new(plan: Plan) -> Year {
 
 // Returns the step that will be run next.
 pub fn Year.now(self) -> Step { @island.now() }
+
+pub fn Year.latest(self) -> read Record { @logbook.records[@now() - 1] }
 
 pub fn Year.is_over(self) -> Bool { @now() >= steps_per_year }
 

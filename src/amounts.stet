@@ -1,0 +1,39 @@
+// Amounts as people read them. The simulation itself never rounds like this.
+import ./battery { Battery }
+import ./units { Wh, steps_per_hour }
+
+// Returns the mean power of this much energy over this many steps.
+pub fn kilowatts(energy: Wh, steps: Size = 1) -> Size {
+  nearest(energy * steps_per_hour, steps * 1000)
+}
+
+// The unit suits the amount, so that a small one isn't shown as 0.
+pub fn energy_text(energy: Wh) -> Text {
+  if energy < 1000 { return "{energy} Wh" }
+  if energy < 10_000_000 { return "{nearest(energy, 1000).with_commas()} kWh" }
+  "{nearest(energy, 1_000_000).with_commas()} MWh"
+}
+
+pub fn fuel_text(milliliters: Size) -> Text { "{nearest(milliliters, 1000).with_commas()} L" }
+
+// A share of nothing is shown as 0%.
+pub fn percent(part: Size, whole: Size) -> Size {
+  if whole == 0 { 0 } else { nearest(100 * part, whole) }
+}
+
+pub fn charge_text(battery: Battery) -> Text {
+  if battery.capacity == 0 { "none" } else { "{percent(battery.charge, battery.capacity)}%" }
+}
+
+pub fn nearest(amount: Size, unit: Size) -> Size { (amount + unit / 2) / unit }
+
+test energy_text {
+  0             => "0 Wh"
+  999           => "999 Wh"
+  1500          => "2 kWh"
+  9_999_000     => "9,999 kWh"
+  1_728_400_000 => "1,728 MWh"
+}
+
+expect kilowatts(25_000) == 100 and kilowatts(25_000, 4) == 25
+expect percent(2, 3) == 67 and percent(0, 0) == 0

@@ -1,0 +1,93 @@
+// The page that follows a year as it runs.
+import extra/term_ui as ui
+import extra/tui { Style }
+import ./amounts { charge_text, energy_text, fuel_text, kilowatts }
+import ./app { App }
+import ./calendar { duration_text }
+import ./customers { Customer }
+import ./dials
+import ./grid { Flows }
+import ./island { Record }
+import ./jobs { job_of }
+import ./logbook { Logbook }
+import ./look
+import ./operator { Reason }
+import ./year { Year }
+
+pub fn show(edit app: App) {
+  ui.row(height: :fill, gap: 1, () => {
+    ui.spacer()
+    ui.column(width: :fixed(dials.width), () => {
+      dials.show(edit app)
+      if app.playback is some(playback) {
+        present(playback.year.latest())
+        year_so_far(playback.year.logbook)
+      }
+    })
+  })
+
+  if app.playback is some(playback) {
+    ui.label(operator_text(playback.year))
+    ui.label(balance_text(playback.year.latest().flows), style: look.muted)
+  }
+}
+
+fn present(record: Record) {
+  (sky, flows) = (record.sky, record.flows)
+  look.heading("Now")
+  ui.label(" {sky.wind / 10}.{sky.wind % 10} m/s {sky.cloud}% cloud {sky.temperature}°C")
+  for customer in Customer.all {
+    power = kilowatts(flows.served.get(customer) + flows.early_work.get(customer))
+    cut = flows.cut.get(customer)
+    if cut > 0 {
+      look.figure(customer.title, "CUT BY {max(kilowatts(cut), 1)} kW", look.alarm)
+    } else if flows.early_work.get(customer) > 0 {
+      look.figure("{customer.title} + {job_of(customer).title}", "{power} kW")
+    } else {
+      look.figure(customer.title, "{power} kW")
+    }
+  }
+
+  look.figure("Battery", charge_text(record.battery))
+  look.figure("Diesel", match record.diesel {
+    :off => "off"
+    :warming => "warming up"
+    :running => "{kilowatts(flows.supply.diesel)} kW"
+  })
+}
+
+fn year_so_far(logbook: Logbook) {
+  totals = logbook.totals
+  look.heading("This year")
+  look.figure("Fuel used", fuel_text(totals.fuel_milliliters))
+  look.figure("Power wasted", energy_text(totals.flows.spilled))
+  look.figure("Blackouts", "{logbook.blackouts.size} ({duration_text(totals.dark_steps)})")
+  if logbook.blackouts.last() is some(latest) {
+    ui.label(" ↳ {latest.cause.title}", style: Style { color: :red })
+  }
+}
+
+table reason_text(reason: Reason) -> Str {
+  :enough     => "No diesel is needed yet."
+  :short_now  => "Power is short now. Starting the diesel!"
+  :short_soon => "A gap is coming. Starting the diesel."
+  :warming    => "Waiting for the diesel to warm up."
+  :covering   => "Running the diesel."
+  :stopping   => "The outlook is good. Stopping the diesel."
+}
+
+fn operator_text(year: Year) -> Text {
+  waiting = Customer.all.filter(customer => {
+    year.island.jobs.could_do_early(customer) > 0
+      and year.latest().flows.early_work.get(customer) == 0
+  })
+
+  said = "Operator: {reason_text(year.latest().reason)}"
+  if waiting.is_empty() { return said }
+  "{said} Delaying {waiting.map(customer => job_of(customer).title).join(", ")}."
+}
+
+fn balance_text(flows: Flows) -> Text {
+  "Wh: {flows.supply.total()} made + {flows.discharged} battery = {flows.used()} used"
+    + " + {flows.stored} stored + {flows.lost} lost + {flows.spilled} spilled"
+}

@@ -1,0 +1,41 @@
+// A year on the screen, and how fast it's going.
+import ./calendar { steps_per_year }
+import ./operator { Policy }
+import ./year { Plan, Year }
+
+// A year moves on by `steps` at each `beat`.
+pub table Speed | title: Str  | beat: Duration | steps: Size {
+  crawl         | "1 hour/s"  | 250ms          | 1
+  slow          | "6 hours/s" | 125ms          | 3
+  fast          | "1 day/s"   | 125ms          | 12
+  fastest       | "1 week/s"  | 125ms          | 84
+}
+
+pub data Playback { year: Year, speed: Speed = :slow, is_paused: Bool = false }
+
+// The first step is run at once, so that there's always a present to show.
+pub fn Playback.new(plan: Plan, policy: Policy) -> Playback {
+  var year = Year.new(plan)
+  year.run(1, policy)
+  Playback { year }
+}
+
+pub fn Playback.is_moving(self) -> Bool { not @is_paused and not @year.is_over() }
+
+pub fn Playback.change_speed(edit self, notches: Int) {
+  @speed = Speed.all.get(Int(@speed) + notches) else @speed
+}
+
+pub fn Playback.single_step(edit self, policy: Policy) {
+  @is_paused = true
+  @year.run(1, policy)
+}
+
+// Pauses at the first step of the next blackout.
+pub fn Playback.skip_to_blackout(edit self, policy: Policy) {
+  @is_paused = true
+  so_far = @year.logbook.blackouts.size
+  while not @year.is_over() and @year.logbook.blackouts.size == so_far { @year.run(1, policy) }
+}
+
+pub fn Playback.skip_to_end(edit self, policy: Policy) { @year.run(steps_per_year, policy) }
