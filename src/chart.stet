@@ -1,0 +1,75 @@
+// Draws columns of stacked bars to an eighth of a cell, with a dotted line over them.
+import extra/tui { Color, Frame, Style }
+import ./amounts { nearest }
+import ./look
+
+pub data Layer { value: Size, color: Color }
+
+// The layers go from the bottom up. `mark` is the height of the dotted line.
+pub data Column { layers: List<Layer> = [], mark: Size? = none }
+
+// The scale takes this many cells on the left.
+pub const scale_width = 6
+
+const bars = [" ", "▁", "▂", "▃", "▄", "▅", "▆", "▇", "█"]
+const dots = ["⣀", "⠤", "⠒", "⠉"]
+
+// The scale goes up to `least_top`, or to a round number that's high enough for every column.
+pub fn draw(edit frame: Frame, columns: [Column], least_top: Size) {
+  require least_top > 0
+
+  if frame.rows == 0 { return }
+
+  highest = columns.map(column => max(column.layers.sum(layer => layer.value), column.mark else 0))
+  top = round_top(max(highest.max() else 0, least_top))
+  draw_scale(edit frame, top)
+  for at, column in columns { draw_column(edit frame, scale_width + at, column, top) }
+}
+
+fn round_top(value: Size) -> Size {
+  var magnitude = 1
+  while value > 100 * magnitude { magnitude *= 10 }
+  round = [1, 2, 4, 6, 8, 10, 15, 20, 30, 40, 50, 60, 80, 100].first_where(
+    n => n * magnitude >= value
+  ) else panic("the value is at most 100 times the magnitude")
+  round * magnitude
+}
+
+fn draw_scale(edit frame: Frame, top: Size) {
+  for row in 0..frame.rows { frame.put(scale_width - 1, row, "│", look.muted) }
+  top_text = if top >= 10_000 { "{top / 1000}k" } else { "{top}" }
+  frame.put(0, frame.rows - 1, "0┤".pad_start(scale_width), look.muted)
+  frame.put(0, 0, "{top_text}┤".pad_start(scale_width), look.muted)
+}
+
+fn draw_column(edit frame: Frame, x: Int, column: Column, top: Size) {
+  // The color of each eighth of a cell, from the bottom up.
+  var eighths = List<Color>(), total = 0
+  for layer in column.layers {
+    total += layer.value
+    eighths.grow_to(nearest(total * frame.rows * 8, top), layer.color)
+  }
+
+  eighths.grow_to(frame.rows * 8, :usual)
+  for height in 0..frame.rows {
+    (bar, style) = cell(eighths[height * 8..height * 8 + 8])
+    frame.put(x, frame.rows - 1 - height, bar, style)
+  }
+
+  if column.mark is some(mark) {
+    quarter = nearest(mark * (frame.rows * 4 - 1), top)
+    behind = eighths[quarter / 4 * 8 + 4]
+    style = Style { color: if behind is :usual { :usual } else { :black }, background: behind }
+    frame.put(x, frame.rows - 1 - quarter / 4, dots[quarter % 4], style)
+  }
+}
+
+// A cell has only two colors, so its lowest layer also stands in for any below its highest.
+fn cell(eighths: [Color]) -> (Str, Style) {
+  (lowest, highest) = (eighths[0], eighths[7])
+  if lowest is :usual { return (" ", Style {}) }
+  if lowest == highest { return (bars[8], Style { color: lowest }) }
+
+  below_highest = 8 - eighths.count(color => color == highest)
+  (bars[below_highest], Style { color: lowest, background: highest })
+}

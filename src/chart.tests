@@ -1,0 +1,34 @@
+fn drawn(columns: [Column], least_top: Size) -> Frame {
+  var frame = Frame.new((10, 2))
+  draw(edit frame, columns, least_top)
+  frame
+}
+
+fn bar(value: Size) -> Column { Column { layers: [Layer { value, color: :red }] } }
+
+test round_top {
+  1      => 1
+  7      => 8
+  100    => 100
+  101    => 150
+  14_900 => 15_000
+}
+
+test "bars are drawn to an eighth of a cell" {
+  expect drawn([bar(0), bar(25), bar(75), bar(100)], 100).text().lines()
+    == ["  100┤  ▄█", "    0┤ ▄██"]
+}
+
+test "the scale grows to fit the highest bar or mark" {
+  expect drawn([bar(100), Column { mark: 190 }], 100).text().lines() == ["  200┤ ⠉", "    0┤█"]
+}
+
+test "two layers share a cell" {
+  expect cell([:cyan, :cyan, :cyan, :red, :red, :red, :red, :red])
+    == ("▃", Style { color: :cyan, background: :red })
+}
+
+test "any columns can be drawn at any size" (values: List<(u32, u32)>, width: u8, height: u8) {
+  var frame = Frame.new((Int(width), Int(height)))
+  draw(edit frame, values.map(((value, mark)) => Column { ..bar(value), mark: Int(mark) }), 1)
+}
