@@ -4,11 +4,12 @@ import ./customers { Loads }
 import ./equipment { Equipment, is_storm }
 import ./island { Record }
 
-pub table Cause  | title: Str               | explanation: Str {
-  wrong_forecast | "Forecast was wrong"     | "The gap came sooner or deeper than expected, and the diesel wasn't warm yet."
-  storm          | "Storm stopped turbines" | "The turbines shut down at 25 m/s, and the diesel wasn't warm yet."
-  overload       | "Diesel was too small"   | "The diesel ran flat out, and the island needed more than that."
-  kept_back      | "Last reserve was kept"  | "The battery could have helped, but its charge was kept for the first priority."
+// The letter marks a blackout on the graphs.
+pub table Cause  | letter: Str | title: Str {
+  wrong_forecast | "F"         | "Forecast was wrong"
+  storm          | "S"         | "Storm stopped turbines"
+  overload       | "D"         | "Diesel was too small"
+  kept_back      | "L"         | "Last reserve was kept"
 }
 
 // Returns why somebody was cut in this step, or none if nobody was.

@@ -56,12 +56,15 @@ fn draw_column(edit frame: Frame, x: Int, column: Column, top: Size) {
     frame.put(x, frame.rows - 1 - height, bar, style)
   }
 
-  if column.mark is some(mark) {
-    quarter = nearest(mark * (frame.rows * 4 - 1), top)
-    behind = eighths[quarter / 4 * 8 + 4]
-    style = Style { color: if behind is :usual { :usual } else { :black }, background: behind }
-    frame.put(x, frame.rows - 1 - quarter / 4, dots[quarter % 4], style)
-  }
+  mark = column.mark else return
+  quarter = nearest(mark * (frame.rows * 4 - 1), top)
+  (behind, above) = (eighths[quarter / 4 * 8], eighths[quarter / 4 * 8 + 7])
+
+  // Dots in the cell that has the top of the bar would hide how high that is.
+  if behind is not :usual and above is :usual { return }
+
+  style = Style { color: if behind is :usual { :usual } else { :black }, background: behind }
+  frame.put(x, frame.rows - 1 - quarter / 4, dots[quarter % 4], style)
 }
 
 // A cell has only two colors, so its lowest layer also stands in for any below its highest.

@@ -32,3 +32,8 @@ test "any columns can be drawn at any size" (values: List<(u32, u32)>, width: u8
   var frame = Frame.new((Int(width), Int(height)))
   draw(edit frame, values.map(((value, mark)) => Column { ..bar(value), mark: Int(mark) }), 1)
 }
+
+test "a mark doesn't hide the top of its bar" {
+  expect drawn([Column { ..bar(25), mark: 30 }, Column { ..bar(75), mark: 30 }], 100).text().lines()
+    == ["  100┤ ▄", "    0┤▄⠒"]
+}

@@ -36,6 +36,10 @@ pub fn Equipment.sun_energy(self, sky: Sky, step: Step) -> Wh {
   @solar_fields * from_kw(solar_kw) * sky.sunlight(step) / 1000
 }
 
+pub fn Equipment.renewables(self, sky: Sky, step: Step) -> Wh {
+  @wind_energy(sky) + @sun_energy(sky, step)
+}
+
 pub fn Equipment.empty_battery(self) -> Battery {
   Battery.new(@batteries * battery_kwh * 1000, from_kw(@batteries * battery_kw))
 }

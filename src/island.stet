@@ -24,6 +24,9 @@ pub type Island {
 // What happened in one step.
 pub data Record {
   sky: Sky,
+  // What the latest forecast said that the weather would be.
+  forecast: Sky,
+  policy: Policy,
   flows: Flows,
   diesel: Activity,
   fuel_milliliters: Size,
@@ -91,11 +94,13 @@ pub fn Island.step(edit self, sky: Sky, forecast: Forecast, policy: Policy) -> R
   later_sky = present.expected_sky(forecast, warm_up_steps)
   Record {
     sky,
+    forecast: forecast.at(now),
+    policy,
     flows,
     diesel: burn.activity,
     fuel_milliliters: burn.milliliters,
     reason: orders.reason,
     battery: @battery,
-    expected_later: present.renewables(now + warm_up_steps, later_sky),
+    expected_later: @equipment.renewables(later_sky, now + warm_up_steps),
   }
 }

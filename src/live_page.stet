@@ -6,6 +6,7 @@ import ./app { App }
 import ./calendar { duration_text }
 import ./customers { Customer }
 import ./dials
+import ./graphs
 import ./grid { Flows }
 import ./island { Record }
 import ./jobs { job_of }
@@ -16,7 +17,10 @@ import ./year { Year }
 
 pub fn show(edit app: App) {
   ui.row(height: :fill, gap: 1, () => {
-    ui.spacer()
+    if app.playback is some(playback) {
+      graphs.show(playback.year, playback.year.now() - 1, playback.zoom)
+    }
+
     ui.column(width: :fixed(dials.width), () => {
       dials.show(edit app)
       if app.playback is some(playback) {

@@ -1,6 +1,14 @@
 // The styles and small widgets that the screens share.
 import extra/term_ui as ui
-import extra/tui { Run, Style }
+import extra/tui { Color, Run, Style }
+
+pub const wind = Color.cyan
+pub const sun = Color.yellow
+pub const diesel = Color.magenta
+pub const warming = Color.blue
+pub const battery = Color.green
+pub const cut = Color.red
+pub const wasted = Color.numbered(244)
 
 pub const muted = Style { dim: true }
 pub const strong = Style { bold: true }

@@ -8,7 +8,7 @@ import ./equipment { Equipment }
 import ./forecast { Forecast }
 import ./jobs { Jobs }
 import ./sky { Sky }
-import ./units { Wh, steps_per_hour }
+import ./units { steps_per_hour }
 
 pub const horizon = 12 * steps_per_hour
 
@@ -20,11 +20,6 @@ pub data Present { sky: Sky, equipment: Equipment, battery: Battery, diesel: Die
 
 pub fn Present.now(self) -> Step { @jobs.now }
 
-// Returns what wind and sun would give in a step that has this weather.
-pub fn Present.renewables(self, step: Step, sky: Sky) -> Wh {
-  @equipment.wind_energy(sky) + @equipment.sun_energy(sky, step)
-}
-
 // Returns what the customers would need, with the work that's due by then.
 pub fn Present.needs(self, step: Step, sky: Sky) -> Loads {
   demand.needs(step, sky).plus(@jobs.due_at(step))
@@ -32,7 +27,7 @@ pub fn Present.needs(self, step: Step, sky: Sky) -> Loads {
 
 // A gap is what's needed beyond wind and sun. It's negative when they give more than that.
 pub fn Present.gap(self, step: Step, sky: Sky) -> Int {
-  @needs(step, sky).total() - @renewables(step, sky)
+  @needs(step, sky).total() - @equipment.renewables(sky, step)
 }
 
 // Returns the weather that's expected `lead` steps from now.

@@ -1,5 +1,6 @@
 // A year on the screen, and how fast it's going.
 import ./calendar { steps_per_year }
+import ./graphs { Zoom }
 import ./operator { Policy }
 import ./year { Plan, Year }
 
@@ -11,7 +12,7 @@ pub table Speed | title: Str  | beat: Duration | steps: Size {
   fastest       | "1 week/s"  | 125ms          | 84
 }
 
-pub data Playback { year: Year, speed: Speed = :slow, is_paused: Bool = false }
+pub data Playback { year: Year, speed: Speed = :slow, is_paused: Bool = false, zoom: Zoom = :hour }
 
 // The first step is run at once, so that there's always a present to show.
 pub fn Playback.new(plan: Plan, policy: Policy) -> Playback {
@@ -25,6 +26,8 @@ pub fn Playback.is_moving(self) -> Bool { not @is_paused and not @year.is_over()
 pub fn Playback.change_speed(edit self, notches: Int) {
   @speed = Speed.all.get(Int(@speed) + notches) else @speed
 }
+
+pub fn Playback.next_zoom(edit self) { @zoom = Zoom.all[(Int(@zoom) + 1) % Zoom.all.size] }
 
 pub fn Playback.single_step(edit self, policy: Policy) {
   @is_paused = true

@@ -8,8 +8,6 @@ import ./live_page
 import ./look
 import ./playback { Playback }
 
-const bar = Style { reverse: true }
-
 pub fn show(edit app: App) {
   title_bar(app)
   if app.playback is none { build_page.show(edit app) } else { year_pages(edit app) }
@@ -17,10 +15,10 @@ pub fn show(edit app: App) {
 }
 
 fn title_bar(app: App) {
-  ui.row(padding: (1, 0), style: bar, () => {
-    ui.label("Wind and Sun Island", style: Style { ..bar, bold: true })
+  ui.row(padding: (1, 0), style: Style { reverse: true }, () => {
+    ui.label("Wind and Sun Island", style: look.strong)
     ui.spacer()
-    if app.playback is some(playback) { ui.label(clock_text(playback), style: bar) }
+    if app.playback is some(playback) { ui.label(clock_text(playback)) }
   })
 }
 
@@ -38,6 +36,7 @@ fn year_pages(edit app: App) {
     ("↑↓←→", "orders"),
     ("Space", "pause"),
     ("+-", "speed"),
+    ("z", "zoom"),
     ("e", "end year"),
     ("n", "new year"),
     ("q", "quit"),
@@ -58,6 +57,7 @@ fn time_keys(edit app: App) {
   if ui.is_pressed(:char(' ')) { playback.is_paused = not playback.is_paused }
   if ui.is_pressed(:char('+')) or ui.is_pressed(:char('=')) { playback.change_speed(1) }
   if ui.is_pressed(:char('-')) { playback.change_speed(-1) }
+  if ui.is_pressed(:char('z')) { playback.next_zoom() }
   if ui.is_pressed(:char('.')) { playback.single_step(policy) }
   if ui.is_pressed(:char('b')) { playback.skip_to_blackout(policy) }
   if ui.is_pressed(:char('e')) { playback.skip_to_end(policy) }

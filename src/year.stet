@@ -5,6 +5,7 @@ import ./forecast { Forecast, Quality, issue_interval }
 import ./island { Island, Record }
 import ./logbook { Logbook }
 import ./operator { Policy }
+import ./sky { Sky }
 import ./weather { Weather }
 
 // What's settled before a year starts. `weather` is the seed that the weather is invented from.
@@ -34,6 +35,12 @@ pub fn Year.new(plan: Plan) -> Year {
 pub fn Year.now(self) -> Step { @island.now() }
 
 pub fn Year.latest(self) -> read Record { @logbook.records[@now() - 1] }
+
+// Returns the forecast that the operator had in a step, or the latest one for a step that's to
+// come.
+pub fn Year.forecast_for(self, step: Step) -> Sky {
+  if step < @now() { @logbook.records[step].forecast } else { @forecast.at(step) }
+}
 
 pub fn Year.is_over(self) -> Bool { @now() >= steps_per_year }
 
