@@ -14,7 +14,7 @@ pub const muted = Style { dim: true }
 pub const strong = Style { bold: true }
 pub const alarm = Style { color: :red, bold: true }
 
-pub fn heading(title: Str) { ui.label(title, style: Style { bold: true, color: :blue }) }
+pub fn heading(title: Str) { ui.label(title, style: Style { bold: true, color: :cyan }) }
 
 // Shows a name on the left, and its value on the right.
 pub fn figure(name: Str, value: Str, style: Style = Style {}) {

@@ -12,7 +12,18 @@ pub table Speed | title: Str  | beat: Duration | steps: Size {
   fastest       | "1 week/s"  | 125ms          | 84
 }
 
-pub data Playback { year: Year, speed: Speed = :slow, is_paused: Bool = false, zoom: Zoom = :hour }
+pub table Page | key: Char | title: Str {
+  live         | '1'       | "Live"
+  report       | '2'       | "Report"
+}
+
+pub data Playback {
+  year: Year,
+  page: Page = :live,
+  speed: Speed = :slow,
+  is_paused: Bool = false,
+  zoom: Zoom = :hour,
+}
 
 // The first step is run at once, so that there's always a present to show.
 pub fn Playback.new(plan: Plan, policy: Policy) -> Playback {
@@ -23,6 +34,14 @@ pub fn Playback.new(plan: Plan, policy: Policy) -> Playback {
 
 pub fn Playback.is_moving(self) -> Bool { not @is_paused and not @year.is_over() }
 
+// The report comes up by itself when the year ends.
+pub fn Playback.run(edit self, steps: Size, policy: Policy) {
+  if @year.is_over() { return }
+
+  @year.run(steps, policy)
+  if @year.is_over() { @page = :report }
+}
+
 pub fn Playback.change_speed(edit self, notches: Int) {
   @speed = Speed.all.get(Int(@speed) + notches) else @speed
 }
@@ -31,14 +50,14 @@ pub fn Playback.next_zoom(edit self) { @zoom = Zoom.all[(Int(@zoom) + 1) % Zoom.
 
 pub fn Playback.single_step(edit self, policy: Policy) {
   @is_paused = true
-  @year.run(1, policy)
+  @run(1, policy)
 }
 
 // Pauses at the first step of the next blackout.
 pub fn Playback.skip_to_blackout(edit self, policy: Policy) {
   @is_paused = true
   so_far = @year.logbook.blackouts.size
-  while not @year.is_over() and @year.logbook.blackouts.size == so_far { @year.run(1, policy) }
+  while not @year.is_over() and @year.logbook.blackouts.size == so_far { @run(1, policy) }
 }
 
-pub fn Playback.skip_to_end(edit self, policy: Policy) { @year.run(steps_per_year, policy) }
+pub fn Playback.skip_to_end(edit self, policy: Policy) { @run(steps_per_year, policy) }

@@ -6,7 +6,8 @@ import ./build_page
 import ./calendar { date_text, time_text }
 import ./live_page
 import ./look
-import ./playback { Playback }
+import ./playback { Page, Playback }
+import ./report_page
 
 pub fn show(edit app: App) {
   title_bar(app)
@@ -17,8 +18,14 @@ pub fn show(edit app: App) {
 fn title_bar(app: App) {
   ui.row(padding: (1, 0), style: Style { reverse: true }, () => {
     ui.label("Wind and Sun Island", style: look.strong)
+    playback = app.playback else return
+    ui.label(" ")
+    for page in Page.all {
+      ui.label(" {page.key} {page.title} ", style: Style { reverse: page == playback.page })
+    }
+
     ui.spacer()
-    if app.playback is some(playback) { ui.label(clock_text(playback)) }
+    ui.label(clock_text(playback))
   })
 }
 
@@ -31,7 +38,7 @@ fn clock_text(playback: Playback) -> Text {
 }
 
 fn year_pages(edit app: App) {
-  live_page.show(edit app)
+  current_page(edit app)
   look.key_line([
     ("↑↓←→", "orders"),
     ("Space", "pause"),
@@ -47,11 +54,23 @@ fn year_pages(edit app: App) {
   if app.is_confirming { abandon_dialog(edit app) }
 }
 
+fn current_page(edit app: App) {
+  edit playback = app.playback else return
+  for page in Page.all {
+    if ui.is_pressed(:char(page.key)) { playback.page = page }
+  }
+
+  match playback.page {
+    :live => live_page.show(edit app)
+    :report => report_page.show(playback.year.logbook)
+  }
+}
+
 fn time_keys(edit app: App) {
   edit playback = app.playback else return
   policy = app.choices.policy
   if playback.is_moving() and not app.is_confirming and ui.every("beat", playback.speed.beat) {
-    playback.year.run(playback.speed.steps, policy)
+    playback.run(playback.speed.steps, policy)
   }
 
   if ui.is_pressed(:char(' ')) { playback.is_paused = not playback.is_paused }

@@ -1,5 +1,6 @@
 // A Session runs the view with no terminal.
 import extra/tui { Frame }
+import ./amounts { energy_text, fuel_text }
 
 const up = "\x1b[A"
 const down = "\x1b[B"
@@ -17,6 +18,11 @@ fn Player.frame(edit self) -> Frame {
 fn Player.press(edit self, keys: Str) -> Text {
   @session.send_keys(keys)
   @frame().text()
+}
+
+fn row_of(screen: Str, beginning: Str) -> Text {
+  screen.lines().first_where(line => line.starts_with(beginning))
+    else panic("no row begins with {beginning}")
 }
 
 test "the arrows choose a dial and turn it" {
@@ -75,4 +81,24 @@ test "a year that isn't over is abandoned only after y, and waits for the answer
   player.wait(1s)
   expect not player.press("\x1b").contains("Abandon") and player.now() == 1
   expect player.press("ny").contains("start the year")
+}
+
+test "the report comes up at the end of the year, with the logbook's figures" {
+  set_time_limit(120s)
+  var player = Player {}
+  screen = player.press("\re")
+  playback = player.app.playback else panic("there's no year")
+  totals = playback.year.logbook.totals
+  expect screen.contains("The year is over") and not screen.contains("…")
+  expect row_of(screen, "Fuel used").contains(fuel_text(totals.fuel_milliliters))
+  expect row_of(screen, "Power wasted").contains(energy_text(totals.flows.spilled))
+  expect row_of(screen, "  Dairy").contains(energy_text(totals.flows.cut.dairy))
+
+  storms = playback.year.logbook.blackouts.count(blackout => blackout.cause is :storm)
+  expect row_of(screen, "S Storm stopped turbines").words().get(4) == "{storms}"
+
+  books = row_of(screen, "Wh in").words().list()
+  expect books[2] == books[5]
+  expect books[2] == (totals.flows.supply.total() + totals.flows.discharged).with_commas()
+  expect player.press("1").contains("Orders for the operator")
 }
