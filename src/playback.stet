@@ -15,6 +15,7 @@ pub table Speed | title: Str  | beat: Duration | steps: Size {
 pub table Page | key: Char | title: Str {
   live         | '1'       | "Live"
   report       | '2'       | "Report"
+  blackouts    | '3'       | "Blackouts"
 }
 
 pub data Playback {
@@ -23,6 +24,9 @@ pub data Playback {
   speed: Speed = :slow,
   is_paused: Bool = false,
   zoom: Zoom = :hour,
+  // The row that's selected in the list of blackouts.
+  blackout: Size = 0,
+  is_graphing_blackout: Bool = false,
 }
 
 // The first step is run at once, so that there's always a present to show.
@@ -58,6 +62,7 @@ pub fn Playback.skip_to_blackout(edit self, policy: Policy) {
   @is_paused = true
   so_far = @year.logbook.blackouts.size
   while not @year.is_over() and @year.logbook.blackouts.size == so_far { @run(1, policy) }
+  if @year.logbook.blackouts.size > so_far { @blackout = so_far }
 }
 
 pub fn Playback.skip_to_end(edit self, policy: Policy) { @run(steps_per_year, policy) }

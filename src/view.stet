@@ -2,6 +2,7 @@
 import extra/term_ui as ui
 import extra/tui { Style }
 import ./app { App }
+import ./blackouts_page
 import ./build_page
 import ./calendar { date_text, time_text }
 import ./live_page
@@ -39,16 +40,7 @@ fn clock_text(playback: Playback) -> Text {
 
 fn year_pages(edit app: App) {
   current_page(edit app)
-  look.key_line([
-    ("↑↓←→", "orders"),
-    ("Space", "pause"),
-    ("+-", "speed"),
-    ("z", "zoom"),
-    ("e", "end year"),
-    ("n", "new year"),
-    ("q", "quit"),
-  ])
-
+  if app.playback is some(playback) { key_help(playback) }
   time_keys(edit app)
   if ui.is_pressed(:char('n')) { app.ask_for_new_year() }
   if app.is_confirming { abandon_dialog(edit app) }
@@ -63,7 +55,25 @@ fn current_page(edit app: App) {
   match playback.page {
     :live => live_page.show(edit app)
     :report => report_page.show(playback.year.logbook)
+    :blackouts => blackouts_page.show(edit playback)
   }
+}
+
+fn key_help(playback: Playback) {
+  var keys: List<(Str, Str)> = match playback.page {
+    :live => [("↑↓←→", "orders"), ("z", "zoom")]
+    :report => []
+    :blackouts => [
+      ("↑↓", "choose"),
+      ("Enter", if playback.is_graphing_blackout { "list" } else { "graphs" }),
+    ]
+  }
+
+  if not playback.year.is_over() {
+    keys.extend([("Space", "pause"), ("+-", "speed"), ("e", "end")])
+  }
+
+  look.key_line(keys + [("n", "new"), ("q", "quit")])
 }
 
 fn time_keys(edit app: App) {

@@ -102,3 +102,17 @@ test "the report comes up at the end of the year, with the logbook's figures" {
   expect books[2] == (totals.flows.supply.total() + totals.flows.discharged).with_commas()
   expect player.press("1").contains("Orders for the operator")
 }
+
+test "each blackout is listed with its cause, and can be seen on the graphs" {
+  var player = Player {}
+  expect player.press("\r3").contains("Nobody has been cut")
+  list = player.press("bbb")
+  playback = player.app.playback else panic("there's no year")
+  for blackout in playback.year.logbook.blackouts {
+    began = "{date_text(blackout.start)} {time_text(blackout.start)}"
+    expect list.lines().any(line => line.contains(began) and line.contains(blackout.cause.title))
+  }
+
+  expect player.press("\r").contains("Battery, %")
+  expect player.press("{up}{up}") != player.press(down)
+}

@@ -1,0 +1,95 @@
+// The list of every blackout, with the story of the one that's selected.
+import extra/term_ui as ui
+import ./amounts { charge_text, energy_text, kilowatts }
+import ./blackouts { Blackout, Cause }
+import ./calendar { date_text, duration_text, time_text }
+import ./customers { Customer }
+import ./diesel { warm_up_steps }
+import ./graphs
+import ./island { Record }
+import ./playback { Playback }
+
+const columns = [
+  ui.TableColumn { title: "Began", width: :fixed(12), align: :right },
+  ui.TableColumn { title: "Lasted", width: :fixed(8), align: :right },
+  ui.TableColumn { title: "Cause", width: :fixed(24) },
+  ui.TableColumn { title: "Homes", width: :fixed(9), align: :right },
+  ui.TableColumn { title: "Dairy", width: :fixed(9), align: :right },
+  ui.TableColumn { title: "Freezer", width: :fixed(9), align: :right },
+]
+
+pub fn show(edit playback: Playback) {
+  blackouts = playback.year.logbook.blackouts[..]
+  if blackouts.is_empty() {
+    ui.label("Nobody has been cut this year.")
+    return ui.spacer()
+  }
+
+  if ui.is_pressed(:enter) {
+    playback.is_graphing_blackout = not playback.is_graphing_blackout
+  }
+
+  playback.blackout = ui.table_list(
+    "blackouts",
+    columns,
+    blackouts.size,
+    playback.blackout,
+    height: if playback.is_graphing_blackout { :fixed(2) } else { :fill },
+    (row, column) => ui.label(cell_text(blackouts[row], column), align: columns[column].align),
+  )
+
+  selected = blackouts[playback.blackout]
+  if playback.is_graphing_blackout { graphs.show(playback.year, selected.start, :quarter_hour) }
+  ui.separator()
+  ui.column(height: :fixed(3), () => ui.text(story(selected, playback.year.logbook.records)))
+}
+
+fn cell_text(blackout: Blackout, column: Size) -> Text {
+  match column {
+    0 => "{date_text(blackout.start)} {time_text(blackout.start)}"
+    1 => duration_text(blackout.steps())
+    2 => "{blackout.cause.letter} {blackout.cause.title}"
+    else => {
+      cut = blackout.cut.get(Customer.all[column - 3])
+      if cut == 0 { "-" } else { energy_text(cut) }
+    }
+  }
+}
+
+// Tells how things stood in a blackout's first step.
+fn story(blackout: Blackout, records: [Record]) -> Text {
+  record = records[blackout.start]
+  flows = record.flows
+  needed = kilowatts(flows.served.total() + flows.cut.total())
+  given = kilowatts(flows.supply.wind + flows.supply.sun)
+
+  var story = "The island needed {needed} kW. Wind and sun gave {given} kW"
+  if records.get(blackout.start - warm_up_steps) is some(earlier) {
+    story.add(
+      ", and an hour before, the operator had expected {kilowatts(earlier.expected_later)} kW"
+    )
+  }
+
+  "{story}. {cause_text(blackout.cause)} {battery_text(record)}"
+}
+
+table cause_text(cause: Cause) -> Str {
+  :wrong_forecast => "The diesel wasn't warm yet."
+  :storm          => "A storm came before the diesel was warm."
+  :overload       => "The diesel was running flat out."
+  :kept_back      => "There was enough for everyone, with the last reserve."
+}
+
+fn battery_text(record: Record) -> Text {
+  battery = record.battery
+  if battery.capacity == 0 { return "There was no battery." }
+  if record.flows.discharged == battery.rate {
+    return "The battery was at its limit of {kilowatts(battery.rate)} kW."
+  }
+
+  if battery.charge == 0 {
+    return "The battery ran empty, with the diesel reserve set to {record.policy.diesel_reserve}%."
+  }
+
+  "The battery kept {charge_text(battery)} for the first priority."
+}
