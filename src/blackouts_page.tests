@@ -25,5 +25,5 @@ test "a story sets what came beside what was expected" {
 test "a story says why the battery didn't help" {
   expect first_story(Equipment { turbines: 3, batteries: 1 }).ends_with("at its limit of 100 kW.")
   expect first_story(Equipment { turbines: 6, batteries: 2 }, Policy { last_reserve: 100 })
-    .ends_with("kept 98% for the first priority.")
+    .ends_with("kept 96% for the first priority.")
 }

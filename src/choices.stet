@@ -7,7 +7,7 @@ import ./operator { Policy }
 import ./year { Plan }
 
 pub data Choices {
-  plan: Plan = Plan { equipment: Equipment { turbines: 3, solar_fields: 4, batteries: 1 } },
+  plan: Plan = Plan { equipment: Equipment { turbines: 3, solar_fields: 4, batteries: 2 } },
   policy: Policy = Policy {},
 }
 

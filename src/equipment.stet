@@ -12,7 +12,7 @@ pub type Count = Int where 0 <= it <= max_count
 pub const turbine_kw = 100
 pub const solar_kw = 50
 pub const battery_kw = 100
-pub const battery_kwh = 200
+pub const battery_kwh = 100
 
 // A turbine starts to turn, reaches full power, and shuts down to save itself at these winds.
 const start_wind = 30

@@ -32,7 +32,7 @@ pub fn turning(issued_at: Step, first: Sky, lead: Size, then: Sky) -> Forecast {
 
 // Returns an island with four turbines and 800 kWh of batteries, and with no job done early so far.
 pub fn present_at(now: Step, sky: Sky, charge_kwh: Size, diesel: Diesel) -> Present {
-  equipment = Equipment { turbines: 4, batteries: 4 }
+  equipment = Equipment { turbines: 4, batteries: 8 }
   var jobs = Jobs.new()
   for _ in 0..now { jobs.advance(Loads {}) }
   battery = charged(equipment.empty_battery(), charge_kwh * 1000)

@@ -29,8 +29,8 @@ test "the arrows choose a dial and turn it" {
   var player = Player {}
   screen = player.press("{right}{down}{left}{down}{right}{right}")
   equipment = player.app.choices.plan.equipment
-  expect (equipment.turbines, equipment.solar_fields, equipment.batteries) == (4, 3, 3)
-  expect screen.contains("Batteries        ‹    3 ›") and screen.contains("Each holds 200 kWh")
+  expect (equipment.turbines, equipment.solar_fields, equipment.batteries) == (4, 3, 4)
+  expect screen.contains("Batteries        ‹    4 ›") and screen.contains("Each holds 100 kWh")
 }
 
 test "the selection goes round from the top to the bottom" {

@@ -2,7 +2,7 @@ import ./blackouts { Cause }
 import ./calendar { steps_per_day }
 import ./forecast { forecast_steps }
 
-const modest = Plan { equipment: Equipment { turbines: 3, solar_fields: 4, batteries: 1 } }
+const modest = Plan { equipment: Equipment { turbines: 3, solar_fields: 4, batteries: 2 } }
 const two_months = 60 * steps_per_day
 
 fn logbook_after(steps: Size, plan: Plan, policy: Policy) -> Logbook {
