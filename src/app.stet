@@ -1,6 +1,7 @@
 // The state of the interface, and what students can do to it. There's nothing about the screen
 // here.
 import ./choices { Choices, Dial, policy_dials }
+import ./outcome { Outcome, outcome_of }
 import ./playback { Playback }
 
 pub data App {
@@ -8,6 +9,7 @@ pub data App {
   dial: Dial = :turbines,
   // This is none while the island is being built.
   playback: Playback? = none,
+  earlier_years: List<Outcome> = [],
   // Whether students are being asked if they want to abandon the year.
   is_confirming: Bool = false,
 }
@@ -36,7 +38,17 @@ pub fn App.ask_for_new_year(edit self) {
   }
 }
 
+// Returns every year that has been run to its end, including the one on the screen.
+pub fn App.outcomes(self) -> List<Outcome> {
+  if @playback is some(playback) and outcome_of(playback.year) is some(latest) {
+    return @earlier_years + [latest]
+  }
+
+  @earlier_years
+}
+
 pub fn App.back_to_building(edit self) {
+  @earlier_years = @outcomes()
   @playback = none
   @is_confirming = false
   @dial = :turbines

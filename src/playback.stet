@@ -5,17 +5,18 @@ import ./operator { Policy }
 import ./year { Plan, Year }
 
 // A year moves on by `steps` at each `beat`.
-pub table Speed | title: Str  | beat: Duration | steps: Size {
-  crawl         | "1 hour/s"  | 250ms          | 1
-  slow          | "6 hours/s" | 125ms          | 3
-  fast          | "1 day/s"   | 125ms          | 12
-  fastest       | "1 week/s"  | 125ms          | 84
+pub table Speed | title: Str | beat: Duration | steps: Size {
+  crawl         | "1 h/s"    | 250ms          | 1
+  slow          | "6 h/s"    | 125ms          | 3
+  fast          | "1 d/s"    | 125ms          | 12
+  fastest       | "7 d/s"    | 125ms          | 84
 }
 
 pub table Page | key: Char | title: Str {
   live         | '1'       | "Live"
   report       | '2'       | "Report"
   blackouts    | '3'       | "Blackouts"
+  years        | '4'       | "Years"
 }
 
 pub data Playback {

@@ -9,6 +9,7 @@ import ./live_page
 import ./look
 import ./playback { Page, Playback }
 import ./report_page
+import ./years_page
 
 pub fn show(edit app: App) {
   title_bar(app)
@@ -20,7 +21,6 @@ fn title_bar(app: App) {
   ui.row(padding: (1, 0), style: Style { reverse: true }, () => {
     ui.label("Wind and Sun Island", style: look.strong)
     playback = app.playback else return
-    ui.label(" ")
     for page in Page.all {
       ui.label(" {page.key} {page.title} ", style: Style { reverse: page == playback.page })
     }
@@ -35,7 +35,7 @@ fn clock_text(playback: Playback) -> Text {
 
   shown = playback.year.now() - 1
   pace = if playback.is_paused { "paused" } else { playback.speed.title }
-  "{date_text(shown)} {time_text(shown)} {pace.pad_start(9)}"
+  "{date_text(shown)} {time_text(shown)} {pace.pad_start(6)}"
 }
 
 fn year_pages(edit app: App) {
@@ -56,6 +56,7 @@ fn current_page(edit app: App) {
     :live => live_page.show(edit app)
     :report => report_page.show(playback.year.logbook)
     :blackouts => blackouts_page.show(edit playback)
+    :years => years_page.show(app.outcomes(), can_scroll: true)
   }
 }
 
@@ -63,6 +64,7 @@ fn key_help(playback: Playback) {
   var keys: List<(Str, Str)> = match playback.page {
     :live => [("↑↓←→", "orders"), ("z", "zoom")]
     :report => []
+    :years => [("↑↓", "scroll")]
     :blackouts => [
       ("↑↓", "choose"),
       ("Enter", if playback.is_graphing_blackout { "list" } else { "graphs" }),

@@ -52,13 +52,13 @@ fn Player.now(self) -> Int {
 
 test "the year runs at the speed that's shown, and not while it's paused" {
   var player = Player {}
-  expect player.press("\r").contains("1 Jan 00:00 6 hours/s")
+  expect player.press("\r").contains("1 Jan 00:00  6 h/s")
   player.wait(1s)
-  expect player.press("+").contains("1 Jan 06:00   1 day/s")
+  expect player.press("+").contains("1 Jan 06:00  1 d/s")
   player.wait(1s)
-  expect player.press(" ").contains("2 Jan 06:00    paused")
+  expect player.press(" ").contains("2 Jan 06:00 paused")
   player.wait(1s)
-  expect player.press(".").contains("2 Jan 06:15    paused")
+  expect player.press(".").contains("2 Jan 06:15 paused")
 }
 
 test "orders can change during the year, and equipment can't" {
@@ -115,4 +115,19 @@ test "each blackout is listed with its cause, and can be seen on the graphs" {
 
   expect player.press("\r").contains("Battery, %")
   expect player.press("{up}{up}") != player.press(down)
+}
+
+test "finished years are compared, and an abandoned one isn't" {
+  set_time_limit(120s)
+  var player = Player {}
+  expect player.press("\rny").contains("Finished years will be compared here.")
+
+  // The reserve is 20% for the first step only.
+  first = row_of(player.press("\r{right}{right}e4"), "  1")
+  expect first.words().list()[..5] == ["1", "3/4/2", "1", "fair", "30%"]
+
+  outcome = player.app.outcomes()[0]
+  expect (outcome.cost() - 136_000 - outcome.totals.fuel_milliliters * 3 / 2000).abs() <= 1
+  expect first.trim().ends_with(outcome.cost().with_commas())
+  expect row_of(player.press("n"), "  1").trim() == first.trim() and player.app.outcomes().size == 1
 }
