@@ -1,17 +1,35 @@
 // The screen on which students equip the island before a year starts.
 import extra/term_ui as ui
 import ./app { App }
+import ./costs { cost_text, equipment_cost }
+import ./diesel
 import ./dials
+import ./equipment { Equipment, battery_kwh, solar_kw, turbine_kw }
 import ./look
+import ./picture
 import ./years_page
 
 pub fn show(edit app: App) {
   ui.row(height: :fixed(16), gap: 2, padding: (0, 1), () => {
     ui.column(width: :fixed(dials.width), () => dials.show(edit app))
+    ui.column(width: :fill, () => {
+      equipment = app.choices.plan.equipment
+      ui.canvas(height: :fixed(picture.height), (edit frame) => picture.draw(edit frame, equipment))
+      summary(equipment)
+    })
   })
 
   years_page.show(app.earlier_years, can_scroll: false)
   ui.label(app.dial.hint())
   look.key_line([("↑↓", "choose"), ("←→", "change"), ("Enter", "start the year"), ("q", "quit")])
   if ui.is_pressed(:enter) { app.start_year() }
+}
+
+fn summary(equipment: Equipment) {
+  wind = equipment.turbines * turbine_kw
+  sun = equipment.solar_fields * solar_kw
+  ui.label("Wind {wind} kW, sun {sun} kW, battery {equipment.batteries * battery_kwh} kWh")
+  ui.label(
+    "{cost_text(equipment_cost(equipment))} a year, plus fuel for the {diesel.max_kw} kW diesel"
+  )
 }

@@ -31,6 +31,7 @@ test "the arrows choose a dial and turn it" {
   equipment = player.app.choices.plan.equipment
   expect (equipment.turbines, equipment.solar_fields, equipment.batteries) == (4, 3, 4)
   expect screen.contains("Batteries        ‹    4 ›") and screen.contains("Each holds 100 kWh")
+  expect screen.contains("Wind 400 kW, sun 150 kW, battery 400 kWh") and screen.contains("$172,000")
 }
 
 test "the selection goes round from the top to the bottom" {
