@@ -12,6 +12,7 @@ pub data App {
   earlier_years: List<Outcome> = [],
   // Whether students are being asked if they want to abandon the year.
   is_confirming: Bool = false,
+  is_showing_help: Bool = false,
 }
 
 pub fn App.dials(self) -> List<Dial> {

@@ -21,7 +21,13 @@ pub fn show(edit app: App) {
 
   years_page.show(app.earlier_years, can_scroll: false)
   ui.label(app.dial.hint())
-  look.key_line([("↑↓", "choose"), ("←→", "change"), ("Enter", "start the year"), ("q", "quit")])
+  look.key_line([
+    ("↑↓", "choose"),
+    ("←→", "change"),
+    ("Enter", "start the year"),
+    ("?", "help"),
+    ("q", "quit"),
+  ])
   if ui.is_pressed(:enter) { app.start_year() }
 }
 

@@ -5,6 +5,7 @@ import ./app { App }
 import ./blackouts_page
 import ./build_page
 import ./calendar { date_text, time_text }
+import ./help
 import ./live_page
 import ./look
 import ./playback { Page, Playback }
@@ -13,7 +14,16 @@ import ./years_page
 
 pub fn show(edit app: App) {
   title_bar(app)
-  if app.playback is none { build_page.show(edit app) } else { year_pages(edit app) }
+  if app.is_showing_help {
+    help.show()
+    if ui.is_pressed(:escape) { app.is_showing_help = false }
+  } else if app.playback is none {
+    build_page.show(edit app)
+  } else {
+    year_pages(edit app)
+  }
+
+  if ui.is_pressed(:char('?')) { app.is_showing_help = not app.is_showing_help }
   if ui.is_pressed(:char('q')) { ui.quit() }
 }
 
@@ -75,7 +85,7 @@ fn key_help(playback: Playback) {
     keys.extend([("Space", "pause"), ("+-", "speed"), ("e", "end")])
   }
 
-  look.key_line(keys + [("n", "new"), ("q", "quit")])
+  look.key_line(keys + [("n", "new"), ("?", "help"), ("q", "quit")])
 }
 
 fn time_keys(edit app: App) {

@@ -132,3 +132,11 @@ test "finished years are compared, and an abandoned one isn't" {
   expect first.trim().ends_with(outcome.cost().with_commas())
   expect row_of(player.press("n"), "  1").trim() == first.trim() and player.app.outcomes().size == 1
 }
+
+test "the year waits while the help is open" {
+  var player = Player {}
+  screen = player.press("\r?")
+  expect screen.contains("takes an hour to warm up") and screen.contains("build for a new year")
+  player.wait(1s)
+  expect player.press("\x1b").contains("Orders for the operator") and player.now() == 1
+}

@@ -1,0 +1,43 @@
+// The page of help that ? opens.
+import extra/term_ui as ui
+import ./choices { Dial }
+import ./diesel { max_kw }
+import ./look
+
+const keys = [
+  ("↑ ↓ ← →", "choose a dial, and turn it"),
+  ("Space  + -", "pause, and change the speed"),
+  (".  b  e", "go on one step, to the next blackout, or to the end of the year"),
+  ("1 2 3 4", "live graphs, report, blackouts, and finished years"),
+  ("z", "zoom the live graphs"),
+  ("n  q", "build for a new year, and quit"),
+]
+
+pub fn show() {
+  ui.scroll("help", () => {
+    look.heading("The task")
+    ui.text(
+      "Keep the lights on with little fuel and waste. The operator knows only the present and a "
+        + "forecast, and the {max_kw} kW diesel takes an hour to warm up. When the forecast is "
+        + "wrong, only the battery that you held back can cover that hour. Hot water, cheese and "
+        + "ice are flexible jobs, which wait for spare power until their deadlines."
+    )
+
+    look.heading("Reserves")
+    for dial in [Dial.diesel_reserve, :job_reserve, :last_reserve] {
+      entry(dial.title, dial.hint())
+    }
+
+    look.heading("Keys")
+    for (key, action) in keys { entry(key, action) }
+  })
+
+  look.key_line([("Esc", "back"), ("q", "quit")])
+}
+
+fn entry(name: Str, text: Str) {
+  ui.row(() => {
+    ui.label(" {name}", style: look.strong, width: :fixed(16))
+    ui.text(text, width: :fill)
+  })
+}
