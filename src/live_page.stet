@@ -13,6 +13,7 @@ import ./jobs { job_of }
 import ./logbook { Logbook }
 import ./look
 import ./operator { Reason }
+import ./units { Wh }
 import ./year { Year }
 
 pub fn show(edit app: App) {
@@ -73,11 +74,11 @@ fn year_so_far(logbook: Logbook) {
 
 table reason_text(reason: Reason) -> Str {
   :enough     => "No diesel is needed yet."
-  :short_now  => "Power is short now. Starting the diesel!"
+  :short_now  => "Short of power! Starting the diesel."
   :short_soon => "A gap is coming. Starting the diesel."
   :warming    => "Waiting for the diesel to warm up."
   :covering   => "Running the diesel."
-  :stopping   => "The outlook is good. Stopping the diesel."
+  :stopping   => "All clear. Stopping the diesel."
 }
 
 fn operator_text(year: Year) -> Text {
@@ -92,6 +93,18 @@ fn operator_text(year: Year) -> Text {
 }
 
 fn balance_text(flows: Flows) -> Text {
-  "Wh: {flows.supply.total()} made + {flows.discharged} battery = {flows.used()} used"
-    + " + {flows.stored} stored + {flows.lost} lost + {flows.spilled} spilled"
+  sources = sum_text([(flows.supply.total(), "made"), (flows.discharged, "discharged")])
+  sinks = sum_text([
+    (flows.used(), "used"),
+    (flows.stored, "stored"),
+    (flows.lost, "lost"),
+    (flows.spilled, "spilled"),
+  ])
+  "Wh: {sources} = {sinks}"
+}
+
+// Terms of 0 are left out, so that the balance fits on one row.
+fn sum_text(terms: [(Wh, Str)]) -> Text {
+  shown = terms.filter(term => term.0 > 0).map(((energy, name)) => "{energy} {name}")
+  if shown.is_empty() { "0" } else { shown.join(" + ") }
 }

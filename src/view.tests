@@ -1,6 +1,9 @@
 // A Session runs the view with no terminal.
 import extra/tui { Frame }
 import ./amounts { energy_text, fuel_text }
+import ./choices { Choices, Dial }
+import ./equipment { Equipment }
+import ./year { Plan }
 
 const up = "\x1b[A"
 const down = "\x1b[B"
@@ -139,4 +142,33 @@ test "the year waits while the help is open" {
   expect screen.contains("takes an hour to warm up") and screen.contains("build for a new year")
   player.wait(1s)
   expect player.press("\x1b").contains("Orders for the operator") and player.now() == 1
+}
+
+test "no text is cut off at 80 by 24, on the smallest island, the first or the largest" {
+  set_time_limit(120s)
+  equipment = each(Equipment {}, Choices {}.plan.equipment, Equipment {
+    turbines: 99,
+    solar_fields: 99,
+    batteries: 99,
+  })
+
+  var player = Player { app: App { choices: Choices { plan: Plan { equipment } } } }
+  for _ in Dial.all { expect not player.press(down).contains("…") }
+  expect not player.press("\r").contains("…")
+  for _ in 0..200 { expect not player.press(".").contains("…") }
+  for keys in ["e", "1", "z", "z", "3", "\r", "4", "n"] {
+    expect not player.press(keys).contains("…")
+  }
+}
+
+test "any keys can be pressed, on a screen of any size" (choices: List<u8>, columns: u8, rows: u8) {
+  set_time_limit(120s)
+  var player = Player { session: ui.Session.new((Int(columns), Int(rows))) }
+  _ = player.press("\rb")
+  for choice in choices.first_items(30) {
+    events = player.session.active_events()
+    player.session.send_event(events[choice % events.size])
+    player.wait(125ms)
+    expect player.app.dials().has(player.app.dial)
+  }
 }
