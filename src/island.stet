@@ -1,7 +1,7 @@
 // The island's machines, and one step of running them. It's given the weather a step at a time, so
 // nothing here can know what's coming.
 import ./battery { Battery }
-import ./calendar { Step }
+import ./calendar { Step, steps_per_day }
 import ./customers { Customer }
 import ./demand
 import ./diesel { Activity, Diesel, max_output, warm_up_steps }
@@ -47,6 +47,8 @@ pub fn Island.now(self) -> Step { @jobs.now }
 pub fn Island.step(edit self, sky: Sky, forecast: Forecast, policy: Policy) -> Record uses nothing {
   claim @now() == (old self).now() + 1 and result.battery == @battery
   claim @battery.charge == old @battery.charge + result.flows.stored - result.flows.discharged
+  claim result.flows.supply.wind == @equipment.wind_energy(sky) and @equipment == old @equipment
+  claim result.flows.supply.sun == @equipment.sun_energy(sky, old @jobs.now)
   claim cuts_lowest_first(result.flows, policy.priorities)
   claim cuts_only_as_needed(
     result.flows,
@@ -62,8 +64,16 @@ pub fn Island.step(edit self, sky: Sky, forecast: Forecast, policy: Policy) -> R
         + (old @jobs).due_at(old @jobs.now).get(customer)
   }
 
+  // Work only leaves the list by being due, or by getting its energy early.
+  claim every customer: Customer {
+    (old @jobs).remaining.get(customer)
+        - (old @jobs).due_at(old @jobs.now).get(customer)
+        - result.flows.early_work.get(customer)
+      == if @jobs.now % steps_per_day == 0 { 0 } else { @jobs.remaining.get(customer) }
+  }
+
   // The diesel gives nothing until it's warm, and it only gets warmer by burning fuel.
-  claim if result.flows.supply.diesel > 0 { (old @diesel).is_ready() }
+  claim if result.flows.supply.diesel > 0 { old @diesel.warmed == 4 }
   claim @diesel.warmed <= if result.fuel_milliliters > 0 { old @diesel.warmed + 1 } else { 0 }
 
   // Nobody is left in the dark beside a diesel that's off or taking it easy.

@@ -48,6 +48,13 @@ pub fn Logbook.new(equipment: Equipment) -> Logbook { Logbook { equipment } }
 pub fn Logbook.add(edit self, record: Record) {
   claim @records == old @records + [record]
 
+  // A step with a cut ends up in a blackout that has its cause.
+  claim if exact_total(record.flows.cut) > 0 {
+    @blackouts.last() is some(latest)
+      and latest.end == @records.size
+      and cause_of(record, @equipment) == latest.cause
+  }
+
   if cause_of(record, @equipment) is some(cause) {
     add_dark_step(edit @blackouts, @records.size, cause, record)
   }

@@ -63,6 +63,7 @@ test "the year runs at the speed that's shown, and not while it's paused" {
   expect player.press(" ").contains("2 Jan 06:00 paused")
   player.wait(1s)
   expect player.press(".").contains("2 Jan 06:15 paused")
+  expect player.press(" ---").contains(" 1 h/s") and player.press("++++").contains(" 7 d/s")
 }
 
 test "orders can change during the year, and equipment can't" {

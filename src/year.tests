@@ -25,6 +25,24 @@ test "a whole year ends on time, and its books balance" {
   for cause in [Cause.wrong_forecast, :storm, :overload] {
     expect year.logbook.blackouts.any(blackout => blackout.cause == cause)
   }
+
+  var listed = List<Step>()
+  for blackout in year.logbook.blackouts {
+    for step in blackout.start..blackout.end { listed.push(step) }
+  }
+
+  dark = List
+    .filled_by(steps_per_year, step => step)
+    .filter(step => year.logbook.records[step].flows.cut.total() > 0)
+  expect listed == dark
+}
+
+test "each step gets its own weather, and the latest forecast that has been issued" {
+  weather = Weather.invent(modest.weather)
+  for step, record in logbook_after(200, modest, Policy {}).records {
+    expect record.sky == weather.at(step)
+    expect record.forecast == weather.forecast(step / 24 * 24, :fair).at(step)
+  }
 }
 
 test "the result doesn't depend on how fast the year is run" {
