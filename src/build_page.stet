@@ -10,16 +10,16 @@ import ./picture
 import ./years_page
 
 pub fn show(edit app: App) {
-  ui.row(height: :fixed(16), gap: 2, padding: (0, 1), () => {
-    ui.column(width: :fixed(dials.width), () => dials.show(edit app))
-    ui.column(width: :fill, () => {
-      equipment = app.choices.plan.equipment
-      ui.canvas(height: :fixed(picture.height), (edit frame) => picture.draw(edit frame, equipment))
-      summary(equipment)
+  // Unlike a column, this takes only the rows that the hint and the keys leave.
+  ui.with_size((_, _) => {
+    ui.row(height: :fixed(16), gap: 2, padding: (0, 1), () => {
+      ui.column(width: :fixed(dials.width), () => dials.show(edit app))
+      ui.column(width: :fill, () => island_so_far(app.choices.plan.equipment))
     })
+
+    years_page.show(app.earlier_years, can_scroll: false)
   })
 
-  years_page.show(app.earlier_years, can_scroll: false)
   ui.label(app.dial.hint())
   look.key_line([
     ("↑↓", "choose"),
@@ -31,7 +31,8 @@ pub fn show(edit app: App) {
   if ui.is_pressed(:enter) { app.start_year() }
 }
 
-fn summary(equipment: Equipment) {
+fn island_so_far(equipment: Equipment) {
+  ui.canvas(height: :fixed(picture.height), (edit frame) => picture.draw(edit frame, equipment))
   wind = equipment.turbines * turbine_kw
   sun = equipment.solar_fields * solar_kw
   ui.label("Wind {wind} kW, sun {sun} kW, battery {equipment.batteries * battery_kwh} kWh")

@@ -27,6 +27,8 @@ pub data Record {
   // What the latest forecast said that the weather would be.
   forecast: Sky,
   policy: Policy,
+  // The jobs at the start of the step.
+  jobs: Jobs,
   flows: Flows,
   diesel: Activity,
   fuel_milliliters: Size,
@@ -106,6 +108,7 @@ pub fn Island.step(edit self, sky: Sky, forecast: Forecast, policy: Policy) -> R
     sky,
     forecast: forecast.at(now),
     policy,
+    jobs: present.jobs,
     flows,
     diesel: burn.activity,
     fuel_milliliters: burn.milliliters,

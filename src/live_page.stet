@@ -14,7 +14,6 @@ import ./logbook { Logbook }
 import ./look
 import ./operator { Reason }
 import ./units { Wh }
-import ./year { Year }
 
 pub fn show(edit app: App) {
   ui.row(height: :fill, gap: 1, () => {
@@ -32,7 +31,7 @@ pub fn show(edit app: App) {
   })
 
   if app.playback is some(playback) {
-    ui.label(operator_text(playback.year))
+    ui.label(operator_text(playback.year.latest()))
     ui.label(balance_text(playback.year.latest().flows), style: look.muted)
   }
 }
@@ -46,7 +45,7 @@ fn present(record: Record) {
     cut = flows.cut.get(customer)
     if cut > 0 {
       look.figure(customer.title, "CUT BY {max(kilowatts(cut), 1)} kW", look.alarm)
-    } else if flows.early_work.get(customer) > 0 {
+    } else if is_working(record, customer) {
       look.figure("{customer.title} + {job_of(customer).title}", "{power} kW")
     } else {
       look.figure(customer.title, "{power} kW")
@@ -81,13 +80,16 @@ table reason_text(reason: Reason) -> Str {
   :stopping   => "All clear. Stopping the diesel."
 }
 
-fn operator_text(year: Year) -> Text {
+fn is_working(record: Record, customer: Customer) -> Bool {
+  record.jobs.due_at(record.jobs.now).plus(record.flows.early_work).get(customer) > 0
+}
+
+fn operator_text(record: Record) -> Text {
   waiting = Customer.all.filter(customer => {
-    year.island.jobs.could_do_early(customer) > 0
-      and year.latest().flows.early_work.get(customer) == 0
+    record.jobs.could_do_early(customer) > 0 and not is_working(record, customer)
   })
 
-  said = "Operator: {reason_text(year.latest().reason)}"
+  said = "Operator: {reason_text(record.reason)}"
   if waiting.is_empty() { return said }
   "{said} Delaying {waiting.map(customer => job_of(customer).title).join(", ")}."
 }

@@ -173,3 +173,8 @@ test "any keys can be pressed, on a screen of any size" (choices: List<u8>, colu
     expect player.app.dials().has(player.app.dial)
   }
 }
+
+test "the build screen keeps its keys in view on a short terminal" {
+  var player = Player { session: ui.Session.new((80, 17)) }
+  expect player.press("").contains("start the year")
+}
