@@ -16,3 +16,33 @@
 5. The diesel gives nothing until it has warmed up.
 6. A delayed job is never forgotten. By its deadline it's done, or what's missing is reported as cut.
 7. Every blackout is in the report, with its cause.
+
+## Other rules
+- A step is 15 minutes, and a year has 365 days. It starts with the diesel warm and the batteries empty.
+- The island has 99 sites for each kind of equipment. It's offered with 3 turbines, 4 solar fields and
+  2 batteries, which students can take away.
+- A turbine gives nothing up to 3 m/s, 100 kW from 12 m/s, and nothing from 25 m/s. A solar field
+  gives up to 50 kW. A battery holds 100 kWh, moves 100 kW, and loses a tenth of what goes in.
+- The diesel gives 60 to 240 kW, which is less than a cold evening needs. It burns 12 L an hour
+  while it's on, and 0.25 L for each kWh. Any stop makes it cold again.
+- Homes need more in the cold, the freezer plant in the warmth, and the dairy at its two milkings.
+- Each day has three flexible jobs: hot water (300 kWh by 16:00), cheese (120 kWh, 08:00 to 16:00)
+  and ice (200 kWh by midnight). Work that can't wait any longer has its customer's priority. What's
+  cut of it isn't made up later.
+- A forecast is issued every 6 hours. The operator looks 12 hours ahead, and expects the forecast's
+  present error to fade over 4 hours.
+- The diesel is started at the last moment that's expected to keep the diesel reserve, or the last
+  reserve if that's higher. It's stopped only if it's expected to rest for 2 hours.
+- A job runs early on spare wind and sun, once the battery is on its way to the job reserve. If its
+  deadline is within 12 hours and too little surplus is expected, it also takes what a running diesel
+  can spare, or else battery above the reserves.
+- Reserves move in steps of 5%, and one that's raised is filled only by later charging.
+- A blackout is an unbroken run of steps with a cut and the same cause, so a new cause starts a new
+  one. The cause is the first of these that fits: the last reserve could have covered the whole cut;
+  the diesel was flat out; a storm had stopped the turbines; the forecast was wrong.
+- "Wasted" is what was spilled. What batteries lose is shown apart, as "lost".
+- The same weather number gives the same weather and forecasts, whatever is built.
+- There's no budget. A year costs $30,000 for a turbine, $8,000 for a solar field, $7,000 for a
+  battery and $1.50 for a liter of fuel. Blackouts have no price.
+- Finished years are compared until the program ends. "Built" is turbines/solar fields/batteries, and
+  "Reserve" is the mean diesel reserve. An abandoned year isn't listed.
