@@ -10,7 +10,11 @@ pub type Battery { pub readonly capacity: Wh, pub readonly rate: Wh, pub readonl
 pub fn Battery.new(capacity: Wh, rate: Wh) -> Battery { Battery { capacity, rate } }
 
 // Returns the charge of a battery that's this full.
-pub fn Battery.level(self, percent: Percent) -> Wh { @capacity * percent / 100 }
+pub fn Battery.level(self, percent: Percent) -> Wh {
+  claim 100 * result <= @capacity * percent < 100 * (result + 1)
+
+  @capacity * percent / 100
+}
 
 // Returns the most that it can give in one step without going below `floor`.
 pub fn Battery.can_give(self, floor: Wh) -> Wh { min(@rate, max(@charge - floor, 0)) }

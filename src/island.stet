@@ -59,6 +59,11 @@ pub fn Island.step(edit self, sky: Sky, forecast: Forecast, policy: Policy) -> R
     @battery.level(policy.last_reserve),
   )
 
+  // The last reserve goes to nobody but the first priority.
+  claim if result.flows.discharged > 0 and @battery.charge < @battery.level(policy.last_reserve) {
+    result.flows.used() == result.flows.served.get(policy.priorities.first)
+  }
+
   // All that a customer needs, with the work that's due, is either served or reported as cut.
   claim every customer: Customer {
     result.flows.served.get(customer) + result.flows.cut.get(customer)
