@@ -18,6 +18,13 @@ pub fn Loads.get(self, customer: Customer) -> Wh {
   }
 }
 
+// Many claims rest on `get`, so it mustn't mix the customers up.
+pub proof fn each_customer_has_its_own(loads: Loads) {
+  claim loads.get(:homes) == loads.homes
+  claim loads.get(:dairy) == loads.dairy
+  claim loads.get(:freezer) == loads.freezer
+}
+
 pub fn Loads.set(edit self, customer: Customer, amount: Wh) {
   match customer {
     :homes => @homes = amount

@@ -37,7 +37,11 @@ pub spec fn exact_total(loads: Loads) -> Int { loads.homes + loads.dairy + loads
 
 pub fn Flows.zero() -> Flows { Flows {} }
 
-pub fn Flows.used(self) -> Wh { @served.total() + @early_work.total() }
+pub fn Flows.used(self) -> Wh {
+  claim result == exact_total(@served) + exact_total(@early_work)
+
+  @served.total() + @early_work.total()
+}
 
 pub fn Flows.plus(self, other: Flows) -> Flows {
   Flows {

@@ -1,6 +1,7 @@
 // The record of a year so far: every step, the totals and the blackouts.
 import ./blackouts { Blackout, Cause, cause_of }
 import ./calendar { Step }
+import ./customers { Customer }
 import ./equipment { Equipment }
 import ./grid { Flows, exact_total }
 import ./island { Record }
@@ -13,6 +14,31 @@ pub data Totals {
   dark_steps: Size = 0,
 }
 
+// Every total is the sum of the same figure in each step.
+pub spec fn adds_up(totals: Totals, records: [Record]) -> Bool {
+  flows = totals.flows
+  flows.supply.wind == records.sum(record => record.flows.supply.wind)
+    and flows.supply.sun == records.sum(record => record.flows.supply.sun)
+    and flows.supply.diesel == records.sum(record => record.flows.supply.diesel)
+    and flows.discharged == records.sum(record => record.flows.discharged)
+    and flows.stored == records.sum(record => record.flows.stored)
+    and flows.lost == records.sum(record => record.flows.lost)
+    and flows.spilled == records.sum(record => record.flows.spilled)
+    and totals.fuel_milliliters == records.sum(record => record.fuel_milliliters)
+    and totals.diesel_steps == records.count(record => record.diesel is not :off)
+    and totals.dark_steps == records.count(record => exact_total(record.flows.cut) > 0)
+    and adds_up_for(:homes, flows, records)
+    and adds_up_for(:dairy, flows, records)
+    and adds_up_for(:freezer, flows, records)
+}
+
+spec fn adds_up_for(customer: Customer, flows: Flows, records: [Record]) -> Bool {
+  flows.served.get(customer) == records.sum(record => record.flows.served.get(customer))
+    and flows.early_work.get(customer)
+      == records.sum(record => record.flows.early_work.get(customer))
+    and flows.cut.get(customer) == records.sum(record => record.flows.cut.get(customer))
+}
+
 fn Totals.add(edit self, record: Record) {
   @flows = @flows.plus(record.flows)
   @fuel_milliliters += record.fuel_milliliters
@@ -21,8 +47,15 @@ fn Totals.add(edit self, record: Record) {
 }
 
 pub fn totals_of(records: [Record]) -> Totals {
+  claim adds_up(result, records)
+
   var totals = Totals {}
-  for record in records { totals.add(record) }
+  for at, record in records {
+    invariant adds_up(totals, records[..at])
+
+    totals.add(record)
+  }
+
   totals
 }
 
@@ -34,8 +67,7 @@ pub type Logbook {
   pub readonly blackouts: List<Blackout> = [],
 }
   // The totals that a class is judged by are the sums of the steps.
-  claim @totals.fuel_milliliters == @records.sum(record => record.fuel_milliliters)
-  claim @totals.flows.spilled == @records.sum(record => record.flows.spilled)
+  claim adds_up(@totals, @records)
   claim exact_total(@totals.flows.cut) == @records.sum(record => exact_total(record.flows.cut))
 
   // Every watt-hour that was cut, and every step with a cut, is counted in a blackout once.
