@@ -21,23 +21,44 @@ pub type Island {
   pub readonly jobs: Jobs,
 }
 
-// What happened in one step.
-pub data Record {
-  sky: Sky,
+// What happened in one step. Only this module can make or change one, so all that's shown or added
+// up keeps these claims.
+pub type Record {
+  pub readonly sky: Sky,
   // What the latest forecast said that the weather would be.
-  forecast: Sky,
-  policy: Policy,
+  pub readonly forecast: Sky,
+  pub readonly policy: Policy,
   // The jobs at the start of the step.
-  jobs: Jobs,
-  flows: Flows,
-  diesel: Activity,
-  fuel_milliliters: Size,
-  reason: Reason,
+  pub readonly jobs: Jobs,
+  pub readonly flows: Flows,
+  pub readonly diesel: Activity,
+  pub readonly fuel_milliliters: Size,
+  pub readonly reason: Reason,
   // The battery at the end of the step.
-  battery: Battery,
+  pub readonly battery: Battery,
   // What the operator expected of wind and sun one warm-up later.
-  expected_later: Wh,
+  pub readonly expected_later: Wh,
 }
+  claim cuts_lowest_first(@flows, @policy.priorities)
+  claim cuts_only_as_needed(
+    @flows,
+    @battery,
+    @policy.priorities.first,
+    @battery.level(@policy.last_reserve),
+  )
+
+  // The last reserve goes to nobody but the first priority.
+  claim if @flows.discharged > 0 and @battery.charge < @battery.level(@policy.last_reserve) {
+    exact_total(@flows.served) + exact_total(@flows.early_work)
+      == @flows.served.get(@policy.priorities.first)
+  }
+
+  // Nobody is left in the dark beside a diesel that's off or taking it easy.
+  claim if exact_total(@flows.cut) > 0 { @diesel is :warming or @flows.supply.diesel == max_output }
+
+  // What the diesel is said to do is what it did.
+  claim (@diesel is :running) == (@flows.supply.diesel > 0)
+  claim @fuel_milliliters == if @diesel is :off { 0 } else { 3000 + @flows.supply.diesel / 4 }
 
 // The island has run on diesel until now, and its new batteries are empty.
 pub fn Island.new(equipment: Equipment) -> Island {
@@ -49,19 +70,17 @@ pub fn Island.now(self) -> Step { @jobs.now }
 pub fn Island.step(edit self, sky: Sky, forecast: Forecast, policy: Policy) -> Record uses nothing {
   claim @now() == (old self).now() + 1 and result.battery == @battery
   claim @battery.charge == old @battery.charge + result.flows.stored - result.flows.discharged
+  claim @battery.capacity == old @battery.capacity and @battery.rate == old @battery.rate
   claim result.flows.supply.wind == @equipment.wind_energy(sky) and @equipment == old @equipment
   claim result.flows.supply.sun == @equipment.sun_energy(sky, old @jobs.now)
-  claim cuts_lowest_first(result.flows, policy.priorities)
-  claim cuts_only_as_needed(
-    result.flows,
-    @battery,
-    policy.priorities.first,
-    @battery.level(policy.last_reserve),
-  )
 
-  // The last reserve goes to nobody but the first priority.
-  claim if result.flows.discharged > 0 and @battery.charge < @battery.level(policy.last_reserve) {
-    result.flows.used() == result.flows.served.get(policy.priorities.first)
+  // The record has the weather and the orders that the step was run with.
+  claim result.sky == sky and result.policy == policy and result.jobs == old @jobs
+  claim result.forecast == forecast.at(old @jobs.now)
+
+  // The operator is given the present as it is, and the forecast and orders as they came.
+  claim before operator.decide(present, told, orders) {
+    present.sky == sky and told == forecast and orders == policy
   }
 
   // All that a customer needs, with the work that's due, is either served or reported as cut.
@@ -79,14 +98,11 @@ pub fn Island.step(edit self, sky: Sky, forecast: Forecast, policy: Policy) -> R
       == if @jobs.now % steps_per_day == 0 { 0 } else { @jobs.remaining.get(customer) }
   }
 
-  // The diesel gives nothing until it's warm, and it only gets warmer by burning fuel.
-  claim if result.flows.supply.diesel > 0 { old @diesel.warmed == 4 }
-  claim @diesel.warmed <= if result.fuel_milliliters > 0 { old @diesel.warmed + 1 } else { 0 }
-
-  // Nobody is left in the dark beside a diesel that's off or taking it easy.
-  claim if exact_total(result.flows.cut) > 0 {
-    result.diesel is :warming or result.flows.supply.diesel == max_output
-  }
+  // The diesel gives nothing until it's warm. It gets warmer only by burning fuel, and always does.
+  claim (result.flows.supply.diesel > 0)
+    == (old @diesel.warmed == 4 and result.fuel_milliliters > 0)
+  claim @diesel.warmed
+    == if result.fuel_milliliters > 0 { min(old @diesel.warmed + 1, 4) } else { 0 }
 
   now = @now()
   present = Present { sky, equipment: @equipment, battery: @battery, diesel: @diesel, jobs: @jobs }
