@@ -2,6 +2,7 @@
 import ./calendar { Step }
 import ./customers { Loads }
 import ./equipment { Equipment, is_storm }
+import ./grid { exact_total }
 import ./island { Record }
 
 // The letter marks a blackout on the graphs.
@@ -12,9 +13,32 @@ pub table Cause  | letter: Str | title: Str {
   kept_back      | "L"         | "Last reserve was kept"
 }
 
+// Somebody was cut in this step, and `cause` is the first that fits.
+pub spec fn is_cause(cause: Cause, record: Record, equipment: Equipment) -> Bool {
+  (cut, battery) = (exact_total(record.flows.cut), record.battery)
+  could_cover = cut <= battery.charge and record.flows.discharged + cut <= battery.rate
+  was_flat_out = record.flows.supply.diesel == 60_000
+  was_storm = equipment.turbines > 0 and record.sky.wind >= 250
+  cut > 0 and match cause {
+    :kept_back => could_cover
+    :overload => not could_cover and was_flat_out
+    :storm => not could_cover and not was_flat_out and was_storm
+    :wrong_forecast => not could_cover and not was_flat_out and not was_storm
+  }
+}
+
 // Returns why somebody was cut in this step, or none if nobody was.
 pub fn cause_of(record: Record, equipment: Equipment) -> Cause? {
-  claim (result is none) == (record.flows.cut.total() == 0)
+  claim (result is none) == (exact_total(record.flows.cut) == 0)
+  claim if result is some(cause) { is_cause(cause, record, equipment) }
+
+  // Students aren't blamed for a reserve that they didn't set, or for a cut of the first priority.
+  claim if result == :kept_back {
+    record.policy.last_reserve > 0 and record.flows.cut.get(record.policy.priorities.first) == 0
+  }
+
+  // The weather is blamed only while the diesel is on its way.
+  claim if result == :storm or result == :wrong_forecast { record.diesel is :warming }
 
   cut = record.flows.cut.total()
   if cut == 0 { return none }

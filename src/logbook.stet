@@ -1,5 +1,5 @@
 // The record of a year so far: every step, the totals and the blackouts.
-import ./blackouts { Blackout, Cause, cause_of }
+import ./blackouts { Blackout, Cause, cause_of, is_cause }
 import ./calendar { Step }
 import ./customers { Customer }
 import ./equipment { Equipment }
@@ -59,6 +59,19 @@ pub fn totals_of(records: [Record]) -> Totals {
   totals
 }
 
+// A blackout has the cause of each of its steps, and just what each customer lost in them.
+spec fn is_true_to(blackout: Blackout, records: [Record], equipment: Equipment) -> Bool {
+  if not (blackout.start < blackout.end <= records.size) { return false }
+
+  during = records[blackout.start..blackout.end]
+  blackout.cut.homes == during.sum(record => record.flows.cut.homes)
+    and blackout.cut.dairy == during.sum(record => record.flows.cut.dairy)
+    and blackout.cut.freezer == during.sum(record => record.flows.cut.freezer)
+    and every step in blackout.start..blackout.end {
+      is_cause(blackout.cause, records[step], equipment)
+    }
+}
+
 pub type Logbook {
   pub readonly equipment: Equipment,
   // A step's record is at that index.
@@ -70,6 +83,21 @@ pub type Logbook {
   claim adds_up(@totals, @records)
   claim exact_total(@totals.flows.cut) == @records.sum(record => exact_total(record.flows.cut))
 
+  claim every blackout in @blackouts { is_true_to(blackout, @records, @equipment) }
+
+  // No step with a cut is left out of the blackouts.
+  claim every step, record in @records {
+    if exact_total(record.flows.cut) > 0 {
+      any blackout in @blackouts { blackout.start <= step < blackout.end }
+    }
+  }
+
+  // Blackouts are in order, and one follows straight on from another only if its cause is new.
+  claim every at in 1..@blackouts.size {
+    (earlier, later) = (@blackouts[at - 1], @blackouts[at])
+    earlier.end < later.start or (earlier.end == later.start and earlier.cause != later.cause)
+  }
+
   // Every watt-hour that was cut, and every step with a cut, is counted in a blackout once.
   claim @blackouts.sum(blackout => exact_total(blackout.cut)) == exact_total(@totals.flows.cut)
   claim @blackouts.sum(blackout => blackout.end - blackout.start)
@@ -78,13 +106,13 @@ pub type Logbook {
 pub fn Logbook.new(equipment: Equipment) -> Logbook { Logbook { equipment } }
 
 pub fn Logbook.add(edit self, record: Record) {
-  claim @records == old @records + [record]
+  claim @records == old @records + [record] and @equipment == old @equipment
 
   // A step with a cut ends up in a blackout that has its cause.
   claim if exact_total(record.flows.cut) > 0 {
     @blackouts.last() is some(latest)
       and latest.end == @records.size
-      and cause_of(record, @equipment) == latest.cause
+      and is_cause(latest.cause, record, @equipment)
   }
 
   if cause_of(record, @equipment) is some(cause) {
