@@ -7,7 +7,14 @@ import screen_io { ScreenIo }
 import terminal
 import extra/term_ui as ui
 import ./app { App }
+import ./island { Island }
+import ./operator
 import ./view
+import ./year { Year }
+
+// There's no other way to the operator than through these two, whose claims say what it's told.
+claim never uses Island.step except [Year.step]
+claim never uses operator.decide except [Island.step]
 
 // Runs a small island's electricity through a year of changing weather.
 data Options is cli.Cli {}

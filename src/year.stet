@@ -19,8 +19,50 @@ pub type Year {
   pub readonly forecast: Forecast,
   weather: Weather,
 }
+  // The island and its weather are the ones that were planned, and no step is left out of the
+  // logbook.
+  claim @island.equipment == @plan.equipment and @logbook.equipment == @plan.equipment
+  claim @weather == Weather.invent(@plan.weather)
+  claim @logbook.records.size == @island.jobs.now <= steps_per_year
+
+  // The forecast is the forecaster's own, and the latest that was out by the step that was run
+  // last.
+  claim @forecast == @weather.forecast(last_issue(max(@island.jobs.now - 1, 0)), @plan.quality)
+
+  // Each step's record is in its place, with that step's weather.
+  claim every step, record in @logbook.records {
+    record.jobs.now == step and record.sky == @weather.at(step)
+  }
+
+  // All that was stored and not discharged is still in the battery.
+  claim @island.battery.charge == @logbook.totals.flows.stored - @logbook.totals.flows.discharged
+
+  // The diesel gives nothing unless it burned fuel in the four steps before. It starts the year
+  // warm.
+  claim has_burned(@logbook.records, @logbook.records.size, @island.diesel.warmed)
+  claim every step, record in @logbook.records {
+    if record.flows.supply.diesel > 0 { has_burned(@logbook.records, step, 4) }
+  }
+
+// A forecast comes out every six hours.
+spec fn last_issue(step: Int) -> Int { step / 24 * 24 }
+
+spec fn has_burned(records: [Record], until: Int, steps: Int) -> Bool {
+  every step, record in records {
+    if until - steps <= step < until { record.fuel_milliliters > 0 }
+  }
+}
+
+// The steps in `records` are those in `earlier`, and then only steps that were run with `policy`.
+pub spec fn goes_on_with(policy: Policy, records: [Record], earlier: [Record]) -> Bool {
+  records.size >= earlier.size and every step, record in records {
+    if step < earlier.size { record == earlier[step] } else { record.policy == policy }
+  }
+}
 
 pub fn Year.new(plan: Plan) -> Year {
+  claim result.plan == plan and result.logbook.records.is_empty()
+
   weather = Weather.invent(plan.weather)
   Year {
     plan,
@@ -46,8 +88,32 @@ pub fn Year.is_over(self) -> Bool { @now() >= steps_per_year }
 
 // Runs this many steps, or to the end of the year if that comes first.
 pub fn Year.run(edit self, steps: Size, policy: Policy) {
+  claim goes_on_with(policy, @logbook.records, old @logbook.records)
+  claim @logbook.records.size == min(old @logbook.records.size + steps, steps_per_year)
+  claim @plan == old @plan
+
   for now in @now()..min(@now() + steps, steps_per_year) {
-    if now % issue_interval == 0 { @forecast = @weather.forecast(now, @plan.quality) }
-    @logbook.add(@island.step(@weather.at(now), @forecast, policy))
+    invariant @logbook.records.size == now and @plan == old @plan
+    invariant goes_on_with(policy, @logbook.records, old @logbook.records)
+
+    @step(policy)
   }
+}
+
+fn Year.step(edit self, policy: Policy) {
+  proved require @logbook.records.size < steps_per_year
+
+  // The operator can't peek. It gets this step's weather, and the forecaster's latest forecast.
+  claim before Island.step(_, sky, forecast, _) {
+    now = old @logbook.records.size
+    sky == (old @weather).at(now)
+      and forecast == (old @weather).forecast(last_issue(now), old @plan.quality)
+  }
+
+  claim goes_on_with(policy, @logbook.records, old @logbook.records)
+  claim @logbook.records.size == old @logbook.records.size + 1 and @plan == old @plan
+
+  now = @now()
+  if now % issue_interval == 0 { @forecast = @weather.forecast(now, @plan.quality) }
+  @logbook.add(@island.step(@weather.at(now), @forecast, policy))
 }

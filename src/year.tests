@@ -37,11 +37,16 @@ test "a whole year ends on time, and its books balance" {
   expect listed == dark
 }
 
-test "each step gets its own weather, and the latest forecast that has been issued" {
-  weather = Weather.invent(modest.weather)
-  for step, record in logbook_after(200, modest, Policy {}).records {
-    expect record.sky == weather.at(step)
-    expect record.forecast == weather.forecast(step / 24 * 24, :fair).at(step)
+test "all year, each step gets its own weather, and the latest forecast that has been issued" {
+  set_time_limit(120s)
+  plan = each(modest, Plan { equipment: Equipment { turbines: 1 }, weather: 7, quality: :poor })
+  weather = Weather.invent(plan.weather)
+  records = logbook_after(steps_per_year, plan, Policy {}).records
+  for issued_at in 0..steps_per_year by 24 {
+    forecast = weather.forecast(issued_at, plan.quality)
+    for step in issued_at..issued_at + 24 {
+      expect records[step].sky == weather.at(step) and records[step].forecast == forecast.at(step)
+    }
   }
 }
 
