@@ -3,6 +3,7 @@
 import ./choices { Choices, Dial, policy_dials }
 import ./outcome { Outcome, outcome_of }
 import ./playback { Playback }
+import ./year { Year }
 
 pub data App {
   choices: Choices = Choices {},
@@ -27,6 +28,10 @@ pub fn App.move_selection(edit self, rows: Int) {
 }
 
 pub fn App.start_year(edit self) {
+  claim @playback is some(playback) and playback.year.plan == old @choices.plan
+  claim before Year.run(_, _, policy) { policy == old @choices.policy }
+  claim @choices == old @choices
+
   @playback = Playback.new(@choices.plan, @choices.policy)
   @dial = :diesel_reserve
 }

@@ -16,6 +16,9 @@ import ./year { Year }
 claim never uses Island.step except [Year.step]
 claim never uses operator.decide except [Island.step]
 
+// Nor is there another way to run a year than these two, which claim to use the students' orders.
+claim never uses Year.run except [App.start_year, view.time_keys]
+
 // Runs a small island's electricity through a year of changing weather.
 data Options is cli.Cli {}
 

@@ -1,8 +1,9 @@
 // A year on the screen, and how fast it's going.
 import ./calendar { steps_per_year }
 import ./graphs { Zoom }
+import ./island { Record }
 import ./operator { Policy }
-import ./year { Plan, Year }
+import ./year { Plan, Year, goes_on_with }
 
 // A year moves on by `steps` at each `beat`.
 pub table Speed | title: Str | beat: Duration | steps: Size {
@@ -30,8 +31,13 @@ pub data Playback {
   is_graphing_blackout: Bool = false,
 }
 
+pub spec fn Playback.records(self) -> [Record] { @year.logbook.records }
+
 // The first step is run at once, so that there's always a present to show.
 pub fn Playback.new(plan: Plan, policy: Policy) -> Playback {
+  claim result.year.plan == plan
+  claim result.records().size == 1 and result.records()[0].policy == policy
+
   var year = Year.new(plan)
   year.run(1, policy)
   Playback { year }
@@ -41,6 +47,9 @@ pub fn Playback.is_moving(self) -> Bool { not @is_paused and not @year.is_over()
 
 // The report comes up by itself when the year ends.
 pub fn Playback.run(edit self, steps: Size, policy: Policy) {
+  claim goes_on_with(policy, @records(), (old self).records())
+  claim @records().size == min((old self).records().size + steps, steps_per_year)
+
   if @year.is_over() { return }
 
   @year.run(steps, policy)
@@ -54,16 +63,25 @@ pub fn Playback.change_speed(edit self, notches: Int) {
 pub fn Playback.next_zoom(edit self) { @zoom = Zoom.all[(Int(@zoom) + 1) % Zoom.all.size] }
 
 pub fn Playback.single_step(edit self, policy: Policy) {
+  claim goes_on_with(policy, @records(), (old self).records())
+
   @is_paused = true
   @run(1, policy)
 }
 
 // Pauses at the first step of the next blackout.
 pub fn Playback.skip_to_blackout(edit self, policy: Policy) {
+  claim goes_on_with(policy, @records(), (old self).records())
+
   @is_paused = true
   so_far = @year.logbook.blackouts.size
   while not @year.is_over() and @year.logbook.blackouts.size == so_far { @run(1, policy) }
   if @year.logbook.blackouts.size > so_far { @blackout = so_far }
 }
 
-pub fn Playback.skip_to_end(edit self, policy: Policy) { @run(steps_per_year, policy) }
+pub fn Playback.skip_to_end(edit self, policy: Policy) {
+  claim goes_on_with(policy, @records(), (old self).records())
+  claim @records().size == steps_per_year
+
+  @run(steps_per_year, policy)
+}

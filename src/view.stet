@@ -10,6 +10,7 @@ import ./live_page
 import ./look
 import ./playback { Page, Playback }
 import ./report_page
+import ./year { Year }
 import ./years_page
 
 pub fn show(edit app: App) {
@@ -89,6 +90,10 @@ fn key_help(playback: Playback) {
 }
 
 fn time_keys(edit app: App) {
+  // However time is moved on, the steps are run with the orders that are on the dials.
+  claim before Year.run(_, _, policy) { policy == old app.choices.policy }
+  claim app.choices == old app.choices
+
   edit playback = app.playback else return
   policy = app.choices.policy
   if playback.is_moving() and not app.is_confirming and ui.every("beat", playback.speed.beat) {

@@ -2,7 +2,9 @@
 import extra/tui { Frame }
 import ./amounts { energy_text, fuel_text }
 import ./choices { Choices, Dial }
+import ./customers { Priorities }
 import ./equipment { Equipment }
+import ./operator { Policy }
 import ./year { Plan }
 
 const up = "\x1b[A"
@@ -71,6 +73,52 @@ test "orders can change during the year, and equipment can't" {
   screen = player.press("\r{right}{up}{right}")
   expect player.app.choices.policy.diesel_reserve == 25
   expect screen.contains("Freezer priority ‹  2nd ›") and not screen.contains("Turbines")
+}
+
+// From the diesel reserve, these keys go down the dials and give each a new reading.
+const new_orders = "{right}{down}{left}{down}{right}{right}{down}{down}{down}{right}{right}"
+
+const new_policy = Policy {
+  diesel_reserve: 25,
+  job_reserve: 55,
+  last_reserve: 10,
+  priorities: Priorities { first: :freezer, second: :homes, last: :dairy },
+}
+
+test "the orders on the dials are the ones that steps are run with, however time moves on" {
+  set_time_limit(120s)
+  var player = Player {}
+  screen = player.press("\r{new_orders}")
+  for row in [
+    "Diesel reserve      25%",
+    "Job reserve         55%",
+    "Last reserve        10%",
+    "Homes priority      2nd",
+    "Dairy priority      3rd",
+    "Freezer priority ‹  1st ›",
+  ] {
+    expect screen.contains(row)
+  }
+
+  // With no key, it's the clock that moves the year on.
+  _ = player.press(each("", ".", "b", "e"))
+  player.wait(1s)
+  playback = player.app.playback else panic("there's no year")
+  records = playback.year.logbook.records[..]
+  expect records.size > 1 and records[0].policy == Policy {}
+  expect records[1..].all(record => record.policy == new_policy)
+}
+
+test "a year starts with what's on the build screen, and cuts the 3rd priority first" {
+  var player = Player {}
+  _ = player.press("{left}{down}{right}{down}{left}{down}{right}{down}{left}{down}{new_orders}\rb")
+  playback = player.app.playback else panic("there's no year")
+  equipment = Equipment { turbines: 2, solar_fields: 5, batteries: 1 }
+  expect playback.year.plan == Plan { equipment, weather: 2, quality: :poor }
+  expect playback.year.logbook.records.all(record => record.policy == new_policy)
+
+  flows = playback.year.latest().flows
+  expect flows.cut.dairy > 0 and flows.cut.freezer == 0
 }
 
 test "b stops at the next blackout, and shows who was cut and why" {
