@@ -1,14 +1,16 @@
 // Helpers that several modules' tests share.
 import ./battery { Battery, intake_for }
-import ./calendar { Step }
-import ./customers { Loads }
+import ./calendar { Step, steps_per_year }
+import ./customers { Loads, Priorities }
 import ./diesel { Diesel }
 import ./equipment { Equipment }
 import ./forecast { Forecast, forecast_steps }
 import ./jobs { Jobs }
+import ./operator { Policy }
 import ./outlook { Present }
 import ./sky { Sky }
 import ./units { Wh }
+import ./year { Plan, Year }
 
 // At 15 °C the island needs 115 kW at night. Each turbine gives 100 kW when it's windy.
 pub const calm = Sky { wind: 0, temperature: 15 }
@@ -37,4 +39,20 @@ pub fn present_at(now: Step, sky: Sky, charge_kwh: Size, diesel: Diesel) -> Pres
   for _ in 0..now { jobs.advance(Loads {}) }
   battery = charged(equipment.empty_battery(), charge_kwh * 1000)
   Present { sky, equipment, battery, diesel, jobs }
+}
+
+// Returns a whole year whose orders change on 1 April. It has blackouts of every cause and for
+// every customer, so that a figure in the wrong place on a page shows.
+pub fn eventful_year() -> Year {
+  equipment = Equipment { turbines: 3, solar_fields: 4, batteries: 2 }
+  priorities = Priorities { first: :dairy, second: :homes, last: :freezer }
+  var year = Year.new(Plan { equipment, weather: 5, quality: :poor })
+  year.run(90 * 96, Policy { diesel_reserve: 0, priorities })
+  year.run(steps_per_year, Policy { diesel_reserve: 40, last_reserve: 15 })
+  year
+}
+
+// Returns a screen's rows, with one space between words.
+pub fn rows_of(screen: Str) -> List<Text> {
+  screen.lines().map(line => line.words().list().join(" "))
 }

@@ -17,7 +17,7 @@ pub fn show(logbook: Logbook) {
   ui.row(height: :fill, gap: 1, () => {
     ui.column(width: :fixed(figures_width), gap: 1, () => {
       ui.column(() => headlines(logbook))
-      ui.column(() => casinks(logbook.blackouts))
+      ui.column(() => causes(logbook.blackouts))
       ui.column(() => customers(logbook))
       ui.column(() => books(logbook.totals.flows))
     })
@@ -59,7 +59,7 @@ fn blackouts_row(name: Str, blackouts: [Blackout], steps: Size, cut: Wh) {
   )
 }
 
-fn casinks(blackouts: [Blackout]) {
+fn causes(blackouts: [Blackout]) {
   ui.label(table_row("Blackouts by cause", "", "Time", "Cut"), style: look.strong)
   for cause in Cause.all {
     caused = blackouts.filter(blackout => blackout.cause == cause)

@@ -1,0 +1,94 @@
+import ./calendar { date_text }
+import ./fixtures { eventful_year, rows_of }
+import ./island { Record }
+
+fn rendered(logbook: Logbook, size: (Int, Int)) -> Frame {
+  var session = ui.Session.new(size)
+  session.render((edit provider) => with ui.View = edit provider { show(logbook) })
+}
+
+fn cause_row(logbook: Logbook, cause: Cause) -> Text {
+  var count = 0, steps = 0, cut = 0
+  for blackout in logbook.blackouts {
+    if blackout.cause != cause { continue }
+
+    count += 1
+    steps += blackout.end - blackout.start
+    cut += blackout.cut.homes + blackout.cut.dairy + blackout.cut.freezer
+  }
+
+  expect count > 0
+  "{count} {duration_text(steps)} {energy_text(cut)}"
+}
+
+fn customer_row(logbook: Logbook, customer: Customer) -> Text {
+  cuts = logbook.records.map(record => record.flows.cut.get(customer))
+  count = logbook.blackouts.count(blackout => cuts[blackout.start..blackout.end].sum() > 0)
+  expect count > 0
+  "{count} {duration_text(cuts.count(cut => cut > 0))} {energy_text(cuts.sum())}"
+}
+
+test "each figure in the report is beside its own name" {
+  set_time_limit(120s)
+  logbook = eventful_year().logbook
+  (totals, flows) = (logbook.totals, logbook.totals.flows)
+  (wind, sun, diesel) = (flows.supply.wind, flows.supply.sun, flows.supply.diesel)
+  made = wind + sun + diesel
+  used = flows.served.total() + flows.early_work.total()
+  both_sides = (made + flows.discharged).with_commas()
+
+  var figures = Frame.new((figures_width, 20))
+  figures.put_frame(0, 0, rendered(logbook, (80, 22)))
+  expect rows_of(figures.text()) == [
+    "Fuel used {fuel_text(totals.fuel_milliliters)} diesel on {duration_text(totals.diesel_steps)}",
+    "Power wasted {energy_text(flows.spilled)} {percent(flows.spilled, made)}% of what was made",
+    "Blackouts {logbook.blackouts.size} lasting {duration_text(totals.dark_steps)}",
+    "",
+    "Blackouts by cause Time Cut",
+    "F Forecast was wrong {cause_row(logbook, :wrong_forecast)}",
+    "S Storm stopped turbines {cause_row(logbook, :storm)}",
+    "D Diesel was too small {cause_row(logbook, :overload)}",
+    "L Last reserve was kept {cause_row(logbook, :kept_back)}",
+    "",
+    "Blackouts by customer",
+    "Homes {customer_row(logbook, :homes)}",
+    "Dairy {customer_row(logbook, :dairy)}",
+    "Freezer {customer_row(logbook, :freezer)}",
+    "",
+    "Wh in {both_sides} Wh out {both_sides}",
+    "Wind {wind.with_commas()} Used {used.with_commas()}",
+    "Sun {sun.with_commas()} Stored {flows.stored.with_commas()}",
+    "Diesel {diesel.with_commas()} Lost {flows.lost.with_commas()}",
+    "Battery {flows.discharged.with_commas()} Spilled {flows.spilled.with_commas()}",
+  ]
+}
+
+// Returns the rows of a graph that has a bar for each month, of thousands of `measure`.
+fn graph_of(title: Str, logbook: Logbook, measure: fn(Record) -> Size) -> List<Text> {
+  var columns = List<Column>(), frame = Frame.new((54, 18))
+  for month in Month.all {
+    var total = 0
+    for day in 0..365 {
+      if not date_text(day * 96).ends_with(month.title) { continue }
+
+      total += logbook.records[day * 96..day * 96 + 96].sum(record => measure(record))
+    }
+
+    bar = Column { layers: [Layer { value: nearest(total, 1000), color: :red }] }
+    columns.extend([bar, bar, bar, Column {}])
+  }
+
+  chart.draw(edit frame, columns, 10)
+  "{title}\n{frame.text()}\n      Jan Feb Mar Apr May Jun Jul Aug Sep Oct Nov Dec".lines()
+    .map(line => "{line}")
+}
+
+test "each graph in the report has its own figure, month by month" {
+  set_time_limit(120s)
+  logbook = eventful_year().logbook
+  screen = rendered(logbook, (50 + 54, 60)).text()
+  expect screen.lines().map(line => "{line.last_bytes(max(line.size - 50, 0))}")
+    == graph_of("Fuel used, L", logbook, record => record.fuel_milliliters)
+      + graph_of("Power wasted, kWh", logbook, record => record.flows.spilled)
+      + graph_of("Power cut, kWh", logbook, record => record.flows.cut.total())
+}
