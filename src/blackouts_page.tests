@@ -1,5 +1,6 @@
+import ./demand
 import ./equipment { Equipment }
-import ./fixtures { calm, turning, windy }
+import ./fixtures { calm, eventful_year, rows_of, turning, windy }
 import ./island { Island }
 import ./logbook { Logbook }
 import ./operator { Policy }
@@ -26,4 +27,84 @@ test "a story says why the battery didn't help" {
   expect first_story(Equipment { turbines: 3, batteries: 1 }).ends_with("at its limit of 100 kW.")
   expect first_story(Equipment { turbines: 6, batteries: 2 }, Policy { last_reserve: 100 })
     .ends_with("kept 96% for the first priority.")
+}
+
+fn Playback.screen(edit self, keys: Str, size: (Int, Int)) -> Text {
+  var session = ui.Session.new(size)
+  _ = session.render((edit provider) => with ui.View = edit provider { show(edit self) })
+  session.send_keys(keys)
+  session.render((edit provider) => with ui.View = edit provider { show(edit self) }).text()
+}
+
+fn cut_text(cut: Size) -> Text {
+  if cut == 0 { "-" } else { energy_text(cut) }
+}
+
+table listed_as(cause: Cause) -> Str {
+  :wrong_forecast => "F Forecast was wrong"
+  :storm          => "S Storm stopped turbines"
+  :overload       => "D Diesel was too small"
+  :kept_back      => "L Last reserve was kept"
+}
+
+test "every blackout of a year is listed, with each customer's cut under its own name" {
+  set_time_limit(120s)
+  var playback = Playback { year: eventful_year() }
+  count = playback.year.logbook.blackouts.size
+  rows = rows_of(playback.screen("", (80, count + 5)))
+  expect rows[0] == "Began Lasted Cause Homes Dairy Freezer"
+  for at, blackout in playback.year.logbook.blackouts {
+    (start, cut) = (blackout.start, blackout.cut)
+    expect rows[1 + at]
+      == "{date_text(start)} {time_text(start)} {duration_text(blackout.end - start)} "
+        + "{listed_as(blackout.cause)} "
+        + "{cut_text(cut.homes)} {cut_text(cut.dairy)} {cut_text(cut.freezer)}"
+  }
+}
+
+test "the story and the graphs are of the blackout that's selected" {
+  set_time_limit(120s)
+  var playback = Playback { year: eventful_year() }
+  list = rows_of(playback.screen("\x1b[B".repeat(3), (80, 24)))
+  logbook = playback.year.logbook
+  selected = logbook.blackouts[3]
+  expect list[21..].join(" ").trim() == story(selected, logbook.records)
+
+  var session = ui.Session.new((80, 21))
+  graphed = session.render((edit provider) => with ui.View = edit provider {
+    graphs.show(playback.year, selected.start, :quarter_hour)
+  })
+
+  expect playback.screen("\r", (80, 27)).contains(graphed.text())
+}
+
+test "every story of a year has its own figures, cause and battery" {
+  set_time_limit(120s)
+  logbook = eventful_year().logbook
+  for blackout in logbook.blackouts {
+    (first, hour_before) = (logbook.records[blackout.start], logbook.records[blackout.start - 4])
+    needs = demand.needs(blackout.start, first.sky).plus(first.jobs.due_at(blackout.start))
+    given = logbook.equipment.renewables(first.sky, blackout.start)
+    told = story(blackout, logbook.records)
+    expect told.starts_with(
+      "The island needed {kilowatts(needs.total())} kW. Wind and sun gave {kilowatts(given)} kW, "
+        + "and an hour before, the operator had expected {kilowatts(hour_before.expected_later)} kW. "
+        + match blackout.cause {
+          :wrong_forecast => "The diesel wasn't warm yet."
+          :storm => "A storm came before the diesel was warm."
+          :overload => "The diesel was running flat out."
+          :kept_back => "There was enough for everyone, with the last reserve."
+        }
+    )
+
+    expect told.ends_with(
+      if first.flows.discharged == 50_000 {
+        "The battery was at its limit of 200 kW."
+      } else if first.battery.charge == 0 {
+        "The battery ran empty, with the diesel reserve set to {first.policy.diesel_reserve}%."
+      } else {
+        "The battery kept {charge_text(first.battery)} for the first priority."
+      }
+    )
+  }
 }
