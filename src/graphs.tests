@@ -1,4 +1,5 @@
 import ./equipment { Equipment }
+import ./fixtures { eventful_year }
 import ./operator { Policy }
 import ./year { Plan }
 
@@ -44,4 +45,132 @@ test "a blackout is marked with its cause, in the column of its step" {
   })
 
   expect frame.text().trim() == "Cuts └──{blackout.cause.letter}─"
+}
+
+// Here is a plain model of the graphs, in which a layer's color is looked up in its legend.
+
+fn drawn_graph(rows: Size, least_top: Size, columns: [Column]) -> List<List<Run>> {
+  var frame = Frame.new((scale_width + columns.size, rows))
+  chart.draw(edit frame, columns, least_top)
+  frame.runs()
+}
+
+fn layer(legend: [Run], name: Str, value: Size) -> Layer {
+  entry =
+    legend.first_where(run => run.text.trim() == "■{name}") else panic("no {name} in the legend")
+  Layer { value, color: entry.style.color }
+}
+
+fn use_model(legend: [Run], records: [Record]) -> Column {
+  flows = totals_of(records).flows
+  var made = [flows.supply.wind, flows.supply.sun, flows.supply.diesel], spilled = flows.spilled
+  for edit energy in made {
+    taken = min(energy, spilled)
+    energy -= taken
+    spilled -= taken
+  }
+
+  energies = [
+    ("wind", made[0]),
+    ("sun", made[1]),
+    ("diesel", made[2]),
+    ("battery", flows.discharged),
+    ("cut", flows.cut.total()),
+    ("wasted", flows.spilled),
+  ]
+  Column {
+    layers: energies.map(((name, energy)) => layer(legend, name, kilowatts(energy, records.size))),
+  }
+}
+
+fn available_model(legend: [Run], records: [Record], equipment: Equipment) -> Column {
+  supply = totals_of(records).flows.supply
+  forecast = records.sum(record => equipment.renewables(record.forecast, record.jobs.now))
+  Column {
+    layers: [
+      layer(legend, "wind", kilowatts(supply.wind, records.size)),
+      layer(legend, "sun", kilowatts(supply.sun, records.size)),
+    ],
+    mark: kilowatts(forecast, records.size),
+  }
+}
+
+fn battery_model(legend: [Run], records: [Record]) -> Column {
+  charge = percent(records.sum(record => record.battery.charge), 200_000 * records.size)
+  Column {
+    layers: [layer(legend, "charge", charge)],
+    mark: records[records.size - 1].policy.diesel_reserve,
+  }
+}
+
+fn fuel_model(legend: [Run], records: [Record]) -> Column {
+  burned = records.sum(record => record.fuel_milliliters)
+  warming = 3000 * records.count(record => record.diesel is :warming)
+  Column {
+    layers: [
+      layer(legend, "warming up", nearest(warming, 250 * records.size)),
+      layer(legend, "running", nearest(burned - warming, 250 * records.size)),
+    ],
+  }
+}
+
+test "each graph shows what its legend says, at every zoom" {
+  set_time_limit(120s)
+  year = eventful_year()
+  records = year.logbook.records[..]
+  storm = year.logbook.blackouts.first_where(
+    blackout => blackout.cause is :storm and blackout.start > 2000
+  ) else panic("no storm")
+
+  // Each zoom has the steps in a column, and how many of the 60 columns come after the focus.
+  for (zoom, steps, ahead) in [
+    (Zoom.quarter_hour, 1, 15),
+    (Zoom.hour, 4, 12),
+    (Zoom.six_hours, 24, 2),
+  ] {
+    var session = ui.Session.new((scale_width + 60, 66))
+    frame = session.render((edit provider) => with ui.View = edit provider {
+      show(year, storm.start, zoom)
+    })
+
+    (rows, lines) = (frame.runs(), frame.text())
+    expect [0, 25, 42, 55].map(row => "{lines.lines()[row]}") == [
+      "Use, kW ■wind ■sun ■diesel ■battery ■cut ■wasted",
+      "Available, kW ■wind ■sun ⠒⠒forecast",
+      "Battery, % ■charge ⠒⠒diesel reserve",
+      "Fuel, L/h ■running ■warming up",
+    ]
+
+    first = storm.start / steps + ahead - 59
+    parts = List.filled_by(60, at => copy records[(first + at) * steps..(first + at + 1) * steps])
+    equipment = year.plan.equipment
+    expect rows[1..25] == drawn_graph(24, 400, parts.map(part => use_model(rows[0], part)))
+    expect rows[26..42]
+      == drawn_graph(16, 300, parts.map(part => available_model(rows[25], part, equipment)))
+    expect rows[43..55] == drawn_graph(12, 100, parts.map(part => battery_model(rows[42], part)))
+    expect rows[56..64] == drawn_graph(8, 80, parts.map(part => fuel_model(rows[55], part)))
+
+    marks = lines.lines()[64].char_list()[scale_width..]
+    expect marks.map(mark => mark != '─') == parts.map(part => totals_of(part).dark_steps > 0)
+  }
+}
+
+test "no two things on the graphs have the same color" {
+  colors = [look.wind, look.sun, look.diesel, look.warming, look.battery, look.cut, look.wasted]
+  expect colors.all(color => colors.count(other => other == color) == 1)
+}
+
+test "the line over the future is the latest forecast" {
+  year = year_after(130)
+  window = Window { first: 130, zoom: :quarter_hour, columns: 48 }
+  for step in 130..178 {
+    mark = kilowatts(year.plan.equipment.renewables(year.forecast.at(step), step))
+    expect weather_column(year, window, step - 130) == Column { mark }
+  }
+}
+
+test "the time axis has each label in the column of its step" {
+  var frame = Frame.new((scale_width + 36, 2))
+  draw_time_axis(edit frame, Window { first: 31 * 96 - 8, zoom: :hour, columns: 36 })
+  expect frame.text().lines()[1] == "        ╵1 Feb      ╵12:00      ╵2 Feb"
 }

@@ -1,10 +1,14 @@
+import extra/tui { Frame }
+import ./amounts { percent }
 import ./battery { Battery }
 import ./customers { Loads }
+import ./demand
 import ./equipment { Equipment }
-import ./fixtures { calm, charged, turning }
+import ./fixtures { calm, charged, eventful_year, rows_of, turning }
 import ./grid { Request, Supply, settle }
 import ./island { Island }
 import ./operator { Policy }
+import ./playback { Playback }
 
 fn balance_with(wind: Wh) -> Text {
   var battery = charged(Battery.new(1000, 100), 90)
@@ -30,4 +34,85 @@ test "a job is called delayed only while it could run and doesn't" {
   expect operator_text(day[0]) == "Operator: Running the diesel. Delaying hot water, ice."
   expect not operator_text(day[8 * 4 - 1]).contains("cheese")
   expect operator_text(day[95]) == "Operator: Running the diesel."
+}
+
+test reason_text {
+  :enough     => "No diesel is needed yet."
+  :short_now  => "Short of power! Starting the diesel."
+  :short_soon => "A gap is coming. Starting the diesel."
+  :warming    => "Waiting for the diesel to warm up."
+  :covering   => "Running the diesel."
+  :stopping   => "All clear. Stopping the diesel."
+}
+
+fn customer_row(record: Record, customer: Customer, name: Str, job: Str) -> Text {
+  (cut, early) = (record.flows.cut.get(customer), record.flows.early_work.get(customer))
+  if cut > 0 { return "{name} CUT BY {max(kilowatts(cut), 1)} kW" }
+
+  power = record.flows.served.get(customer) + early
+  has_job = power > demand.needs(record.jobs.now, record.sky).get(customer)
+  if has_job { "{name} + {job} {kilowatts(power)} kW" } else { "{name} {kilowatts(power)} kW" }
+}
+
+fn rows_for(record: Record) -> List<Text> {
+  (sky, output) = (record.sky, record.flows.supply.diesel)
+  [
+    "Now",
+    "{(F64(sky.wind) / 10.0).to_fixed(1)} m/s {sky.cloud}% cloud {sky.temperature}°C",
+    customer_row(record, :homes, "Homes", "hot water"),
+    customer_row(record, :dairy, "Dairy", "cheese"),
+    customer_row(record, :freezer, "Freezer", "ice"),
+    "Battery {percent(record.battery.charge, 200_000)}%",
+    if output > 0 {
+      "Diesel {kilowatts(output)} kW"
+    } else if record.fuel_milliliters > 0 {
+      "Diesel warming up"
+    } else {
+      "Diesel off"
+    },
+  ]
+}
+
+test "each figure of the present is beside its own name, in every blackout and in other steps" {
+  set_time_limit(120s)
+  var session = ui.Session.new((dials.width, 7))
+  for step, record in eventful_year().logbook.records {
+    if record.flows.cut.total() == 0 and step % 101 != 0 { continue }
+
+    frame = session.render((edit provider) => with ui.View = edit provider { present(record) })
+    expect rows_of(frame.text()) == rows_for(record)
+  }
+}
+
+test "the page shows the latest step, and the year's totals" {
+  set_time_limit(120s)
+  year = eventful_year()
+  (latest, logbook) = (year.logbook.records[35_039], year.logbook)
+  var app = App { dial: :diesel_reserve, playback: Playback { year, zoom: :quarter_hour } }
+  var session = ui.Session.new((80, 22)), panel = Frame.new((80, 22))
+  frame = session.render((edit provider) => with ui.View = edit provider { show(edit app) })
+
+  var graphs_session = ui.Session.new((53, 20))
+  graphed = graphs_session.render((edit provider) => with ui.View = edit provider {
+    graphs.show(year, 35_039, :quarter_hour)
+  })
+
+  // Leave just the panel, by drawing blanks over the graphs.
+  panel.put_frame(0, 0, frame)
+  panel.put_frame(0, 0, Frame.new((53, 20)))
+  totals = logbook.totals
+  expect rows_of(panel.text())[7..]
+    == rows_for(latest) + [
+      "This year",
+      "Fuel used {fuel_text(totals.fuel_milliliters)}",
+      "Power wasted {energy_text(totals.flows.spilled)}",
+      "Blackouts {logbook.blackouts.size} ({duration_text(totals.dark_steps)})",
+      "↳ {logbook.blackouts[logbook.blackouts.size - 1].cause.title}",
+      "",
+      operator_text(latest),
+      balance_text(latest.flows),
+    ]
+
+  panel.put_frame(0, 0, graphed)
+  expect panel.text() == frame.text()
 }
