@@ -94,6 +94,10 @@ pub fn settle(supply: Supply, request: Request, edit battery: Battery) -> Flows 
   claim battery.capacity == old battery.capacity and battery.rate == old battery.rate
   claim result.discharged <= battery.rate and result.stored + result.lost <= battery.rate
 
+  // A tenth of what goes in is lost, and nothing goes in while something comes out.
+  claim result.lost == (result.stored + result.lost) / 10
+  claim result.stored == 0 or result.discharged == 0
+
   // Nothing is spilled that the battery could have taken.
   claim if result.spilled > 0 {
     result.discharged == 0

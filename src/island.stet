@@ -46,6 +46,7 @@ pub type Record {
     @policy.priorities.first,
     @battery.level(@policy.last_reserve),
   )
+  claim @flows.discharged <= @battery.rate and @flows.stored + @flows.lost <= @battery.rate
 
   // The last reserve goes to nobody but the first priority.
   claim if @flows.discharged > 0 and @battery.charge < @battery.level(@policy.last_reserve) {

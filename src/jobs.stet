@@ -33,6 +33,12 @@ pub type Jobs { pub readonly now: Step, pub readonly remaining: Loads }
     @remaining.get(customer) <= job_of(customer).rate * job_of(customer).steps_left(@now)
   }
 
+  // Each day starts with all of its work to do, and never has more.
+  claim every customer: Customer { @remaining.get(customer) <= job_of(customer).energy }
+  claim if @now % 96 == 0 {
+    @remaining == Loads { homes: 300_000, dairy: 120_000, freezer: 200_000 }
+  }
+
 const daily_work = Loads {
   homes: job_of(:homes).energy,
   dairy: job_of(:dairy).energy,
@@ -40,6 +46,22 @@ const daily_work = Loads {
 }
 
 pub fn Jobs.new() -> Jobs { Jobs { now: 0, remaining: daily_work } }
+
+// The other claims count with `steps_left` and `due`, so this one holds those to the clock.
+pub proof fn keeps_to_the_clock(jobs: Jobs) {
+  spec step = jobs.now % 96
+  spec due = jobs.due_at(jobs.now)
+
+  // Hot water and cheese are done by 16:00, and ice by midnight. Cheese isn't begun before 08:00.
+  claim if step >= 16 * 4 { jobs.remaining.homes == 0 and jobs.remaining.dairy == 0 }
+  claim if step == 95 { due.freezer == jobs.remaining.freezer }
+  claim if step < 8 * 4 { due.dairy == 0 and jobs.could_do_early(:dairy) == 0 }
+
+  // Work that's due can get another customer cut, so it's only what wouldn't fit in later steps.
+  claim due.homes == max(jobs.remaining.homes - job_of(:homes).rate * max(63 - step, 0), 0)
+  claim due.dairy == max(jobs.remaining.dairy - job_of(:dairy).rate * max(63 - step, 0), 0)
+  claim due.freezer == max(jobs.remaining.freezer - job_of(:freezer).rate * (95 - step), 0)
+}
 
 // Returns the work that will be due in a step from now on, if none is done early.
 pub fn Jobs.due_at(self, step: Step) -> Loads {
