@@ -54,10 +54,16 @@ pub type Record {
       == @flows.served.get(@policy.priorities.first)
   }
 
+  // A job that could wait never takes the battery below the diesel reserve or the last reserve.
+  claim if exact_total(@flows.early_work) > 0 and @flows.discharged > 0 {
+    @battery.charge >= @battery.level(max(@policy.diesel_reserve, @policy.last_reserve))
+  }
+
   // Nobody is left in the dark beside a diesel that's off or taking it easy.
   claim if exact_total(@flows.cut) > 0 { @diesel is :warming or @flows.supply.diesel == max_output }
 
   // What the diesel is said to do is what it did.
+  claim (@diesel is :off) == (@reason is :enough or @reason is :stopping)
   claim (@diesel is :running) == (@flows.supply.diesel > 0)
   claim @fuel_milliliters == if @diesel is :off { 0 } else { 3000 + @flows.supply.diesel / 4 }
 
@@ -81,8 +87,19 @@ pub fn Island.step(edit self, sky: Sky, forecast: Forecast, policy: Policy) -> R
 
   // The operator is given the present as it is, and the forecast and orders as they came.
   claim before operator.decide(present, told, orders) {
-    present.sky == sky and told == forecast and orders == policy
+    present.sky == sky
+      and told == forecast
+      and orders == policy
+      and present.equipment == old @equipment
+      and present.battery == old @battery
+      and present.diesel == old @diesel
+      and present.jobs == old @jobs
   }
+
+  // The diesel is on just when the operator says so, and the reason that's shown is the operator's.
+  claim last operator.decide returned orders
+    and result.reason == orders.reason
+    and (result.diesel is :off) == (orders.diesel is :stop)
 
   // All that a customer needs, with the work that's due, is either served or reported as cut.
   claim every customer: Customer {

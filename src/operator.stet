@@ -4,6 +4,7 @@ import ./battery { Battery, Percent, charging_loss, intake_for }
 import ./customers { Customer, Loads, Priorities }
 import ./diesel { Command, Diesel, max_output, warm_up_steps }
 import ./forecast { Forecast }
+import ./grid { exact_total }
 import ./jobs { Jobs, job_of }
 import ./outlook { Present }
 import ./units { Wh, steps_per_hour }
@@ -30,6 +31,25 @@ const start_notice = warm_up_steps + 1
 const stop_notice = warm_up_steps + 2 * steps_per_hour
 
 pub fn decide(present: Present, forecast: Forecast, policy: Policy) -> Orders uses nothing {
+  claim every customer: Customer {
+    result.early_work.get(customer) <= present.jobs.could_do_early(customer)
+  }
+
+  claim (result.diesel is :stop) == (result.reason is :enough or result.reason is :stopping)
+
+  // Early work fits in what wind, sun and the diesel can spare, and the battery above the reserves.
+  claim if exact_total(result.early_work) > 0 {
+    floor = present.battery.level(max(policy.diesel_reserve, policy.last_reserve))
+    output = if present.diesel.is_ready() and result.diesel is :run(wanted) {
+      min(wanted, max_output)
+    } else {
+      0
+    }
+
+    exact_total(result.early_work) + present.gap(present.now(), present.sky)
+      <= present.battery.can_give(floor) + output
+  }
+
   battery = present.battery
   gaps = present.gaps(forecast)
   reserve = battery.level(max(policy.diesel_reserve, policy.last_reserve))
@@ -53,6 +73,9 @@ pub fn decide(present: Present, forecast: Forecast, policy: Policy) -> Orders us
 // Every job takes `free` wind and sun. Only one that can't count on more of that before its
 // deadline goes on to the battery or the diesel, which bring the total up to `most`.
 fn choose_early_work(jobs: Jobs, gaps: [Int], priorities: Priorities, free: Wh, most: Wh) -> Loads {
+  claim exact_total(result) <= max(free, most)
+  claim every customer: Customer { result.get(customer) <= jobs.could_do_early(customer) }
+
   var work = Loads {}
   for customer in priorities.in_order() {
     limit = if is_worth_delaying(jobs, customer, gaps) { free } else { most }
