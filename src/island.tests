@@ -59,3 +59,15 @@ test "a day's books agree with the battery and the jobs" (
 
   expect work == 620_000
 }
+
+test "a record has what was expected an hour later, and not what came" {
+  equipment = Equipment { turbines: 3, solar_fields: 4 }
+  var island = Island.new(equipment)
+  for now in 0..9 * 4 {
+    _ = island.step(calm, turning(now, calm, 0, calm), Policy {})
+  }
+
+  // The wind is forecast to come at 10:00, when the sun will be higher too.
+  record = island.step(calm, turning(9 * 4, calm, 4, windy), Policy {})
+  expect record.expected_later == from_kw(300) + equipment.sun_energy(windy, 10 * 4)
+}

@@ -33,3 +33,22 @@ test "whatever is done early, each day's work adds up" (offers: [u16; 7]) {
 
   expect done == Loads { homes: 600_000, dairy: 240_000, freezer: 400_000 }
 }
+
+test "left to the last moment, hot water takes five hours, cheese three and ice four" {
+  for step in 0..steps_per_day {
+    hour = step / 4
+    due = Loads {
+      homes: if 11 <= hour < 16 { 15_000 } else { 0 },
+      dairy: if 13 <= hour < 16 { 10_000 } else { 0 },
+      freezer: if hour >= 20 { 12_500 } else { 0 },
+    }
+
+    expect Jobs.new().due_at(step) == due
+  }
+}
+
+test "tomorrow's jobs are expected in full, though today's are done" {
+  var jobs = Jobs.new()
+  for _ in 0..95 { jobs.advance(Loads {}) }
+  expect jobs.remaining.homes == 0 and jobs.due_at(96 + 11 * 4).homes == 15_000
+}

@@ -68,3 +68,29 @@ test "a job waits for wind that's forecast, and otherwise shares the running die
   expect orders.early_work == Loads { homes: from_kw(60), dairy: from_kw(40) }
   expect orders.diesel == :run(from_kw(240))
 }
+
+test "a job takes no more of the diesel than is left once the reserve is refilled" {
+  (now, policy) = (9 * 4, Policy { diesel_reserve: 25 })
+
+  // The island needs 140 kW, and the reserve takes 40 kW. That leaves 60 kW, for the first job.
+  orders = decide(present_at(now, calm, 191, Diesel.warm()), turning(now, calm, 0, calm), policy)
+  expect orders.early_work == Loads { homes: from_kw(60) } and orders.diesel == :run(from_kw(240))
+}
+
+test "with the diesel off, a job that can't count on wind takes battery above the job reserve" {
+  (now, policy) = (9 * 4, Policy { diesel_reserve: 0, job_reserve: 90 })
+
+  // Of the 40 kWh above the reserve, the customers need 35.
+  orders = decide(present_at(now, calm, 760, Diesel.cold()), turning(now, calm, 0, calm), policy)
+  expect orders.early_work == Loads { homes: 5000 } and orders.diesel == :stop
+}
+
+test "a job counts only on the surplus that it could take at its own rate" {
+  // Hot water takes 300 kWh at 15 kWh a step, by step 64.
+  jobs = present_at(16, calm, 0, Diesel.cold()).jobs
+  expect is_worth_delaying(jobs, :homes, List.filled(28, 0) + List.filled(20, -15_000))
+  expect not is_worth_delaying(jobs, :homes, List.filled(29, 0) + List.filled(19, -100_000))
+
+  // A step earlier, the deadline is more than 12 hours off.
+  expect is_worth_delaying(present_at(15, calm, 0, Diesel.cold()).jobs, :homes, List.filled(48, 0))
+}
