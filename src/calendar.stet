@@ -55,6 +55,11 @@ test date_text {
   35_040 => "1 Jan"
 }
 
+test "each month begins on its usual day of the year" {
+  expect Month.all.map(month => month.first_step() / steps_per_day)
+    == [0, 31, 59, 90, 120, 151, 181, 212, 243, 273, 304, 334]
+}
+
 test time_text {
   0  => "00:00"
   95 => "23:45"

@@ -37,3 +37,11 @@ test "a winter evening needs much more than a summer night" {
   expect needs(2 * 4, Sky { temperature: 16 })
     == Loads { homes: from_kw(35), dairy: from_kw(15), freezer: from_kw(67) }
 }
+
+test "homes peak in the morning and the evening, and the dairy at its two milkings" {
+  day = List.filled_by(24, hour => needs(hour * 4, Sky { temperature: 15 }))
+  expect day.map(loads => "{loads.homes / 250}").join(" ")
+    == "35 35 35 35 35 35 60 90 90 60 60 60 60 60 60 60 85 125 125 125 95 95 55 55"
+  expect day.map(loads => "{loads.dairy / 250}").join(" ")
+    == "15 15 15 15 15 65 65 65 15 15 15 15 15 15 15 15 65 65 65 15 15 15 15 15"
+}

@@ -59,3 +59,10 @@ test "solar fields give power by day only" {
   expect equipment.sun_energy(Sky {}, june) == 0
   expect 24_000 < equipment.sun_energy(Sky {}, june + 48) <= 25_000
 }
+
+test "clouds take away most of the sun, which is counted along with the wind" {
+  (equipment, june_noon) = (Equipment { turbines: 1, solar_fields: 2 }, 172 * 96 + 48)
+  overcast = Sky { wind: 120, cloud: 100 }
+  sun = equipment.sun_energy(overcast, june_noon)
+  expect 3500 < sun < 4000 and equipment.renewables(overcast, june_noon) == 25_000 + sun
+}

@@ -50,6 +50,13 @@ test "all year, each step gets its own weather, and the latest forecast that has
   }
 }
 
+test "the weather and its forecasts don't depend on what's built or ordered" {
+  first = logbook_after(500, modest, Policy {}).records
+  second = logbook_after(500, Plan { equipment: Equipment {} }, Policy { last_reserve: 50 }).records
+  expect first.map(record => (record.sky, record.forecast))
+    == second.map(record => (record.sky, record.forecast))
+}
+
 test "the result doesn't depend on how fast the year is run" {
   var year = Year.new(modest)
   for _ in 0..100 { year.run(7, Policy {}) }
