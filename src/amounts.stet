@@ -37,3 +37,4 @@ test energy_text {
 
 expect kilowatts(25_000) == 100 and kilowatts(25_000, 4) == 25
 expect percent(2, 3) == 67 and percent(0, 0) == 0
+expect fuel_text(1_234_500) == "1,235 L" and charge_text(Battery.new(0, 0)) == "none"

@@ -23,6 +23,10 @@ test "the scale grows to fit the highest bar or mark" {
   expect drawn([bar(100), Column { mark: 190 }], 100).text().lines() == ["  200┤ ⠉", "    0┤█"]
 }
 
+test "a large scale is given in thousands" {
+  expect drawn([bar(29_000)], 10).text().starts_with("  30k┤")
+}
+
 test "two layers share a cell" {
   expect cell([:cyan, :cyan, :cyan, :red, :red, :red, :red, :red])
     == ("▃", Style { color: :cyan, background: :red })

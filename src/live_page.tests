@@ -4,7 +4,7 @@ import ./battery { Battery }
 import ./customers { Loads }
 import ./demand
 import ./equipment { Equipment }
-import ./fixtures { calm, charged, eventful_year, rows_of, turning }
+import ./fixtures { calm, charged, eventful_year, rows_of, turning, windy }
 import ./grid { Request, Supply, settle }
 import ./island { Island }
 import ./operator { Policy }
@@ -34,6 +34,13 @@ test "a job is called delayed only while it could run and doesn't" {
   expect operator_text(day[0]) == "Operator: Running the diesel. Delaying hot water, ice."
   expect not operator_text(day[8 * 4 - 1]).contains("cheese")
   expect operator_text(day[95]) == "Operator: Running the diesel."
+}
+
+test "a job that runs early isn't called delayed" {
+  var island = Island.new(Equipment { turbines: 9 })
+  record = island.step(windy, turning(0, windy, 0, windy), Policy {})
+  expect record.flows.early_work == Loads { homes: 15_000, freezer: 12_500 }
+  expect operator_text(record) == "Operator: All clear. Stopping the diesel."
 }
 
 test reason_text {

@@ -4,6 +4,7 @@ import ./amounts { energy_text, fuel_text }
 import ./choices { Choices, Dial }
 import ./customers { Priorities }
 import ./equipment { Equipment }
+import ./fixtures { rows_of }
 import ./operator { Policy }
 import ./year { Plan }
 
@@ -39,6 +40,20 @@ test "the arrows choose a dial and turn it" {
   expect screen.contains("Wind 400 kW, sun 150 kW, battery 400 kWh") and screen.contains("$172,000")
 }
 
+test "the build screen has each kind of equipment beside its own name" {
+  equipment = Equipment { turbines: 1, solar_fields: 6, batteries: 5 }
+  var player = Player { app: App { choices: Choices { plan: Plan { equipment, weather: 9 } } } }
+  screen = player.press("")
+  for beginning in [
+    "Turbines ‹ 1 ›", "Solar fields 6", "Batteries 5", "Weather 9", "Forecast fair",
+  ] {
+    expect rows_of(screen).any(row => row.starts_with(beginning))
+  }
+
+  expect screen.contains("Wind 100 kW, sun 300 kW, battery 500 kWh")
+  expect (screen.count("●"), screen.count("▞▞"), screen.count("▮")) == (1, 6, 5)
+}
+
 test "the selection goes round from the top to the bottom" {
   var player = Player {}
   expect player.press("{up}{right}").contains("Freezer priority ‹  2nd ›")
@@ -66,6 +81,22 @@ test "the year runs at the speed that's shown, and not while it's paused" {
   player.wait(1s)
   expect player.press(".").contains("2 Jan 06:15 paused")
   expect player.press(" ---").contains(" 1 h/s") and player.press("++++").contains(" 7 d/s")
+}
+
+test "each speed runs as much in a second as its name says" {
+  (keys, title, hours) =
+    each(("-", "1 h/s", 1), ("", "6 h/s", 6), ("+", "1 d/s", 24), ("==", "7 d/s", 168))
+  var player = Player {}
+  expect player.press("\r{keys}").contains(title)
+  player.wait(1s)
+  expect player.now() == 1 + hours * 4
+}
+
+test "z goes round the zooms" {
+  var player = Player {}
+  hourly = player.press("\r ")
+  expect hourly.contains("╵12:00") and player.press("z").contains("╵4 Jan")
+  expect player.press("z").contains("╵03:00") and player.press("z") == hourly
 }
 
 test "orders can change during the year, and equipment can't" {
@@ -128,6 +159,19 @@ test "b stops at the next blackout, and shows who was cut and why" {
   expect screen.contains("paused") and screen.contains("↳ ")
 }
 
+test "each b stops in the first step of one more blackout, and selects it" {
+  set_time_limit(120s)
+  var player = Player {}
+  _ = player.press("\r")
+  for at in 0..3 {
+    _ = player.press("b")
+    playback = player.app.playback else panic("there's no year")
+    blackouts = playback.year.logbook.blackouts[..]
+    expect blackouts.size == at + 1 and playback.blackout == at
+    expect blackouts[at].start == player.now() - 1
+  }
+}
+
 test "a year that isn't over is abandoned only after y, and waits for the answer" {
   var player = Player {}
   expect player.press("\rn").contains("Abandon this year?")
@@ -183,6 +227,19 @@ test "finished years are compared, and an abandoned one isn't" {
   expect (outcome.cost() - 136_000 - outcome.totals.fuel_milliliters * 3 / 2000).abs() <= 1
   expect first.trim().ends_with(outcome.cost().with_commas())
   expect row_of(player.press("n"), "  1").trim() == first.trim() and player.app.outcomes().size == 1
+}
+
+test "the first lesson in README.md goes as it says" {
+  set_time_limit(120s)
+  var player = Player {}
+  expect rows_of(player.press("\re")).any(row => row.starts_with("Blackouts 12 lasting"))
+
+  years = rows_of(player.press("n\r{right.repeat(10)}e4"))
+  expect years[2].starts_with("2 3/4/2 1 fair 70%") and years[3].starts_with("1 3/4/2 1 fair 20%")
+
+  [first, safer] = player.app.outcomes() else panic("two years were run")
+  expect safer.blackouts < first.blackouts
+  expect safer.totals.fuel_milliliters > first.totals.fuel_milliliters
 }
 
 test "the year waits while the help is open" {

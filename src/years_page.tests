@@ -30,3 +30,16 @@ test "each year's figures are under their own headings, the latest year first" {
     "1 1/0/10 12 good 55% 2,000 L 0 Wh 7 (2 h 15) $103,000",
   ]
 }
+
+test "where there's no room for every year, the latest are shown" {
+  outcomes = List.filled(5, Outcome {
+    plan: Plan { equipment: Equipment {} },
+    diesel_reserve: 0,
+    totals: Totals {},
+    blackouts: 0,
+  })
+
+  var session = ui.Session.new((80, 3))
+  frame = session.render((edit provider) => with ui.View = edit provider { show(outcomes, false) })
+  expect rows_of(frame.text()).map(row => "{row.first_bytes(2)}") == ["# ", "5 ", "4 "]
+}
