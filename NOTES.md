@@ -16,6 +16,8 @@
 5. The diesel gives nothing until it has warmed up.
 6. A delayed job is never forgotten. By its deadline it's done, or what's missing is reported as cut.
 7. Every blackout is in the report, with its cause.
+8. Each step is run with the reserves and priorities that are on the screen.
+9. Each figure that I'm shown is the one that its label names, and a total is the sum of its steps.
 
 ## Other rules
 - A step is 15 minutes, and a year has 365 days. It starts with the diesel warm and the batteries empty.

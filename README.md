@@ -27,8 +27,10 @@ other weather, or with a poor forecast?
 
 ## What's proved
 These hold for every step that completes, whatever the weather, forecast, equipment and orders.
-- Energy generated and discharged equals energy used, stored, lost and spilled, in whole watt-hours,
-  and so do the report's totals. The battery changes by just what was stored or discharged, and stays
+
+**In a step**
+- Energy generated and discharged equals energy used, stored, lost and spilled, in whole watt-hours.
+  The battery changes by just what was stored or discharged, loses a tenth of what goes in, and stays
   within its capacity and its power.
 - All that a customer needs is either served or counted as cut. Nobody is cut while a customer of
   lower priority is served anything.
@@ -36,21 +38,36 @@ These hold for every step that completes, whatever the weather, forecast, equipm
   battery could give more, apart from the last reserve. That reserve goes only to the first priority.
 - Whenever somebody is cut, the diesel is warming up or running flat out. It gives nothing until it
   has burned fuel for the four steps before, apart from starting the year warm.
-- A flexible job's work leaves the list only by getting its energy early, or by becoming part of its
-  customer's needs, and none is left after its deadline.
-- The totals of fuel, waste and cuts are the sums of the steps. A step with a cut is put in a
-  blackout, and the blackouts add up to all the energy that was cut and all the time with a cut.
+- Each day brings all three flexible jobs. Their work leaves the list only by getting its energy
+  early, or by becoming part of its customer's needs once it can't wait, and none is left after its
+  deadline. Early work never draws the battery below the diesel reserve or the last reserve.
 
-The compiler also checks that the operator uses nothing but its arguments, and that only
-src/year.stet can invent the real weather. That this module hands over just the present and the
-latest forecast is tested.
+**Through the year**
+- The operator is handed the present, the orders and the forecaster's latest forecast, and uses
+  nothing else. The compiler checks that there's no other way to call it, and that only src/year.stet
+  can invent the real weather. That the forecaster doesn't give that weather away is only tested.
+- However time is moved on, each step is run with the orders that students have chosen at that
+  moment. That the dials show and change those orders rightly is only tested.
+- Every step is in the logbook, once and in order. Each of the year's totals is the sum of that same
+  figure in the steps, customer by customer, and the totals balance as a step does.
+- Every step with a cut is in just one blackout. A blackout has just what each customer lost in its
+  steps, and the cause that NOTES.md gives for each of them. The weather is blamed only while the
+  diesel is warming up, and the last reserve only if one was set.
+
+The proofs stop at the logbook, and say nothing of what's drawn from it.
 
 ## What's only tested
-The weather and its forecasts, the amounts that equipment gives and customers need, how well the
-operator plans, which cause a blackout is given, the costs, and everything on the screen. One test
-gives the operator an exact forecast for two months, and finds that the diesel is never late.
-Overflow, indexes and the battery's limits on each call are checked at run time where the compiler
-hasn't ruled a fault out, and a fault would end the program.
+- **The screen.** For a year that has every kind of blackout, tests compare the figures and graphs of
+  the live page, the report and both lists with the logbook, each beside its name. Others press keys
+  and look at what was run.
+- **The weather and its forecasts.** In the one year that's tried, no forecast has the wind exactly.
+- **The amounts** that equipment gives and customers need, and the costs.
+- **How well the operator plans,** and that it keeps the job reserve. One test gives it an exact
+  forecast for two months, and finds that the diesel is never late. So "Forecast was wrong" is proved
+  to be the cause that's left over, and only tested to be fair to the forecaster.
+
+Overflow, indexes, the battery's limits on each call and that no two customers share a priority are
+checked at run time where the compiler hasn't ruled a fault out. A fault would end the program.
 
 ## Where things are
 | In src/ | What it has |
