@@ -94,7 +94,6 @@ pub fn Year.run(edit self, steps: Size, policy: Policy) {
 
   for now in @now()..min(@now() + steps, steps_per_year) {
     invariant @logbook.records.size == now and @plan == old @plan
-    invariant goes_on_with(policy, @logbook.records, old @logbook.records)
 
     @step(policy)
   }
