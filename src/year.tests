@@ -93,3 +93,12 @@ test "an exact forecast is never blamed for a blackout, even with no reserve" {
   expect logbook.records.count(record => record.reason is :short_soon) > 10
   expect logbook.blackouts.filter(blackout => blackout.cause is not :overload) == []
 }
+
+test "the ice takes the power that a lightly loaded diesel would spill" {
+  plan = Plan { equipment: Equipment { turbines: 3, solar_fields: 4 } }
+
+  // On 2 January at 11:30, the island needs 8 kW less than it makes with the diesel at its least.
+  flows = logbook_after(143, plan, Policy {}).records[142].flows
+  expect flows.supply.diesel == 15_000
+  expect flows.early_work.freezer == 2060 and flows.spilled == 0
+}
