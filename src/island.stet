@@ -59,6 +59,13 @@ pub type Record {
     @battery.charge >= @battery.level(max(@policy.diesel_reserve, @policy.last_reserve))
   }
 
+  // Nothing is thrown away while a job waits that could have used it.
+  claim every customer: Customer {
+    if @flows.spilled > 0 {
+      @flows.early_work.get(customer) == @jobs.could_do_early(customer)
+    }
+  }
+
   // Nobody is left in the dark beside a diesel that's off or taking it easy.
   claim if exact_total(@flows.cut) > 0 { @diesel is :warming or @flows.supply.diesel == max_output }
 
