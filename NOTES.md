@@ -15,6 +15,7 @@
 4. The operator can't peek. It acts on the forecast and the present alone.
 5. The diesel gives nothing until it has warmed up.
 6. A delayed job is never forgotten. By its deadline it's done, or what's missing is reported as cut.
+   Nor does it wait while power that it could use is spilled.
 7. Every blackout is in the report, with its cause.
 8. Each step is run with the reserves and priorities that are on the screen.
 9. Each figure that I'm shown is the one that its label names, and a total is the sum of its steps.
@@ -35,9 +36,10 @@
   present error to fade over 4 hours.
 - The diesel is started at the last moment that's expected to keep the diesel reserve, or the last
   reserve if that's higher. It's stopped only if it's expected to rest for 2 hours.
-- A job runs early on spare wind and sun, once the battery is on its way to the job reserve. If its
-  deadline is within 12 hours and too little surplus is expected, it also takes what a running diesel
-  can spare, or else battery above the reserves.
+- A job runs early on spare wind and sun, once the battery is on its way to the job reserve, and on
+  whatever the diesel's least output would spill. If its deadline is within 12 hours and too little
+  surplus is expected, it also takes what a running diesel can spare, or else battery above the
+  reserves.
 - Reserves move in steps of 5%, and one that's raised is filled only by later charging.
 - A blackout is an unbroken run of steps with a cut and the same cause, so a new cause starts a new
   one. The cause is the first of these that fits: the last reserve could have covered the whole cut;

@@ -41,6 +41,7 @@ These hold for every step that completes, whatever the weather, forecast, equipm
 - Each day brings all three flexible jobs. Their work leaves the list only by getting its energy
   early, or by becoming part of its customer's needs once it can't wait, and none is left after its
   deadline. Early work never draws the battery below the diesel reserve or the last reserve.
+- Nothing is spilled while a job that could use it is waiting.
 
 **Through the year**
 - The operator is handed the present, the orders and the forecaster's latest forecast, and uses

@@ -104,6 +104,9 @@ pub fn settle(supply: Supply, request: Request, edit battery: Battery) -> Flows 
       and (battery.charge == battery.capacity or result.stored + result.lost == battery.rate)
   }
 
+  // Nor is anything spilled that a job asked for.
+  claim if result.spilled > 0 { result.early_work == request.early_work }
+
   // The charge that's kept goes to nobody but the first priority.
   claim if result.discharged > 0 and battery.charge < request.kept {
     result.used() == result.served.get(request.priorities.first)

@@ -2,7 +2,7 @@
 // and the forecast alone.
 import ./battery { Battery, Percent, charging_loss, intake_for }
 import ./customers { Customer, Loads, Priorities }
-import ./diesel { Command, Diesel, max_output, warm_up_steps }
+import ./diesel { Command, Diesel, max_output, min_output, warm_up_steps }
 import ./forecast { Forecast }
 import ./grid { exact_total }
 import ./jobs { Jobs, job_of }
@@ -50,6 +50,20 @@ pub fn decide(present: Present, forecast: Forecast, policy: Policy) -> Orders us
       <= present.battery.can_give(floor) + output
   }
 
+  // A job is held back only if the other work and the battery take all that's left over.
+  claim every customer: Customer {
+    if result.early_work.get(customer) < present.jobs.could_do_early(customer) {
+      output = if present.diesel.is_ready() and result.diesel is :run(wanted) {
+        max(wanted, min_output)
+      } else {
+        0
+      }
+
+      min(output, max_output) - present.gap(present.now(), present.sky)
+        <= exact_total(result.early_work) + present.battery.can_take()
+    }
+  }
+
   battery = present.battery
   gaps = present.gaps(forecast)
   reserve = battery.level(max(policy.diesel_reserve, policy.last_reserve))
@@ -64,17 +78,23 @@ pub fn decide(present: Present, forecast: Forecast, policy: Policy) -> Orders us
   spare = max(spare_power(gaps[0], battery, max(target, battery.level(policy.job_reserve))), 0)
   free = min(spare, max(-gaps[0], 0))
   most = if reason is :covering { free + max(max_output - from_diesel, 0) } else { spare }
-  early_work = choose_early_work(present.jobs, gaps, policy.priorities, free, most)
+
+  // A running diesel can't give less than its least, and what the battery can't take is spilled.
+  unwanted = (if reason is :covering { min_output } else { 0 }) - gaps[0] - battery.can_take()
+  early_work = choose_early_work(present.jobs, gaps, policy.priorities, max(free, unwanted), most)
 
   output = from_diesel + max(early_work.total() - free, 0)
   Orders { diesel: if is_on { :run(output) } else { :stop }, reason, early_work }
 }
 
-// Every job takes `free` wind and sun. Only one that can't count on more of that before its
-// deadline goes on to the battery or the diesel, which bring the total up to `most`.
+// Every job takes power that's `free`. Only one that can't count on more of that before its
+// deadline goes on to the battery or to more fuel, which bring the total up to `most`.
 fn choose_early_work(jobs: Jobs, gaps: [Int], priorities: Priorities, free: Wh, most: Wh) -> Loads {
   claim exact_total(result) <= max(free, most)
   claim every customer: Customer { result.get(customer) <= jobs.could_do_early(customer) }
+  claim every customer: Customer {
+    result.get(customer) == jobs.could_do_early(customer) or exact_total(result) >= min(free, most)
+  }
 
   var work = Loads {}
   for customer in priorities.in_order() {
