@@ -1,3 +1,5 @@
+import ./fixtures { seen_in }
+
 fn drawn(columns: [Column], least_top: Size) -> Frame {
   var frame = Frame.new((10, 2))
   draw(edit frame, columns, least_top)
@@ -40,4 +42,10 @@ test "any columns can be drawn at any size" (values: List<(u32, u32)>, width: u8
 test "a mark doesn't hide the top of its bar" {
   expect drawn([Column { ..bar(25), mark: 30 }, Column { ..bar(75), mark: 30 }], 100).text().lines()
     == ["  100┤ ▄", "    0┤▄⠒"]
+}
+
+test "a sliver of wind doesn't color the waste above it" {
+  layers = [Layer { value: 45, color: look.wind }, Layer { value: 30, color: look.wasted }]
+  expect seen_in(drawn([Column { layers }], 80), scale_width).count(color => color == look.wasted)
+    >= 6
 }

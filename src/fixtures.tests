@@ -1,4 +1,5 @@
 // Helpers that several modules' tests share.
+import extra/tui { Color, Frame, Style }
 import ./battery { Battery, intake_for }
 import ./calendar { Step, steps_per_year }
 import ./customers { Loads, Priorities }
@@ -55,4 +56,16 @@ pub fn eventful_year() -> Year {
 // Returns a screen's rows, with one space between words.
 pub fn rows_of(screen: Str) -> List<Text> {
   screen.lines().map(line => line.words().list().join(" "))
+}
+
+// Returns the color that's seen in each eighth of a cell, from the bottom of a column to its top.
+// A cell of dots is taken to be all background.
+pub fn seen_in(frame: Frame, column: Size) -> List<Color> {
+  bars = " ▁▂▃▄▅▆▇█".char_list()
+  frame.runs().reversed().flat_map(row => {
+    cells = row.flat_map(run => run.text.char_list().map(glyph => (glyph, run.style)))
+    (glyph, style) = cells.get(column) else (' ', Style {})
+    height = bars.find(glyph) else 0
+    List.filled_by(8, at => if at < height { style.color } else { style.background })
+  })
 }

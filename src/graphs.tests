@@ -1,5 +1,5 @@
 import ./equipment { Equipment }
-import ./fixtures { eventful_year }
+import ./fixtures { eventful_year, seen_in }
 import ./operator { Policy }
 import ./year { Plan }
 
@@ -45,6 +45,20 @@ test "a blackout is marked with its cause, in the column of its step" {
   })
 
   expect frame.text().trim() == "Cuts └──{blackout.cause.letter}─"
+}
+
+test "power that was cut isn't drawn as the diesel's" {
+  var year = Year.new(Plan { equipment: Equipment { turbines: 3, solar_fields: 4, batteries: 2 } })
+  year.run(13 * 96, Policy {})
+
+  // On 13 January the diesel is too small. An eighth of these four rows is 12.5 kW.
+  short = year.logbook.records.filter(record => kilowatts(record.flows.cut.total()) >= 13)
+  expect short.size > 5
+  for record in short {
+    var frame = Frame.new((scale_width + 1, 4))
+    chart.draw(edit frame, [power_column([record])], 400)
+    expect seen_in(frame, scale_width).has(look.cut)
+  }
 }
 
 // Here is a plain model of the graphs, in which a layer's color is looked up in its legend.
