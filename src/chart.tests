@@ -49,3 +49,42 @@ test "a sliver of wind doesn't color the waste above it" {
   expect seen_in(drawn([Column { layers }], 80), scale_width).count(color => color == look.wasted)
     >= 6
 }
+
+type Thickness = Int where 0 <= it <= 6
+
+// On this scale, a layer's value is its thickness in eighths of a cell.
+test "a cell leaves a layer out only for want of a color, and never for a thinner one" (
+  thicknesses: [Thickness; 6],
+  mark: Thickness?,
+) {
+  colors = [look.cut, look.wind, look.sun, look.diesel, look.battery, look.wasted]
+  layers = List.filled_by(6, at => Layer { value: thicknesses[at], color: colors[at] })
+  var frame = Frame.new((scale_width + 1, 5))
+  draw(edit frame, [Column { layers, mark: mark.map(value => 5 * value) }], 40)
+
+  var stack = layers.flat_map(layer => List.filled(layer.value, layer.color))
+  stack.grow_to(40, :usual)
+  column = seen_in(frame, scale_width)
+  expect column.map(color => color is :usual) == stack.map(color => color is :usual)
+
+  for row, line in frame.text().lines().reversed() {
+    (real, seen) = (stack[row * 8..row * 8 + 8], column[row * 8..row * 8 + 8])
+    expect seen.all(color => real.has(color))
+
+    // Dots take one of a cell's two colors, as does the blank above a bar.
+    room = if dots.any(dot => line.contains(dot)) { 1 } else { 2 }
+    expect Set.of(seen).size == min(Set.of(real).size, room)
+    for at, color in real {
+      if seen.has(color) {
+        expect seen[at] == color
+        continue
+      }
+
+      // A cut is the one thing that's shown however thin it is.
+      expect color != look.cut
+      for shown in seen.filter(other => other is not :usual and other != look.cut) {
+        expect real.count(other => other == shown) >= real.count(other => other == color)
+      }
+    }
+  }
+}

@@ -61,6 +61,19 @@ test "power that was cut isn't drawn as the diesel's" {
   }
 }
 
+test "every cut in a year is seen in red, at about its own size" {
+  set_time_limit(120s)
+  for record in eventful_year().logbook.records.filter(record => record.flows.cut.total() > 0) {
+    var frame = Frame.new((scale_width + 1, 5))
+    chart.draw(edit frame, [power_column([record])], 400)
+
+    // An eighth of a cell is 10 kW. Only a cut that fills a cell can be blurred at its top.
+    eighths = nearest(kilowatts(record.flows.cut.total()), 10)
+    red = seen_in(frame, scale_width).count(color => color == look.cut)
+    expect if eighths <= 8 { red == eighths } else { (red - eighths).abs() <= 4 }
+  }
+}
+
 // Here is a plain model of the graphs, in which a layer's color is looked up in its legend.
 
 fn drawn_graph(rows: Size, least_top: Size, columns: [Column]) -> List<List<Run>> {
