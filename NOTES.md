@@ -45,6 +45,8 @@
   one. The cause is the first of these that fits: the last reserve could have covered the whole cut;
   the diesel was flat out; a storm had stopped the turbines; the forecast was wrong.
 - "Wasted" is what was spilled. What batteries lose is shown apart, as "lost".
+- Graphs are drawn to an eighth of a cell, but a cell has two colors, so a thin layer can be merged
+  into a thicker one. A cut is at the foot of its bar, and shows unless it's under half an eighth.
 - The same weather number gives the same weather and forecasts, whatever is built.
 - There's no budget. A year costs $30,000 for a turbine, $8,000 for a solar field, $7,000 for a
   battery and $1.50 for a liter of fuel. Blackouts have no price.

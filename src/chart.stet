@@ -52,27 +52,44 @@ fn draw_column(edit frame: Frame, x: Int, column: Column, top: Size) {
 
   eighths.grow_to(frame.rows * 8, :usual)
   for height in 0..frame.rows {
-    (bar, style) = cell(eighths[height * 8..height * 8 + 8])
+    (bar, style) = cell(eighths, height)
     frame.put(x, frame.rows - 1 - height, bar, style)
   }
 
   mark = column.mark else return
   quarter = nearest(mark * (frame.rows * 4 - 1), top)
-  (behind, above) = (eighths[quarter / 4 * 8], eighths[quarter / 4 * 8 + 7])
+  behind = colors_to_show(eighths, quarter / 4).first() else :usual
 
   // Dots in the cell that has the top of the bar would hide how high that is.
-  if behind is not :usual and above is :usual { return }
+  if behind is not :usual and eighths_of(eighths, quarter / 4).has(:usual) { return }
 
   style = Style { color: if behind is :usual { :usual } else { :black }, background: behind }
   frame.put(x, frame.rows - 1 - quarter / 4, dots[quarter % 4], style)
 }
 
-// A cell has only two colors, so its lowest layer also stands in for any below its highest.
-fn cell(eighths: [Color]) -> (Str, Style) {
-  (lowest, highest) = (eighths[0], eighths[7])
-  if lowest is :usual { return (" ", Style {}) }
-  if lowest == highest { return (bars[8], Style { color: lowest }) }
+fn eighths_of(column: [Color], height: Size) -> [Color] { column[height * 8..height * 8 + 8] }
 
-  below_highest = 8 - eighths.count(color => color == highest)
-  (bars[below_highest], Style { color: lowest, background: highest })
+// A cell has only two colors, and the blank above a bar takes one of them.
+fn cell(column: [Color], height: Size) -> (Str, Style) {
+  (eighths, colors) = (eighths_of(column, height), colors_to_show(column, height))
+  filled = eighths.count(color => color is not :usual)
+  if filled < 8 or colors.size == 1 {
+    return (bars[filled], Style { color: colors.first() else :usual })
+  }
+
+  shown = eighths.filter(color => colors[..2].has(color))
+  (lower, upper) = (shown[0], shown[shown.size - 1])
+  last_of_lower = eighths.find_last_where(color => color == lower) else panic("it's in this cell")
+  (bars[last_of_lower + 1], Style { color: lower, background: upper })
+}
+
+// Returns the colors in a cell, with the thickest layer's first. But a cut at the foot of a bar
+// comes before them all, or it might not be seen anywhere.
+fn colors_to_show(column: [Color], height: Size) -> List<Color> {
+  eighths = eighths_of(column, height)
+  var colors = eighths.filter(color => color is not :usual)
+  colors.dedup()
+  colors.sorted_by(
+    color => (height > 0 or color != look.cut, -eighths.count(other => other == color))
+  )
 }

@@ -30,7 +30,7 @@ test "a large scale is given in thousands" {
 }
 
 test "two layers share a cell" {
-  expect cell([:cyan, :cyan, :cyan, :red, :red, :red, :red, :red])
+  expect cell([:cyan, :cyan, :cyan, :red, :red, :red, :red, :red], 0)
     == ("▃", Style { color: :cyan, background: :red })
 }
 

@@ -79,7 +79,8 @@ fn graph(window: Window, share: u16, least_top: Size, column_at: fn(Size) -> Col
   })
 }
 
-// What's spilled is shown on top, and taken off the wind first, then the sun, then the diesel.
+// What's cut is at the bottom, where even a thin layer can be drawn. What's spilled is on top, and
+// taken off the wind first, then the sun, then the diesel.
 fn power_column(records: [Record]) -> Column {
   if records.is_empty() { return Column {} }
 
@@ -89,11 +90,11 @@ fn power_column(records: [Record]) -> Column {
   diesel = min(supply.diesel, useful)
   sun = min(supply.sun, useful - diesel)
   layers = [
+    (flows.cut.total(), look.cut),
     (useful - diesel - sun, look.wind),
     (sun, look.sun),
     (diesel, look.diesel),
     (flows.discharged, look.battery),
-    (flows.cut.total(), look.cut),
     (flows.spilled, look.wasted),
   ]
 

@@ -98,11 +98,11 @@ fn use_model(legend: [Run], records: [Record]) -> Column {
   }
 
   energies = [
+    ("cut", flows.cut.total()),
     ("wind", made[0]),
     ("sun", made[1]),
     ("diesel", made[2]),
     ("battery", flows.discharged),
-    ("cut", flows.cut.total()),
     ("wasted", flows.spilled),
   ]
   Column {
