@@ -61,6 +61,14 @@ pub proof fn keeps_to_the_clock(jobs: Jobs) {
   claim due.homes == max(jobs.remaining.homes - job_of(:homes).rate * max(63 - step, 0), 0)
   claim due.dairy == max(jobs.remaining.dairy - job_of(:dairy).rate * max(63 - step, 0), 0)
   claim due.freezer == max(jobs.remaining.freezer - job_of(:freezer).rate * (95 - step), 0)
+
+  // Once it's open, a job can run at its full rate, so one that's waiting is never overlooked.
+  claim every customer: Customer {
+    if customer is not :dairy or step >= 8 * 4 {
+      due.get(customer) + jobs.could_do_early(customer)
+        == min(jobs.remaining.get(customer), job_of(customer).rate)
+    }
+  }
 }
 
 // Returns the work that will be due in a step from now on, if none is done early.
