@@ -5,6 +5,18 @@
   no more is cut than is missing.
 - Can equipment be added in the middle of a year? Here it can't. Reserves and priorities can change
   at any time.
+- Should the operator's own guess be a cause of blackouts? Here it counts as "Forecast was wrong". When
+  the weather is better than forecast, the operator expects that to last a while, and can miss a lull
+  that the forecast had. With the diesel reserve at 0%, that's 12 of the first island's 115 such
+  blackouts. On 24 February at 01:15, the forecast said 61 kW, 96 came, and it had expected 128.
+- Is the diesel "too small" when a better forecast would have had the battery charged for the peak?
+  Here it is. With 9 batteries, nothing else built and the diesel reserve at 0%, that's the cause of
+  340 blackouts, where an exact forecast leaves 11.
+- Should the job reserve hold while the diesel is running? Here it doesn't. A job can take the diesel's
+  power while the battery serves customers down to the diesel reserve, as on 5 January at 06:15.
+- Should the "Use" graph leave out power that goes into the battery? Here it's drawn as wind, sun or
+  diesel when it goes in, and as battery when it comes out.
+- Should `q` ask first? Here it doesn't, though it loses the years that are being compared.
 
 ## Rules that must always hold
 1. No energy appears or vanishes. In every step, what's generated and discharged equals what's used,

@@ -62,10 +62,12 @@ The proofs stop at the logbook, and say nothing of what's drawn from it.
   the live page, the report and both lists with the logbook, each beside its name. Others press keys
   and look at what was run.
 - **The weather and its forecasts.** In the one year that's tried, no forecast has the wind exactly.
+  A good one often has the day's temperatures exactly.
 - **The amounts** that equipment gives and customers need, and the costs.
-- **How well the operator plans,** and that it keeps the job reserve. One test gives it an exact
-  forecast for two months, and finds that the diesel is never late. So "Forecast was wrong" is proved
-  to be the cause that's left over, and only tested to be fair to the forecaster.
+- **How well the operator plans,** and that jobs leave the job reserve alone while the diesel is off.
+  One test gives it an exact forecast for two months, and finds that the diesel is never late.
+  "Forecast was wrong" is only proved to be the cause that's left over. It includes lulls that were
+  forecast, but that the operator doubted because the forecast was too gloomy at the time.
 
 Overflow, indexes, the battery's limits on each call and that no two customers share a priority are
 checked at run time where the compiler hasn't ruled a fault out. A fault would end the program.
