@@ -102,3 +102,14 @@ test "the ice takes the power that a lightly loaded diesel would spill" {
   expect flows.supply.diesel == 15_000
   expect flows.early_work.freezer == 2060 and flows.spilled == 0
 }
+
+test "the diesel isn't called too small for a peak that found the batteries empty" {
+  set_time_limit(120s)
+
+  // With a diesel reserve of 20%, the same diesel has only one such blackout in the whole year.
+  logbook = logbook_after(two_months, modest, Policy { diesel_reserve: 0 })
+  at_peaks =
+    logbook.blackouts.filter(blackout => logbook.records[blackout.start].diesel is :running)
+  expect at_peaks.size > 10
+  expect at_peaks.count(blackout => blackout.cause is :overload) == 0
+}
