@@ -1,6 +1,7 @@
 // What a blackout is, and what caused it.
 import ./calendar { Step }
 import ./customers { Loads }
+import ./diesel { max_output }
 import ./equipment { Equipment, is_storm }
 import ./grid { exact_total }
 import ./island { Record }
@@ -35,6 +36,12 @@ pub fn cause_of(record: Record, equipment: Equipment) -> Cause? {
   // Students aren't blamed for a reserve that they didn't set, or for a cut of the first priority.
   claim if result == :kept_back {
     record.policy.last_reserve > 0 and record.flows.cut.get(record.policy.priorities.first) == 0
+  }
+
+  // The diesel is too small only for a need that it couldn't have met with charged batteries.
+  claim if result == :overload {
+    exact_total(record.flows.served) + exact_total(record.flows.cut)
+      > record.flows.supply.wind + record.flows.supply.sun + max_output + record.battery.rate
   }
 
   // The weather is blamed only while the diesel is on its way.
