@@ -9,9 +9,6 @@
   the weather is better than forecast, the operator expects that to last a while, and can miss a lull
   that the forecast had. With the diesel reserve at 0%, that's 12 of the first island's 115 such
   blackouts. On 24 February at 01:15, the forecast said 61 kW, 96 came, and it had expected 128.
-- Is the diesel "too small" when a better forecast would have had the battery charged for the peak?
-  Here it is. With 9 batteries, nothing else built and the diesel reserve at 0%, that's the cause of
-  340 blackouts, where an exact forecast leaves 11.
 - Should the job reserve hold while the diesel is running? Here it doesn't. A job can take the diesel's
   power while the battery serves customers down to the diesel reserve, as on 5 January at 06:15.
 - Should the "Use" graph leave out power that goes into the battery? Here it's drawn as wind, sun or
@@ -31,6 +28,7 @@
 7. Every blackout is in the report, with its cause.
 8. Each step is run with the reserves and priorities that are on the screen.
 9. Each figure that I'm shown is the one that its label names, and a total is the sum of its steps.
+10. The diesel is never called too small for a cut that charged batteries could have covered.
 
 ## Other rules
 - A step is 15 minutes, and a year has 365 days. It starts with the diesel warm and the batteries empty.
@@ -54,8 +52,13 @@
   reserves.
 - Reserves move in steps of 5%, and one that's raised is filled only by later charging.
 - A blackout is an unbroken run of steps with a cut and the same cause, so a new cause starts a new
-  one. The cause is the first of these that fits: the last reserve could have covered the whole cut;
-  the diesel was flat out; a storm had stopped the turbines; the forecast was wrong.
+  one. A cut's cause is the first of these that fits its step:
+  1. L: the last reserve could have covered the whole cut.
+  2. D: the diesel was flat out, and the cut plus what the batteries gave was more than their power
+     limit, which is 0 with no batteries.
+  3. P: the diesel was flat out.
+  4. S: a storm had stopped the turbines.
+  5. F: any other cut.
 - "Wasted" is what was spilled. What batteries lose is shown apart, as "lost".
 - Graphs are drawn to an eighth of a cell, but a cell has two colors, so a thin layer can be merged
   into a thicker one. A cut is at the foot of its bar, and shows unless it's under half an eighth.

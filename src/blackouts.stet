@@ -11,18 +11,21 @@ pub table Cause  | letter: Str | title: Str {
   wrong_forecast | "F"         | "Forecast was wrong"
   storm          | "S"         | "Storm stopped turbines"
   overload       | "D"         | "Diesel was too small"
+  peak           | "P"         | "Peak drained battery"
   kept_back      | "L"         | "Last reserve was kept"
 }
 
 // Somebody was cut in this step, and `cause` is the first that fits.
 pub spec fn is_cause(cause: Cause, record: Record, equipment: Equipment) -> Bool {
   (cut, battery) = (exact_total(record.flows.cut), record.battery)
-  could_cover = cut <= battery.charge and record.flows.discharged + cut <= battery.rate
+  was_too_much = record.flows.discharged + cut > battery.rate
+  could_cover = cut <= battery.charge and not was_too_much
   was_flat_out = record.flows.supply.diesel == 60_000
   was_storm = equipment.turbines > 0 and record.sky.wind >= 250
   cut > 0 and match cause {
     :kept_back => could_cover
-    :overload => not could_cover and was_flat_out
+    :overload => was_flat_out and was_too_much
+    :peak => not could_cover and was_flat_out and not was_too_much
     :storm => not could_cover and not was_flat_out and was_storm
     :wrong_forecast => not could_cover and not was_flat_out and not was_storm
   }
@@ -49,11 +52,13 @@ pub fn cause_of(record: Record, equipment: Equipment) -> Cause? {
 
   cut = record.flows.cut.total()
   if cut == 0 { return none }
-  if cut <= min(record.battery.charge, record.battery.rate - record.flows.discharged) {
-    return :kept_back
+
+  unused_power = record.battery.rate - record.flows.discharged
+  if cut <= min(record.battery.charge, unused_power) { return :kept_back }
+  if record.diesel is :running {
+    return if cut > unused_power { :overload } else { :peak }
   }
 
-  if record.diesel is :running { return :overload }
   if equipment.turbines > 0 and is_storm(record.sky) { :storm } else { :wrong_forecast }
 }
 

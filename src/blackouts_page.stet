@@ -41,7 +41,7 @@ pub fn show(edit playback: Playback) {
   selected = blackouts[playback.blackout]
   if playback.is_graphing_blackout { graphs.show(playback.year, selected.start, :quarter_hour) }
   ui.separator()
-  ui.column(height: :fixed(3), () => ui.text(story(selected, playback.year.logbook.records)))
+  ui.column(height: :fixed(4), () => ui.text(story(selected, playback.year.logbook.records)))
 }
 
 fn cell_text(blackout: Blackout, column: Size) -> Text {
@@ -77,6 +77,7 @@ table cause_text(cause: Cause) -> Str {
   :wrong_forecast => "The diesel wasn't warm yet."
   :storm          => "A storm came before the diesel was warm."
   :overload       => "The diesel was running flat out."
+  :peak           => "The diesel was flat out, and charged batteries would have been enough."
   :kept_back      => "There was enough for everyone, with the last reserve."
 }
 

@@ -44,14 +44,15 @@ table listed_as(cause: Cause) -> Str {
   :wrong_forecast => "F Forecast was wrong"
   :storm          => "S Storm stopped turbines"
   :overload       => "D Diesel was too small"
+  :peak           => "P Peak drained battery"
   :kept_back      => "L Last reserve was kept"
 }
 
 test "every blackout of a year is listed, with each customer's cut under its own name" {
   set_time_limit(120s)
-  var playback = Playback { year: eventful_year() }
+  var playback = Playback { year: eventful_year(batteries: each(2, 0)) }
   count = playback.year.logbook.blackouts.size
-  rows = rows_of(playback.screen("", (80, count + 5)))
+  rows = rows_of(playback.screen("", (80, count + 6)))
   expect rows[0] == "Began Lasted Cause Homes Dairy Freezer"
   for at, blackout in playback.year.logbook.blackouts {
     (start, cut) = (blackout.start, blackout.cut)
@@ -68,19 +69,19 @@ test "the story and the graphs are of the blackout that's selected" {
   list = rows_of(playback.screen("\x1b[B".repeat(3), (80, 24)))
   logbook = playback.year.logbook
   selected = logbook.blackouts[3]
-  expect list[21..].join(" ").trim() == story(selected, logbook.records)
+  expect list[20..].join(" ").trim() == story(selected, logbook.records)
 
   var session = ui.Session.new((80, 21))
   graphed = session.render((edit provider) => with ui.View = edit provider {
     graphs.show(playback.year, selected.start, :quarter_hour)
   })
 
-  expect playback.screen("\r", (80, 27)).contains(graphed.text())
+  expect playback.screen("\r", (80, 28)).contains(graphed.text())
 }
 
 test "every story of a year has its own figures, cause and battery" {
   set_time_limit(120s)
-  logbook = eventful_year().logbook
+  logbook = eventful_year(batteries: each(2, 0)).logbook
   for blackout in logbook.blackouts {
     (first, hour_before) = (logbook.records[blackout.start], logbook.records[blackout.start - 4])
     needs = demand.needs(blackout.start, first.sky).plus(first.jobs.due_at(blackout.start))
@@ -93,12 +94,15 @@ test "every story of a year has its own figures, cause and battery" {
           :wrong_forecast => "The diesel wasn't warm yet."
           :storm => "A storm came before the diesel was warm."
           :overload => "The diesel was running flat out."
+          :peak => "The diesel was flat out, and charged batteries would have been enough."
           :kept_back => "There was enough for everyone, with the last reserve."
         }
     )
 
     expect told.ends_with(
-      if first.flows.discharged == 50_000 {
+      if logbook.equipment.batteries == 0 {
+        "There was no battery."
+      } else if first.flows.discharged == 50_000 {
         "The battery was at its limit of 200 kW."
       } else if first.battery.charge == 0 {
         "The battery ran empty, with the diesel reserve set to {first.policy.diesel_reserve}%."

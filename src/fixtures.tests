@@ -4,7 +4,7 @@ import ./battery { Battery, intake_for }
 import ./calendar { Step, steps_per_year }
 import ./customers { Loads, Priorities }
 import ./diesel { Diesel }
-import ./equipment { Equipment }
+import ./equipment { Count, Equipment }
 import ./forecast { Forecast, forecast_steps }
 import ./jobs { Jobs }
 import ./operator { Policy }
@@ -42,10 +42,11 @@ pub fn present_at(now: Step, sky: Sky, charge_kwh: Size, diesel: Diesel) -> Pres
   Present { sky, equipment, battery, diesel, jobs }
 }
 
-// Returns a whole year whose orders change on 1 April. It has blackouts of every cause and for
-// every customer, so that a figure in the wrong place on a page shows.
-pub fn eventful_year() -> Year {
-  equipment = Equipment { turbines: 3, solar_fields: 4, batteries: 2 }
+// Returns a whole year whose orders change on 1 April. It has blackouts for every customer, and of
+// every cause that its batteries allow, so that a figure in the wrong place on a page shows. The
+// diesel is too small only with none.
+pub fn eventful_year(batteries: Count = 2) -> Year {
+  equipment = Equipment { turbines: 3, solar_fields: 4, batteries }
   priorities = Priorities { first: :dairy, second: :homes, last: :freezer }
   var year = Year.new(Plan { equipment, weather: 5, quality: :poor })
   year.run(90 * 96, Policy { diesel_reserve: 0, priorities })

@@ -51,7 +51,7 @@ test "power that was cut isn't drawn as the diesel's" {
   var year = Year.new(Plan { equipment: Equipment { turbines: 3, solar_fields: 4, batteries: 2 } })
   year.run(13 * 96, Policy {})
 
-  // On 13 January the diesel is too small. An eighth of these four rows is 12.5 kW.
+  // On 13 January a peak drains the battery. An eighth of these four rows is 12.5 kW.
   short = year.logbook.records.filter(record => kilowatts(record.flows.cut.total()) >= 13)
   expect short.size > 5
   for record in short {

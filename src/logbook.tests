@@ -2,7 +2,7 @@ import ./customers { Loads }
 import ./fixtures { calm, turning, windy }
 import ./island { Island }
 import ./operator { Policy }
-import ./sky { Sky }
+import ./sky { Sky, Temperature }
 import ./units { from_kw }
 
 // Runs six hours that are all forecast to be windy, but whose last two are like `surprise`.
@@ -50,4 +50,22 @@ test "the last reserve is blamed only if it could have prevented the cut" {
   // One battery can't give the 115 kW that's missing.
   expect outline(surprised_by(calm, Equipment { turbines: 6, batteries: 1 }, policy))
     == [(16, 20, :wrong_forecast)]
+}
+
+// Runs until 06:15 with no wind and one battery, which the diesel is too busy to charge.
+fn frozen_at(temperature: Temperature) -> Logbook {
+  (equipment, frost) = (Equipment { batteries: 1 }, Sky { temperature })
+  var island = Island.new(equipment), logbook = Logbook.new(equipment)
+  for _ in 0..25 {
+    logbook.add(island.step(frost, turning(0, frost, 0, frost), Policy {}))
+  }
+
+  logbook
+}
+
+test "the diesel is too small only for a cut that's beyond the batteries' power" {
+  // At 06:00 and -30 °C the island needs 340 kW, which is just the diesel's 240 and a
+  // battery's 100.
+  expect outline(frozen_at(-30)) == [(0, 25, :peak)]
+  expect outline(frozen_at(-31)) == [(0, 24, :peak), (24, 25, :overload)]
 }

@@ -17,7 +17,13 @@ fn cause_row(logbook: Logbook, cause: Cause) -> Text {
     cut += blackout.cut.homes + blackout.cut.dairy + blackout.cut.freezer
   }
 
-  expect count > 0
+  has_batteries = logbook.equipment.batteries > 0
+  expect (count > 0) == match cause {
+    :overload => not has_batteries
+    :peak | :kept_back => has_batteries
+    else => true
+  }
+
   "{count} {duration_text(steps)} {energy_text(cut)}"
 }
 
@@ -30,14 +36,14 @@ fn customer_row(logbook: Logbook, customer: Customer) -> Text {
 
 test "each figure in the report is beside its own name" {
   set_time_limit(120s)
-  logbook = eventful_year().logbook
+  logbook = eventful_year(batteries: each(2, 0)).logbook
   (totals, flows) = (logbook.totals, logbook.totals.flows)
   (wind, sun, diesel) = (flows.supply.wind, flows.supply.sun, flows.supply.diesel)
   made = wind + sun + diesel
   used = flows.served.total() + flows.early_work.total()
   both_sides = (made + flows.discharged).with_commas()
 
-  var figures = Frame.new((figures_width, 20))
+  var figures = Frame.new((figures_width, 21))
   figures.put_frame(0, 0, rendered(logbook, (80, 22)))
   expect rows_of(figures.text()) == [
     "Fuel used {fuel_text(totals.fuel_milliliters)} diesel on {duration_text(totals.diesel_steps)}",
@@ -48,6 +54,7 @@ test "each figure in the report is beside its own name" {
     "F Forecast was wrong {cause_row(logbook, :wrong_forecast)}",
     "S Storm stopped turbines {cause_row(logbook, :storm)}",
     "D Diesel was too small {cause_row(logbook, :overload)}",
+    "P Peak drained battery {cause_row(logbook, :peak)}",
     "L Last reserve was kept {cause_row(logbook, :kept_back)}",
     "",
     "Blackouts by customer",

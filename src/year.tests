@@ -22,7 +22,7 @@ test "a whole year ends on time, and its books balance" {
   flows = year.logbook.totals.flows
   expect flows.supply.total()
     == flows.used() + flows.lost + flows.spilled + year.island.battery.charge
-  for cause in [Cause.wrong_forecast, :storm, :overload] {
+  for cause in [Cause.wrong_forecast, :storm, :peak] {
     expect year.logbook.blackouts.any(blackout => blackout.cause == cause)
   }
 
@@ -91,7 +91,7 @@ test "an exact forecast is never blamed for a blackout, even with no reserve" {
   }
 
   expect logbook.records.count(record => record.reason is :short_soon) > 10
-  expect logbook.blackouts.filter(blackout => blackout.cause is not :overload) == []
+  expect logbook.blackouts.filter(blackout => blackout.cause is not (:overload | :peak)) == []
 }
 
 test "the ice takes the power that a lightly loaded diesel would spill" {
@@ -112,4 +112,18 @@ test "the diesel isn't called too small for a peak that found the batteries empt
     logbook.blackouts.filter(blackout => logbook.records[blackout.start].diesel is :running)
   expect at_peaks.size > 10
   expect at_peaks.count(blackout => blackout.cause is :overload) == 0
+}
+
+// Returns how many blackouts each cause has, in the order of their letters.
+fn tally(logbook: Logbook) -> Text {
+  letters = logbook.blackouts.map(blackout => "{blackout.cause.letter}")
+  var found = letters.sorted()
+  found.dedup()
+  found.map(letter => "{letter} {letters.count(other => other == letter)}").join(", ")
+}
+
+test "with nine batteries and nothing to charge them but the diesel, every blackout is a peak" {
+  set_time_limit(120s)
+  plan = Plan { equipment: Equipment { batteries: 9 } }
+  expect tally(logbook_after(steps_per_year, plan, Policy { diesel_reserve: 0 })) == "P 340"
 }
