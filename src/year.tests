@@ -127,3 +127,15 @@ test "with nine batteries and nothing to charge them but the diesel, every black
   plan = Plan { equipment: Equipment { batteries: 9 } }
   expect tally(logbook_after(steps_per_year, plan, Policy { diesel_reserve: 0 })) == "P 340"
 }
+
+test "the forecast isn't blamed for a lull that it foretold" {
+  set_time_limit(120s)
+
+  // On 24 February at 01:15, the forecast said 61 kW and 96 kW came. The operator expected 128.
+  lull = 54 * steps_per_day + 5
+  logbook = logbook_after(lull + 1, modest, Policy { diesel_reserve: 0 })
+  record = logbook.records[lull]
+  expect modest.equipment.renewables(record.forecast, lull) < record.flows.supply.wind
+  expect logbook.blackouts.last() is some(latest) and latest.start == lull
+  expect logbook.blackouts.last()?.cause != :wrong_forecast
+}
