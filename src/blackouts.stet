@@ -1,10 +1,12 @@
 // What a blackout is, and what caused it.
 import ./calendar { Step }
 import ./customers { Loads }
-import ./diesel { max_output }
+import ./demand
+import ./diesel { max_output, warm_up_steps }
 import ./equipment { Equipment, is_storm }
 import ./grid { exact_total }
 import ./island { Record }
+import ./sky { Sky }
 
 // The letter marks a blackout on the graphs.
 pub table Cause  | letter: Str | title: Str {
@@ -13,6 +15,13 @@ pub table Cause  | letter: Str | title: Str {
   overload       | "D"         | "Diesel was too small"
   peak           | "P"         | "Peak drained battery"
   kept_back      | "L"         | "Last reserve was kept"
+}
+
+// Returns what was said of a step by the forecast that the operator held an hour before, when there
+// was still time to warm the diesel. In the year's first hour, that's the first forecast.
+pub fn foretold(records: [Record], step: Step) -> Sky {
+  if step < warm_up_steps { return records[step].forecast }
+  records[step - warm_up_steps].forecast_later
 }
 
 // Somebody was cut in this step, and `cause` is the first that fits.
@@ -31,8 +40,8 @@ pub spec fn is_cause(cause: Cause, record: Record, equipment: Equipment) -> Bool
   }
 }
 
-// Returns why somebody was cut in this step, or none if nobody was.
-pub fn cause_of(record: Record, equipment: Equipment) -> Cause? {
+// Returns why somebody was cut in this step, or none if nobody was. `said` is what was foretold.
+pub fn cause_of(record: Record, said: Sky, equipment: Equipment) -> Cause? {
   claim (result is none) == (exact_total(record.flows.cut) == 0)
   claim if result is some(cause) { is_cause(cause, record, equipment) }
 
@@ -45,6 +54,13 @@ pub fn cause_of(record: Record, equipment: Equipment) -> Cause? {
   claim if result == :overload {
     exact_total(record.flows.served) + exact_total(record.flows.cut)
       > record.flows.supply.wind + record.flows.supply.sun + max_output + record.battery.rate
+  }
+
+  // The forecast is never blamed for a step that was at least as good as it said.
+  claim if result == :wrong_forecast {
+    (came, now) = (record.sky, record.jobs.now)
+    equipment.renewables(came, now) < equipment.renewables(said, now)
+      or exact_total(demand.needs(now, came)) > exact_total(demand.needs(now, said))
   }
 
   // The weather is blamed only while the diesel is on its way.

@@ -27,6 +27,8 @@ pub type Record {
   pub readonly sky: Sky,
   // What the latest forecast said that the weather would be.
   pub readonly forecast: Sky,
+  // What it said of the weather one warm-up later.
+  pub readonly forecast_later: Sky,
   pub readonly policy: Policy,
   // The jobs at the start of the step.
   pub readonly jobs: Jobs,
@@ -91,6 +93,7 @@ pub fn Island.step(edit self, sky: Sky, forecast: Forecast, policy: Policy) -> R
   // The record has the weather and the orders that the step was run with.
   claim result.sky == sky and result.policy == policy and result.jobs == old @jobs
   claim result.forecast == forecast.at(old @jobs.now)
+  claim result.forecast_later == forecast.at(old @jobs.now + 4)
 
   // The operator is given the present as it is, and the forecast and orders as they came.
   claim before operator.decide(present, told, orders) {
@@ -153,6 +156,7 @@ pub fn Island.step(edit self, sky: Sky, forecast: Forecast, policy: Policy) -> R
   Record {
     sky,
     forecast: forecast.at(now),
+    forecast_later: forecast.at(now + warm_up_steps),
     policy,
     jobs: present.jobs,
     flows,

@@ -1,5 +1,5 @@
 // The record of a year so far: every step, the totals and the blackouts.
-import ./blackouts { Blackout, Cause, cause_of, is_cause }
+import ./blackouts { Blackout, Cause, cause_of, foretold, is_cause }
 import ./calendar { Step }
 import ./customers { Customer }
 import ./equipment { Equipment }
@@ -115,12 +115,12 @@ pub fn Logbook.add(edit self, record: Record) {
       and is_cause(latest.cause, record, @equipment)
   }
 
-  if cause_of(record, @equipment) is some(cause) {
-    add_dark_step(edit @blackouts, @records.size, cause, record)
-  }
-
+  step = @records.size
   @totals.add(record)
   @records.push(record)
+  if cause_of(record, foretold(@records, step), @equipment) is some(cause) {
+    add_dark_step(edit @blackouts, step, cause, record)
+  }
 }
 
 fn add_dark_step(edit blackouts: List<Blackout>, step: Step, cause: Cause, record: Record) {

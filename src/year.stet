@@ -1,4 +1,5 @@
 // A year being run. This is the only module that holds both the real weather and the island.
+import ./blackouts { foretold }
 import ./calendar { Step, steps_per_year }
 import ./equipment { Equipment }
 import ./forecast { Forecast, Quality, issue_interval }
@@ -34,6 +35,12 @@ pub type Year {
     record.jobs.now == step and record.sky == @weather.at(step)
   }
 
+  // It also has what the latest forecast said of that step, and of the one an hour later.
+  claim every step, record in @logbook.records {
+    latest = @weather.forecast(last_issue(step), @plan.quality)
+    record.forecast == latest.at(step) and record.forecast_later == latest.at(step + 4)
+  }
+
   // All that was stored and not discharged is still in the battery.
   claim @island.battery.charge == @logbook.totals.flows.stored - @logbook.totals.flows.discharged
 
@@ -46,6 +53,15 @@ pub type Year {
 
 // A forecast comes out every six hours.
 spec fn last_issue(step: Int) -> Int { step / 24 * 24 }
+
+// A step is judged by the forecast that was out an hour before it, or else by the year's first.
+pub proof fn is_judged_by_the_earlier_forecast(year: Year, step: Step) {
+  require step < year.logbook.records.size
+
+  claim if year.weather.forecast(last_issue(max(step - 4, 0)), year.plan.quality) returns held {
+    foretold(year.logbook.records, step) == held.at(step)
+  }
+}
 
 spec fn has_burned(records: [Record], until: Int, steps: Int) -> Bool {
   every step, record in records {
