@@ -5,10 +5,6 @@
   no more is cut than is missing.
 - Can equipment be added in the middle of a year? Here it can't. Reserves and priorities can change
   at any time.
-- Should the operator's own guess be a cause of blackouts? Here it counts as "Forecast was wrong". When
-  the weather is better than forecast, the operator expects that to last a while, and can miss a lull
-  that the forecast had. With the diesel reserve at 0%, that's 12 of the first island's 115 such
-  blackouts. On 24 February at 01:15, the forecast said 61 kW, 96 came, and it had expected 128.
 - Should the job reserve hold while the diesel is running? Here it doesn't. A job can take the diesel's
   power while the battery serves customers down to the diesel reserve, as on 5 January at 06:15.
 - Should the "Use" graph leave out power that goes into the battery? Here it's drawn as wind, sun or
@@ -29,6 +25,7 @@
 8. Each step is run with the reserves and priorities that are on the screen.
 9. Each figure that I'm shown is the one that its label names, and a total is the sum of its steps.
 10. The diesel is never called too small for a cut that charged batteries could have covered.
+11. The forecast is never blamed for a step that was at least as good as it said.
 
 ## Other rules
 - A step is 15 minutes, and a year has 365 days. It starts with the diesel warm and the batteries empty.
@@ -58,7 +55,10 @@
      limit, which is 0 with no batteries.
   3. P: the diesel was flat out.
   4. S: a storm had stopped the turbines.
-  5. F: any other cut.
+  5. F: wind and sun, less what customers need at the temperature, came to strictly more by the
+     forecast that the operator held an hour before than in fact. In the year's first hour, that's
+     the first forecast.
+  6. O: any other cut.
 - "Wasted" is what was spilled. What batteries lose is shown apart, as "lost".
 - Graphs are drawn to an eighth of a cell, but a cell has two colors, so a thin layer can be merged
   into a thicker one. A cut is at the foot of its bar, and shows unless it's under half an eighth.

@@ -11,6 +11,7 @@ import ./sky { Sky }
 // The letter marks a blackout on the graphs.
 pub table Cause  | letter: Str | title: Str {
   wrong_forecast | "F"         | "Forecast was wrong"
+  misjudged      | "O"         | "Operator misjudged"
   storm          | "S"         | "Storm stopped turbines"
   overload       | "D"         | "Diesel was too small"
   peak           | "P"         | "Peak drained battery"
@@ -25,25 +26,29 @@ pub fn foretold(records: [Record], step: Step) -> Sky {
 }
 
 // Somebody was cut in this step, and `cause` is the first that fits.
-pub spec fn is_cause(cause: Cause, record: Record, equipment: Equipment) -> Bool {
+pub spec fn is_cause(cause: Cause, record: Record, said: Sky, equipment: Equipment) -> Bool {
   (cut, battery) = (exact_total(record.flows.cut), record.battery)
   was_too_much = record.flows.discharged + cut > battery.rate
   could_cover = cut <= battery.charge and not was_too_much
   was_flat_out = record.flows.supply.diesel == 60_000
   was_storm = equipment.turbines > 0 and record.sky.wind >= 250
+  (came, now) = (record.sky, record.jobs.now)
+  looked_better = equipment.renewables(said, now) - exact_total(demand.needs(now, said))
+    > equipment.renewables(came, now) - exact_total(demand.needs(now, came))
   cut > 0 and match cause {
     :kept_back => could_cover
     :overload => was_flat_out and was_too_much
     :peak => not could_cover and was_flat_out and not was_too_much
     :storm => not could_cover and not was_flat_out and was_storm
-    :wrong_forecast => not could_cover and not was_flat_out and not was_storm
+    :wrong_forecast => not could_cover and not was_flat_out and not was_storm and looked_better
+    :misjudged => not could_cover and not was_flat_out and not was_storm and not looked_better
   }
 }
 
 // Returns why somebody was cut in this step, or none if nobody was. `said` is what was foretold.
 pub fn cause_of(record: Record, said: Sky, equipment: Equipment) -> Cause? {
   claim (result is none) == (exact_total(record.flows.cut) == 0)
-  claim if result is some(cause) { is_cause(cause, record, equipment) }
+  claim if result is some(cause) { is_cause(cause, record, said, equipment) }
 
   // Students aren't blamed for a reserve that they didn't set, or for a cut of the first priority.
   claim if result == :kept_back {
@@ -63,8 +68,8 @@ pub fn cause_of(record: Record, said: Sky, equipment: Equipment) -> Cause? {
       or exact_total(demand.needs(now, came)) > exact_total(demand.needs(now, said))
   }
 
-  // The weather is blamed only while the diesel is on its way.
-  claim if result == :storm or result == :wrong_forecast { record.diesel is :warming }
+  // The weather and the operator are blamed only while the diesel is on its way.
+  claim if result is some(:storm | :wrong_forecast | :misjudged) { record.diesel is :warming }
 
   cut = record.flows.cut.total()
   if cut == 0 { return none }
@@ -75,7 +80,17 @@ pub fn cause_of(record: Record, said: Sky, equipment: Equipment) -> Cause? {
     return if cut > unused_power { :overload } else { :peak }
   }
 
-  if equipment.turbines > 0 and is_storm(record.sky) { :storm } else { :wrong_forecast }
+  if equipment.turbines > 0 and is_storm(record.sky) { return :storm }
+
+  step = record.jobs.now
+  looked_better = surplus(said, step, equipment) > surplus(record.sky, step, equipment)
+  if looked_better { :wrong_forecast } else { :misjudged }
+}
+
+// Returns wind and sun, less what customers need. Jobs are left out, since weather doesn't change
+// them.
+fn surplus(sky: Sky, step: Step, equipment: Equipment) -> Int {
+  equipment.renewables(sky, step) - demand.needs(step, sky).total()
 }
 
 // An unbroken run of steps with the same cause, from `start` until just before `end`.

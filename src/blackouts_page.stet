@@ -74,11 +74,11 @@ fn story(blackout: Blackout, records: [Record]) -> Text {
 }
 
 table cause_text(cause: Cause) -> Str {
-  :wrong_forecast => "The diesel wasn't warm yet."
-  :storm          => "A storm came before the diesel was warm."
-  :overload       => "The diesel was running flat out."
-  :peak           => "The diesel was flat out, and charged batteries would have been enough."
-  :kept_back      => "There was enough for everyone, with the last reserve."
+  :wrong_forecast or :misjudged => "The diesel wasn't warm yet."
+  :storm                        => "A storm came before the diesel was warm."
+  :overload                     => "The diesel was running flat out."
+  :peak                         => "The diesel was flat out, and charged batteries would have been enough."
+  :kept_back                    => "There was enough for everyone, with the last reserve."
 }
 
 fn battery_text(record: Record) -> Text {

@@ -42,6 +42,7 @@ fn cut_text(cut: Size) -> Text {
 
 table listed_as(cause: Cause) -> Str {
   :wrong_forecast => "F Forecast was wrong"
+  :misjudged      => "O Operator misjudged"
   :storm          => "S Storm stopped turbines"
   :overload       => "D Diesel was too small"
   :peak           => "P Peak drained battery"
@@ -91,7 +92,7 @@ test "every story of a year has its own figures, cause and battery" {
       "The island needed {kilowatts(needs.total())} kW. Wind and sun gave {kilowatts(given)} kW, "
         + "and an hour before, the operator had expected {kilowatts(hour_before.expected_later)} kW. "
         + match blackout.cause {
-          :wrong_forecast => "The diesel wasn't warm yet."
+          :wrong_forecast | :misjudged => "The diesel wasn't warm yet."
           :storm => "A storm came before the diesel was warm."
           :overload => "The diesel was running flat out."
           :peak => "The diesel was flat out, and charged batteries would have been enough."

@@ -68,7 +68,7 @@ spec fn is_true_to(blackout: Blackout, records: [Record], equipment: Equipment) 
     and blackout.cut.dairy == during.sum(record => record.flows.cut.dairy)
     and blackout.cut.freezer == during.sum(record => record.flows.cut.freezer)
     and every step in blackout.start..blackout.end {
-      is_cause(blackout.cause, records[step], equipment)
+      is_cause(blackout.cause, records[step], foretold(records, step), equipment)
     }
 }
 
@@ -112,7 +112,7 @@ pub fn Logbook.add(edit self, record: Record) {
   claim if exact_total(record.flows.cut) > 0 {
     @blackouts.last() is some(latest)
       and latest.end == @records.size
-      and is_cause(latest.cause, record, @equipment)
+      and is_cause(latest.cause, record, foretold(@records, @records.size - 1), @equipment)
   }
 
   step = @records.size

@@ -69,3 +69,45 @@ test "the diesel is too small only for a cut that's beyond the batteries' power"
   expect outline(frozen_at(-30)) == [(0, 25, :peak)]
   expect outline(frozen_at(-31)) == [(0, 24, :peak), (24, 25, :overload)]
 }
+
+// Returns the cause of a cut in step `lull`, when a windy day turns calm. Forecasts before step
+// `corrected_at` say that it will stay windy, and later ones have the lull.
+fn cause_of_lull(lull: Step, corrected_at: Step) -> Cause? {
+  equipment = Equipment { turbines: 3 }
+  var island = Island.new(equipment), logbook = Logbook.new(equipment)
+  for step in 0..=lull {
+    forecast = turning(0, windy, lull, if step < corrected_at { windy } else { calm })
+    logbook.add(island.step(if step < lull { windy } else { calm }, forecast, Policy {}))
+  }
+
+  logbook.blackouts.last()?.cause
+}
+
+test "the forecast that's judged is the one that was held an hour before" {
+  expect cause_of_lull(16, corrected_at: 13) == :wrong_forecast
+
+  // That's just in time to warm the diesel.
+  expect cause_of_lull(16, corrected_at: 12) is none
+}
+
+test "a cut in the year's first hour is judged by the first forecast" {
+  expect cause_of_lull(each(1..4), corrected_at: 24) == :wrong_forecast
+}
+
+test "the forecast is blamed only if it made the step look strictly better" {
+  equipment = Equipment { turbines: 3 }
+  record = surprised_by(calm, equipment).records[16]
+  (said, cause) = each(
+    (calm, Cause.misjudged),
+    (Sky { ..calm, wind: 31 }, Cause.wrong_forecast),
+    // A wind that's too light to turn a turbine is no better than none.
+    (Sky { ..calm, wind: 30 }, Cause.misjudged),
+    // The island needs least at 15 °C, and the 2 kW more at 14 °C outweigh this wind.
+    (Sky { wind: 31, temperature: 14 }, Cause.misjudged),
+  )
+  expect cause_of(record, said, equipment) == cause
+
+  // It's wrong about the temperature alone, on either side.
+  other = surprised_by(Sky { ..calm, temperature: each(14, 16) }, equipment).records[16]
+  expect cause_of(other, calm, equipment) == :wrong_forecast
+}

@@ -43,7 +43,7 @@ test "each figure in the report is beside its own name" {
   used = flows.served.total() + flows.early_work.total()
   both_sides = (made + flows.discharged).with_commas()
 
-  var figures = Frame.new((figures_width, 21))
+  var figures = Frame.new((figures_width, 22))
   figures.put_frame(0, 0, rendered(logbook, (80, 22)))
   expect rows_of(figures.text()) == [
     "Fuel used {fuel_text(totals.fuel_milliliters)} diesel on {duration_text(totals.diesel_steps)}",
@@ -52,6 +52,7 @@ test "each figure in the report is beside its own name" {
     "",
     "Blackouts by cause Time Cut",
     "F Forecast was wrong {cause_row(logbook, :wrong_forecast)}",
+    "O Operator misjudged {cause_row(logbook, :misjudged)}",
     "S Storm stopped turbines {cause_row(logbook, :storm)}",
     "D Diesel was too small {cause_row(logbook, :overload)}",
     "P Peak drained battery {cause_row(logbook, :peak)}",

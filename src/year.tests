@@ -1,5 +1,6 @@
 import ./blackouts { Cause }
-import ./calendar { steps_per_day }
+import ./amounts { fuel_text }
+import ./calendar { duration_text, steps_per_day }
 import ./forecast { forecast_steps }
 
 const modest = Plan { equipment: Equipment { turbines: 3, solar_fields: 4, batteries: 2 } }
@@ -122,6 +123,33 @@ fn tally(logbook: Logbook) -> Text {
   found.map(letter => "{letter} {letters.count(other => other == letter)}").join(", ")
 }
 
+fn summary(logbook: Logbook) -> Text {
+  "{fuel_text(logbook.totals.fuel_milliliters)}, {duration_text(logbook.totals.dark_steps)}: "
+    + tally(logbook)
+}
+
+test "the island as it comes has one peak, on 13 January at 18:30" {
+  set_time_limit(120s)
+  logbook = logbook_after(steps_per_year, modest, Policy {})
+  expect summary(logbook) == "266,095 L, 8 h 30: F 6, P 1, S 5"
+  expect logbook.blackouts.first_where(blackout => blackout.cause is :peak)?.start
+    == 12 * steps_per_day + 74
+}
+
+test "with no diesel reserve, the diesel is never too small" {
+  set_time_limit(120s)
+  expect summary(logbook_after(steps_per_year, modest, Policy { diesel_reserve: 0 }))
+    == "264,546 L, 97 h 30: F 102, O 16, P 82, S 6"
+}
+
+test "with no batteries, the diesel is too small for every peak" {
+  set_time_limit(120s)
+  plan = Plan { equipment: Equipment { ..modest.equipment, batteries: 0 } }
+  logbook = logbook_after(steps_per_year, plan, Policy {})
+  expect fuel_text(logbook.totals.fuel_milliliters) == "282,026 L"
+  expect tally(logbook) == "D 104, F 103, O 24, S 6"
+}
+
 test "with nine batteries and nothing to charge them but the diesel, every blackout is a peak" {
   set_time_limit(120s)
   plan = Plan { equipment: Equipment { batteries: 9 } }
@@ -137,5 +165,5 @@ test "the forecast isn't blamed for a lull that it foretold" {
   record = logbook.records[lull]
   expect modest.equipment.renewables(record.forecast, lull) < record.flows.supply.wind
   expect logbook.blackouts.last() is some(latest) and latest.start == lull
-  expect logbook.blackouts.last()?.cause != :wrong_forecast
+  expect logbook.blackouts.last()?.cause == :misjudged
 }
