@@ -59,6 +59,9 @@
      forecast that the operator held an hour before than in fact. In the year's first hour, that's
      the first forecast.
   6. O: any other cut.
+- A blackout's story is of its first step. For F and O it also gives the wind and sun of the forecast
+  that was judged, which may be older than the one on the graph. If an F forecast didn't overstate
+  those, it gives that forecast's temperature and the real one.
 - "Wasted" is what was spilled. What batteries lose is shown apart, as "lost".
 - Graphs are drawn to an eighth of a cell, but a cell has two colors, so a thin layer can be merged
   into a thicker one. A cut is at the foot of its bar, and shows unless it's under half an eighth.

@@ -1,12 +1,13 @@
 // The list of every blackout, with the story of the one that's selected.
 import extra/term_ui as ui
 import ./amounts { charge_text, energy_text, kilowatts }
-import ./blackouts { Blackout, Cause }
+import ./blackouts { Blackout, Cause, foretold }
 import ./calendar { date_text, duration_text, time_text }
 import ./customers { Customer }
 import ./diesel { warm_up_steps }
 import ./graphs
 import ./island { Record }
+import ./logbook { Logbook }
 import ./playback { Playback }
 
 const columns = [
@@ -41,7 +42,7 @@ pub fn show(edit playback: Playback) {
   selected = blackouts[playback.blackout]
   if playback.is_graphing_blackout { graphs.show(playback.year, selected.start, :quarter_hour) }
   ui.separator()
-  ui.column(height: :fixed(4), () => ui.text(story(selected, playback.year.logbook.records)))
+  ui.column(height: :fixed(4), () => ui.text(story(selected, playback.year.logbook)))
 }
 
 fn cell_text(blackout: Blackout, column: Size) -> Text {
@@ -57,20 +58,34 @@ fn cell_text(blackout: Blackout, column: Size) -> Text {
 }
 
 // Tells how things stood in a blackout's first step.
-fn story(blackout: Blackout, records: [Record]) -> Text {
-  record = records[blackout.start]
+fn story(blackout: Blackout, logbook: Logbook) -> Text {
+  record = logbook.records[blackout.start]
   flows = record.flows
   needed = kilowatts(flows.served.total() + flows.cut.total())
   given = kilowatts(flows.supply.wind + flows.supply.sun)
 
   var story = "The island needed {needed} kW. Wind and sun gave {given} kW"
-  if records.get(blackout.start - warm_up_steps) is some(earlier) {
+  if logbook.records.get(blackout.start - warm_up_steps) is some(earlier) {
     story.add(
       ", and an hour before, the operator had expected {kilowatts(earlier.expected_later)} kW"
     )
   }
 
+  if blackout.cause is :wrong_forecast | :misjudged {
+    story.add(". {forecast_text(blackout, logbook)}")
+  }
+
   "{story}. {cause_text(blackout.cause)} {battery_text(record)}"
+}
+
+// A forecast that was wrong, but didn't overstate wind and sun, was wrong about the temperature.
+fn forecast_text(blackout: Blackout, logbook: Logbook) -> Text {
+  (step, equipment) = (blackout.start, logbook.equipment)
+  (said, came) = (foretold(logbook.records, step), logbook.records[step].sky)
+  promised = equipment.renewables(said, step)
+  text = "The forecast had said {kilowatts(promised)} kW"
+  if blackout.cause is :misjudged or promised > equipment.renewables(came, step) { return text }
+  "{text}, but {said.temperature}°C was forecast and {came.temperature}°C came"
 }
 
 table cause_text(cause: Cause) -> Str {

@@ -2,8 +2,9 @@ import ./demand
 import ./equipment { Equipment }
 import ./fixtures { calm, eventful_year, rows_of, turning, windy }
 import ./island { Island }
-import ./logbook { Logbook }
 import ./operator { Policy }
+import ./weather { Weather }
+import ./year { Plan, Year }
 
 // The wind drops after four hours, though it's forecast to last.
 fn first_story(equipment: Equipment, policy: Policy = Policy {}) -> Text {
@@ -14,13 +15,14 @@ fn first_story(equipment: Equipment, policy: Policy = Policy {}) -> Text {
     )
   }
 
-  story(logbook.blackouts[0], logbook.records)
+  story(logbook.blackouts[0], logbook)
 }
 
 test "a story sets what came beside what was expected" {
   expect first_story(Equipment { turbines: 3 })
     == "The island needed 115 kW. Wind and sun gave 0 kW, and an hour before, the operator had "
-      + "expected 300 kW. The diesel wasn't warm yet. There was no battery."
+      + "expected 300 kW. The forecast had said 300 kW. The diesel wasn't warm yet. "
+      + "There was no battery."
 }
 
 test "a story says why the battery didn't help" {
@@ -70,7 +72,7 @@ test "the story and the graphs are of the blackout that's selected" {
   list = rows_of(playback.screen("\x1b[B".repeat(3), (80, 24)))
   logbook = playback.year.logbook
   selected = logbook.blackouts[3]
-  expect list[20..].join(" ").trim() == story(selected, logbook.records)
+  expect list[20..].join(" ").trim() == story(selected, logbook)
 
   var session = ui.Session.new((80, 21))
   graphed = session.render((edit provider) => with ui.View = edit provider {
@@ -82,17 +84,24 @@ test "the story and the graphs are of the blackout that's selected" {
 
 test "every story of a year has its own figures, cause and battery" {
   set_time_limit(120s)
-  logbook = eventful_year(batteries: each(2, 0)).logbook
+  year = eventful_year(batteries: each(2, 0))
+  (logbook, weather) = (year.logbook, Weather.invent(year.plan.weather))
   for blackout in logbook.blackouts {
     (first, hour_before) = (logbook.records[blackout.start], logbook.records[blackout.start - 4])
     needs = demand.needs(blackout.start, first.sky).plus(first.jobs.due_at(blackout.start))
     given = logbook.equipment.renewables(first.sky, blackout.start)
-    told = story(blackout, logbook.records)
+    said = weather.forecast((blackout.start - 4) / 24 * 24, year.plan.quality).at(blackout.start)
+    promised = logbook.equipment.renewables(said, blackout.start)
+    forecast = "The forecast had said {kilowatts(promised)} kW"
+    told = story(blackout, logbook)
     expect told.starts_with(
       "The island needed {kilowatts(needs.total())} kW. Wind and sun gave {kilowatts(given)} kW, "
         + "and an hour before, the operator had expected {kilowatts(hour_before.expected_later)} kW. "
         + match blackout.cause {
-          :wrong_forecast | :misjudged => "The diesel wasn't warm yet."
+          :wrong_forecast if promised <= given =>
+            "{forecast}, but {said.temperature}°C was forecast and {first.sky.temperature}°C came. "
+              + "The diesel wasn't warm yet."
+          :wrong_forecast | :misjudged => "{forecast}. The diesel wasn't warm yet."
           :storm => "A storm came before the diesel was warm."
           :overload => "The diesel was running flat out."
           :peak => "The diesel was flat out, and charged batteries would have been enough."
@@ -112,4 +121,55 @@ test "every story of a year has its own figures, cause and battery" {
       }
     )
   }
+}
+
+// The frame takes two of the 24 rows.
+test "every story of a year is whole at 80 by 24, under the list or the graphs" {
+  set_time_limit(120s)
+  var playback = Playback { year: eventful_year(batteries: each(2, 0)) }
+  for at in 0..playback.year.logbook.blackouts.size {
+    playback.blackout = at
+    playback.is_graphing_blackout = at % 2 == 0
+    screen = playback.screen("", (80, 22))
+    logbook = playback.year.logbook
+    expect rows_of(screen)[18..].join(" ").trim() == story(logbook.blackouts[at], logbook)
+    expect not screen.contains("…")
+  }
+}
+
+// Returns the row and the story of a blackout on the first island, with no diesel reserve.
+fn with_no_reserve(start: Size) -> (Text, Text) {
+  var year = Year.new(Plan { equipment: Equipment { turbines: 3, solar_fields: 4, batteries: 2 } })
+  year.run(start + 8, Policy { diesel_reserve: 0 })
+  blackout = year.logbook.blackouts.first_where(blackout => blackout.start == start)
+    else panic("no blackout began then")
+  ([0, 1, 2].map(column => cell_text(blackout, column)).join(", "), story(blackout, year.logbook))
+}
+
+test "the story of a misjudgment has what was forecast, what was expected and what came" {
+  (row, told) = with_no_reserve(54 * 96 + 5)
+  expect row == "24 Feb 01:15, 30 min, O Operator misjudged"
+  expect told.contains(
+    "Wind and sun gave 96 kW, and an hour before, the operator had expected 128 kW. "
+      + "The forecast had said 61 kW. The diesel"
+  )
+}
+
+test "the story of a forecast that had the wind and sun right gives the temperatures" {
+  (row, told) = with_no_reserve(87 * 96 + 3)
+  expect row == "29 Mar 00:45, 45 min, F Forecast was wrong"
+  expect told.contains("Wind and sun gave 104 kW")
+  expect told.contains("The forecast had said 104 kW, but 8°C was forecast and 7°C came.")
+}
+
+test "a story in the year's first hour has the first forecast, and no expectation" {
+  equipment = Equipment { turbines: 3 }
+  var island = Island.new(equipment), logbook = Logbook.new(equipment)
+  for sky in [windy, calm] {
+    logbook.add(island.step(sky, turning(0, windy, 0, windy), Policy {}))
+  }
+
+  expect story(logbook.blackouts[0], logbook)
+    == "The island needed 115 kW. Wind and sun gave 0 kW. The forecast had said 300 kW. "
+      + "The diesel wasn't warm yet. There was no battery."
 }
