@@ -1,16 +1,5 @@
 # Notes
 
-## Open questions about the spec
-- Is a customer cut all at once? Here a customer can be cut in part, as if street by street, so that
-  no more is cut than is missing.
-- Can equipment be added in the middle of a year? Here it can't. Reserves and priorities can change
-  at any time.
-- Should the job reserve hold while the diesel is running? Here it doesn't. A job can take the diesel's
-  power while the battery serves customers down to the diesel reserve, as on 5 January at 06:15.
-- Should the "Use" graph leave out power that goes into the battery? Here it's drawn as wind, sun or
-  diesel when it goes in, and as battery when it comes out.
-- Should `q` ask first? Here it doesn't, though it loses the years that are being compared.
-
 ## Rules that must always hold
 1. No energy appears or vanishes. In every step, what's generated and discharged equals what's used,
    stored, lost and spilled, in whole watt-hours.
@@ -26,27 +15,34 @@
 9. Each figure that I'm shown is the one that its label names, and a total is the sum of its steps.
 10. The diesel is never called too small for a cut that charged batteries could have covered.
 11. The forecast is never blamed for a step that was at least as good as it said.
+12. Early work never draws the battery below the diesel reserve and the last reserve together.
 
 ## Other rules
 - A step is 15 minutes, and a year has 365 days. It starts with the diesel warm and the batteries empty.
 - The island has 99 sites for each kind of equipment. It's offered with 3 turbines, 4 solar fields and
-  2 batteries, which students can take away.
+  2 batteries, which students can take away. Equipment is fixed for the year, while reserves and
+  priorities can change at any time.
 - A turbine gives nothing up to 3 m/s, 100 kW from 12 m/s, and nothing from 25 m/s. A solar field
   gives up to 50 kW. A battery holds 100 kWh, moves 100 kW, and loses a tenth of what goes in.
 - The diesel gives 60 to 240 kW, which is less than a cold evening needs. It burns 12 L an hour
   while it's on, and 0.25 L for each kWh. Any stop makes it cold again.
 - Homes need more in the cold, the freezer plant in the warmth, and the dairy at its two milkings.
+- A customer can be cut in part, as if street by street, so that no more is cut than is missing.
 - Each day has three flexible jobs: hot water (300 kWh by 16:00), cheese (120 kWh, 08:00 to 16:00)
   and ice (200 kWh by midnight). Work that can't wait any longer has its customer's priority. What's
   cut of it isn't made up later.
 - A forecast is issued every 6 hours. The operator looks 12 hours ahead, and expects the forecast's
   present error to fade over 4 hours.
-- The diesel is started at the last moment that's expected to keep the diesel reserve, or the last
-  reserve if that's higher. It's stopped only if it's expected to rest for 2 hours.
+- The diesel reserve sits on top of the last reserve, so the operator keeps their sum, up to 100%.
+  That's the battery graph's dotted line. The dials and the table of years show what was chosen.
+- The diesel is started at the last moment that's expected to keep that sum. It's stopped only if
+  it's expected to rest for 2 hours.
 - A job runs early on spare wind and sun, once the battery is on its way to the job reserve, and on
   whatever the diesel's least output would spill. If its deadline is within 12 hours and too little
   surplus is expected, it also takes what a running diesel can spare, or else battery above the
   reserves.
+- The job reserve is counted from empty, and doesn't hold while the diesel runs. A job can then take
+  the diesel's power while the battery serves customers down to the other two reserves.
 - Reserves move in steps of 5%, and one that's raised is filled only by later charging.
 - A blackout is an unbroken run of steps with a cut and the same cause, so a new cause starts a new
   one. A cut's cause is the first of these that fits its step:
@@ -63,6 +59,8 @@
   that was judged, which may be older than the one on the graph. If an F forecast didn't overstate
   those, it gives that forecast's temperature and the real one.
 - "Wasted" is what was spilled. What batteries lose is shown apart, as "lost".
+- The "Supply" graph includes power that goes into the battery. That's drawn as wind, sun or diesel
+  when it goes in, and as battery when it comes out.
 - Graphs are drawn to an eighth of a cell, but a cell has two colors, so a thin layer can be merged
   into a thicker one. A cut is at the foot of its bar, and shows unless it's under half an eighth.
 - The same weather number gives the same weather and forecasts, whatever is built.
@@ -70,3 +68,6 @@
   battery and $1.50 for a liter of fuel. Blackouts have no price.
 - Finished years are compared until the program ends. "Built" is turbines/solar fields/batteries, and
   "Reserve" is the mean diesel reserve. An abandoned year isn't listed.
+- `q` asks "Quit and lose these years?" on any page, if a year is under way or any has been finished.
+  `y` quits and Esc carries on, and nothing runs or changes while it asks. With nothing to lose, `q`
+  quits at once, as Ctrl-C always does. While "Abandon this year?" is asked, `q` does nothing.
