@@ -43,9 +43,10 @@ pub fn Dial.hint(self) -> Text {
     :weather => "The same number always brings the same year, so that plans can be compared."
     :quality => "How close the forecast comes to the real weather."
     :diesel_reserve =>
-      "The diesel starts in time to keep this much battery, if the forecast is right."
+      "The diesel starts in time to keep this much battery, added to the last reserve."
     :job_reserve => "Below this much battery, spare wind and sun charge it before they run jobs."
-    :last_reserve => "Only the first priority may use this much battery. The others are cut."
+    :last_reserve =>
+      "Only the 1st priority may use this much battery. The diesel reserve adds to it."
     :homes | :dairy | :freezer =>
       "When power runs short, the 3rd is cut first, and the 1st is cut last."
   }

@@ -55,7 +55,7 @@ pub fn show(year: Year, focus: Step, zoom: Zoom) {
       max(year.plan.equipment.turbines, 1) * turbine_kw,
       column => weather_column(year, window, column),
     )
-    legend("Battery, %", [("charge", look.battery)], line: "diesel reserve")
+    legend("Battery, %", [("charge", look.battery)], line: "reserves")
     graph(window, 3, 100, column => battery_column(window.records(year, column)))
     legend("Fuel, L/h", [("running", look.diesel), ("warming up", look.warming)])
     graph(window, 2, 80, column => fuel_column(window.records(year, column)))
@@ -131,7 +131,7 @@ fn battery_column(records: [Record]) -> Column {
   latest = records.last() else return Column {}
   value =
     percent(records.sum(record => record.battery.charge), latest.battery.capacity * records.size)
-  Column { layers: [Layer { value, color: look.battery }], mark: latest.policy.diesel_reserve }
+  Column { layers: [Layer { value, color: look.battery }], mark: latest.policy.reserves() }
 }
 
 fn fuel_column(records: [Record]) -> Column {

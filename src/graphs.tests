@@ -124,9 +124,10 @@ fn available_model(legend: [Run], records: [Record], equipment: Equipment) -> Co
 
 fn battery_model(legend: [Run], records: [Record]) -> Column {
   charge = percent(records.sum(record => record.battery.charge), 200_000 * records.size)
+  policy = records[records.size - 1].policy
   Column {
     layers: [layer(legend, "charge", charge)],
-    mark: records[records.size - 1].policy.diesel_reserve,
+    mark: min(policy.diesel_reserve + policy.last_reserve, 100),
   }
 }
 
@@ -164,7 +165,7 @@ test "each graph shows what its legend says, at every zoom" {
     expect [0, 25, 42, 55].map(row => "{lines.lines()[row]}") == [
       "Use, kW ■wind ■sun ■diesel ■battery ■cut ■wasted",
       "Available, kW ■wind ■sun ⠒⠒forecast",
-      "Battery, % ■charge ⠒⠒diesel reserve",
+      "Battery, % ■charge ⠒⠒reserves",
       "Fuel, L/h ■running ■warming up",
     ]
 
@@ -200,4 +201,11 @@ test "the time axis has each label in the column of its step" {
   var frame = Frame.new((scale_width + 36, 2))
   draw_time_axis(edit frame, Window { first: 31 * 96 - 8, zoom: :hour, columns: 36 })
   expect frame.text().lines()[1] == "        ╵1 Feb      ╵12:00      ╵2 Feb"
+}
+
+test "the battery's dotted line is at the two reserves together, up to 100%" {
+  (diesel_reserve, last_reserve, level) = each((20, 0, 20), (20, 20, 40), (70, 50, 100))
+  var year = year_after(1)
+  year.run(1, Policy { diesel_reserve, last_reserve })
+  expect battery_column(year.logbook.records).mark == level
 }

@@ -23,7 +23,7 @@ pub fn show() {
         + "ice are flexible jobs, which wait for spare power until their deadlines."
     )
 
-    look.heading("Reserves")
+    look.heading("Reserves (the diesel reserve and the last reserve add up, to at most 100%)")
     for dial in [Dial.diesel_reserve, :job_reserve, :last_reserve] {
       entry(dial.title, dial.hint())
     }

@@ -56,9 +56,9 @@ pub type Record {
       == @flows.served.get(@policy.priorities.first)
   }
 
-  // A job that could wait never takes the battery below the diesel reserve or the last reserve.
+  // A job that could wait never takes the battery below the two reserves together.
   claim if exact_total(@flows.early_work) > 0 and @flows.discharged > 0 {
-    @battery.charge >= @battery.level(max(@policy.diesel_reserve, @policy.last_reserve))
+    @battery.charge >= @battery.level(min(@policy.diesel_reserve + @policy.last_reserve, 100))
   }
 
   // Nothing is thrown away while a job waits that could have used it.

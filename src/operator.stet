@@ -11,7 +11,8 @@ import ./units { Wh, steps_per_hour }
 
 // What the students tell the operator. The reserves are shares of the battery.
 pub data Policy {
-  // The diesel is started in time to keep this much, if the forecast is right.
+  // The diesel is started in time to keep this much above the last reserve, if the forecast is
+  // right.
   diesel_reserve: Percent = 20,
   // Flexible jobs run early only on power that isn't needed to keep this much.
   job_reserve: Percent = 60,
@@ -19,6 +20,9 @@ pub data Policy {
   last_reserve: Percent = 0,
   priorities: Priorities = Priorities {},
 }
+
+// Returns what the operator keeps: the diesel reserve, on top of the last reserve.
+pub fn Policy.reserves(self) -> Percent { min(@diesel_reserve + @last_reserve, 100) }
 
 pub type Reason = enough | short_now | short_soon | warming | covering | stopping
 
@@ -39,7 +43,7 @@ pub fn decide(present: Present, forecast: Forecast, policy: Policy) -> Orders us
 
   // Early work fits in what wind, sun and the diesel can spare, and the battery above the reserves.
   claim if exact_total(result.early_work) > 0 {
-    floor = present.battery.level(max(policy.diesel_reserve, policy.last_reserve))
+    floor = present.battery.level(policy.reserves())
     output = if present.diesel.is_ready() and result.diesel is :run(wanted) {
       min(wanted, max_output)
     } else {
@@ -66,7 +70,7 @@ pub fn decide(present: Present, forecast: Forecast, policy: Policy) -> Orders us
 
   battery = present.battery
   gaps = present.gaps(forecast)
-  reserve = battery.level(max(policy.diesel_reserve, policy.last_reserve))
+  reserve = battery.level(policy.reserves())
   reason = diesel_reason(gaps, battery, present.diesel, reserve)
   is_on = reason is not :enough and reason is not :stopping
 

@@ -17,7 +17,29 @@ test "a higher reserve starts the diesel sooner" {
   present = present_at(0, calm, 400, Diesel.cold())
   expect decide(present, calm_all_day, Policy { diesel_reserve: 30 }).reason == :enough
   expect decide(present, calm_all_day, Policy { diesel_reserve: 35 }).reason == :short_soon
-  expect decide(present, calm_all_day, Policy { last_reserve: 35 }).reason == :short_soon
+  expect decide(present, calm_all_day, Policy { diesel_reserve: 0, last_reserve: 35 }).reason
+    == :short_soon
+}
+
+test "the diesel reserve sits on top of the last reserve" {
+  present = present_at(0, calm, 400, Diesel.cold())
+  expect decide(present, calm_all_day, Policy { last_reserve: 10 }).reason == :enough
+  expect decide(present, calm_all_day, Policy { last_reserve: 15 }).reason == :short_soon
+}
+
+test "the orders depend on just the sum of the two reserves" (
+  policy: Policy,
+  skies: [Sky; 2],
+  hour: u8,
+  charge: Percent,
+  is_warm: Bool,
+) {
+  (now, diesel) = (Int(hour) % 24 * 4, if is_warm { Diesel.warm() } else { Diesel.cold() })
+  (present, forecast) =
+    (present_at(now, skies[0], charge * 8, diesel), turning(now, skies[0], 6, skies[1]))
+  diesel_reserve = min(policy.diesel_reserve + policy.last_reserve, 100)
+  expect decide(present, forecast, policy)
+    == decide(present, forecast, Policy { ..policy, diesel_reserve, last_reserve: 0 })
 }
 
 test "it believes the present over the forecast" {
@@ -56,6 +78,10 @@ test "jobs take spare wind, once the battery holds their reserve" {
   expect decide(present, forecast, Policy { job_reserve: 50 }).early_work
     == Loads { homes: surplus }
   expect decide(present, forecast, Policy { job_reserve: 55 }).early_work == Loads {}
+
+  // It's counted from empty, and not from the top of the other two.
+  expect decide(present, forecast, Policy { job_reserve: 50, last_reserve: 20 }).early_work
+    == Loads { homes: surplus }
 }
 
 test "a job waits for wind that's forecast, and otherwise shares the running diesel" {

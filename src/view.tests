@@ -250,6 +250,16 @@ test "the year waits while the help is open" {
   expect player.press("\x1b").contains("Orders for the operator") and player.now() == 1
 }
 
+test "the help is whole at 80 by 24, and it and the hints say that the reserves add up" {
+  var player = Player {}
+  expect player.press(down.repeat(5)).contains("added to the last reserve.")
+  expect player.press(down.repeat(2)).contains("The diesel reserve adds to it.")
+
+  screen = player.press("?")
+  expect screen.contains("the last reserve add up") and not screen.contains("…")
+  expect screen.contains("The task") and screen.contains("build for a new year, and quit")
+}
+
 test "no text is cut off at 80 by 24, on the smallest island, the first or the largest" {
   set_time_limit(120s)
   equipment = each(Equipment {}, Choices {}.plan.equipment, Equipment {

@@ -2,6 +2,7 @@ import ./blackouts { Cause }
 import ./amounts { fuel_text }
 import ./calendar { duration_text, steps_per_day }
 import ./forecast { forecast_steps }
+import ./outcome { outcome_of }
 
 const modest = Plan { equipment: Equipment { turbines: 3, solar_fields: 4, batteries: 2 } }
 const two_months = 60 * steps_per_day
@@ -166,4 +167,21 @@ test "the forecast isn't blamed for a lull that it foretold" {
   expect modest.equipment.renewables(record.forecast, lull) < record.flows.supply.wind
   expect logbook.blackouts.last() is some(latest) and latest.start == lull
   expect logbook.blackouts.last()?.cause == :misjudged
+}
+
+test "a last reserve doesn't eat the diesel reserve" {
+  set_time_limit(120s)
+  var year = Year.new(modest)
+  year.run(steps_per_year, Policy { last_reserve: 20 })
+  expect summary(year.logbook) == "267,364 L, 11 h: L 16, S 4"
+  expect outcome_of(year)?.diesel_reserve == 20
+}
+
+test "reserves that add up to 100% or more give the same year" {
+  set_time_limit(120s)
+  over = logbook_after(steps_per_year, modest, Policy { diesel_reserve: 70, last_reserve: 50 })
+  expect summary(over) == "283,007 L, 5 h 30: L 4, S 3" and over.totals.flows.cut.homes == 0
+
+  full = logbook_after(steps_per_year, modest, Policy { diesel_reserve: 50, last_reserve: 50 })
+  expect full.totals == over.totals and full.blackouts == over.blackouts
 }
