@@ -39,7 +39,7 @@ pub fn show(year: Year, focus: Step, zoom: Zoom) {
     first = max(focus / zoom.steps + 1 + ahead - columns, 0) * zoom.steps
     window = Window { first, zoom, columns }
 
-    legend("Use, kW", [
+    legend("Supply, kW", [
       ("wind", look.wind),
       ("sun", look.sun),
       ("diesel", look.diesel),

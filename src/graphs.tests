@@ -88,7 +88,7 @@ fn layer(legend: [Run], name: Str, value: Size) -> Layer {
   Layer { value, color: entry.style.color }
 }
 
-fn use_model(legend: [Run], records: [Record]) -> Column {
+fn supply_model(legend: [Run], records: [Record]) -> Column {
   flows = totals_of(records).flows
   var made = [flows.supply.wind, flows.supply.sun, flows.supply.diesel], spilled = flows.spilled
   for edit energy in made {
@@ -163,7 +163,7 @@ test "each graph shows what its legend says, at every zoom" {
 
     (rows, lines) = (frame.runs(), frame.text())
     expect [0, 25, 42, 55].map(row => "{lines.lines()[row]}") == [
-      "Use, kW ■wind ■sun ■diesel ■battery ■cut ■wasted",
+      "Supply, kW ■wind ■sun ■diesel ■battery ■cut ■wasted",
       "Available, kW ■wind ■sun ⠒⠒forecast",
       "Battery, % ■charge ⠒⠒reserves",
       "Fuel, L/h ■running ■warming up",
@@ -172,7 +172,7 @@ test "each graph shows what its legend says, at every zoom" {
     first = storm.start / steps + ahead - 59
     parts = List.filled_by(60, at => copy records[(first + at) * steps..(first + at + 1) * steps])
     equipment = year.plan.equipment
-    expect rows[1..25] == drawn_graph(24, 400, parts.map(part => use_model(rows[0], part)))
+    expect rows[1..25] == drawn_graph(24, 400, parts.map(part => supply_model(rows[0], part)))
     expect rows[26..42]
       == drawn_graph(16, 300, parts.map(part => available_model(rows[25], part, equipment)))
     expect rows[43..55] == drawn_graph(12, 100, parts.map(part => battery_model(rows[42], part)))
