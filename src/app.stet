@@ -5,14 +5,17 @@ import ./outcome { Outcome, outcome_of }
 import ./playback { Playback }
 import ./year { Year }
 
+// What students can be asked to confirm.
+pub type Question = abandon | quit
+
 pub data App {
   choices: Choices = Choices {},
   dial: Dial = :turbines,
   // This is none while the island is being built.
   playback: Playback? = none,
   earlier_years: List<Outcome> = [],
-  // Whether students are being asked if they want to abandon the year.
-  is_confirming: Bool = false,
+  // The year waits until this is answered.
+  question: Question? = none,
   is_showing_help: Bool = false,
 }
 
@@ -38,7 +41,7 @@ pub fn App.start_year(edit self) {
 
 pub fn App.ask_for_new_year(edit self) {
   if @playback is some(playback) and not playback.year.is_over() {
-    @is_confirming = true
+    @question = :abandon
   } else {
     @back_to_building()
   }
@@ -53,9 +56,13 @@ pub fn App.outcomes(self) -> List<Outcome> {
   @earlier_years
 }
 
+pub fn App.has_years_to_lose(self) -> Bool {
+  @playback is not none or not @earlier_years.is_empty()
+}
+
 pub fn App.back_to_building(edit self) {
   @earlier_years = @outcomes()
   @playback = none
-  @is_confirming = false
+  @question = none
   @dial = :turbines
 }

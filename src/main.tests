@@ -19,9 +19,17 @@ test "q quits, and the terminal is put back" {
   expect Stdout.out.contains("Turbines")
 }
 
-test "Ctrl-C isn't a success" {
+test "q and then y quits during a year" {
   run_as_written()
-  Stdin.after(1s, "\x03")
+  Stdin.after(1s, "\r")
+  Stdin.after(2s, "q")
+  Stdin.after(3s, "y")
+  expect main() == 0 and Terminal.mode is :normal
+}
+
+test "Ctrl-C never asks, and isn't a success" {
+  run_as_written()
+  Stdin.after(1s, each("\x03", "\r\x03", "\rq\x03"))
   expect main() == 130
 }
 

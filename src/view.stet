@@ -25,7 +25,11 @@ pub fn show(edit app: App) {
   }
 
   if ui.is_pressed(:char('?')) { app.is_showing_help = not app.is_showing_help }
-  if ui.is_pressed(:char('q')) { ui.quit() }
+  if ui.is_pressed(:char('q')) {
+    if app.has_years_to_lose() { app.question = :quit } else { ui.quit() }
+  }
+
+  if app.question == :quit { quit_dialog(edit app) }
 }
 
 fn title_bar(app: App) {
@@ -54,7 +58,7 @@ fn year_pages(edit app: App) {
   if app.playback is some(playback) { key_help(playback) }
   time_keys(edit app)
   if ui.is_pressed(:char('n')) { app.ask_for_new_year() }
-  if app.is_confirming { abandon_dialog(edit app) }
+  if app.question == :abandon { abandon_dialog(edit app) }
 }
 
 fn current_page(edit app: App) {
@@ -96,7 +100,7 @@ fn time_keys(edit app: App) {
 
   edit playback = app.playback else return
   policy = app.choices.policy
-  if playback.is_moving() and not app.is_confirming and ui.every("beat", playback.speed.beat) {
+  if playback.is_moving() and app.question is none and ui.every("beat", playback.speed.beat) {
     playback.run(playback.speed.steps, policy)
   }
 
@@ -113,6 +117,14 @@ fn abandon_dialog(edit app: App) {
   ui.dialog("abandon", "Abandon this year?", () => {
     look.key_line([("y", "abandon it"), ("Esc", "carry on")])
     if ui.is_pressed(:char('y')) { app.back_to_building() }
-    if ui.is_pressed(:escape) { app.is_confirming = false }
+    if ui.is_pressed(:escape) { app.question = none }
+  })
+}
+
+fn quit_dialog(edit app: App) {
+  ui.dialog("quit", "Quit and lose these years?", () => {
+    look.key_line([("y", "quit"), ("Esc", "carry on")])
+    if ui.is_pressed(:char('y')) { ui.quit() }
+    if ui.is_pressed(:escape) { app.question = none }
   })
 }

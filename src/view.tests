@@ -180,6 +180,49 @@ test "a year that isn't over is abandoned only after y, and waits for the answer
   expect player.press("ny").contains("start the year")
 }
 
+const quit_question = "Quit and lose these years?"
+
+test "q quits at once if there's nothing to lose" {
+  var player = Player {}
+  _ = player.press(each("q", "?q", "\rnyq"))
+  expect player.session.has_quit()
+}
+
+test "q asks on every page of a year that's under way, and nothing happens until it's answered" {
+  set_time_limit(120s)
+  var player = Player {}
+  page = player.press("\rbbb {each("1", "2", "3", "3\r", "4", "?")}")
+  (now, choices) = (player.now(), player.app.choices)
+  asking = player.press("q")
+  expect asking.contains(quit_question)
+
+  player.wait(1s)
+  for key in "e b . + - z n ? q 1 2 3 4 \t \r {up} {down} {left} {right}".split(' ').list()
+      + [" "] {
+    expect player.press(key) == asking
+  }
+
+  expect player.press("\x1b") == page and not player.session.has_quit()
+  expect player.now() == now and player.app.choices == choices
+
+  // The year goes on, unless it's waiting for the help.
+  player.wait(1s)
+  expect (player.now() > now) != player.app.is_showing_help
+  _ = player.press("qy")
+  expect player.session.has_quit()
+}
+
+test "q asks once a year is finished, even on the build screen" {
+  set_time_limit(120s)
+  var player = Player {}
+  page = player.press(each("\re", "\ren", "\ren\rny"))
+  asking = player.press("q")
+  expect asking.contains(quit_question) and player.press("{right}{down}\r") == asking
+  expect player.press("\x1b") == page and not player.session.has_quit()
+  _ = player.press("qy")
+  expect player.session.has_quit()
+}
+
 test "the report comes up at the end of the year, with the logbook's figures" {
   set_time_limit(120s)
   var player = Player {}
