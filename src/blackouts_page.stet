@@ -40,8 +40,12 @@ pub fn show(edit playback: Playback) {
   )
 
   selected = blackouts[playback.blackout]
-  if playback.is_graphing_blackout { graphs.show(playback.year, selected.start, :quarter_hour) }
-  ui.separator()
+  if playback.is_graphing_blackout {
+    graphs.show(playback.year, selected.start, :quarter_hour)
+  } else {
+    ui.separator()
+  }
+
   ui.column(height: :fixed(4), () => ui.text(story(selected, playback.year.logbook)))
 }
 

@@ -79,7 +79,7 @@ test "the story and the graphs are of the blackout that's selected" {
     graphs.show(playback.year, selected.start, :quarter_hour)
   })
 
-  expect playback.screen("\r", (80, 28)).contains(graphed.text())
+  expect playback.screen("\r", (80, 27)).contains(graphed.text())
 }
 
 test "every story of a year has its own figures, cause and battery" {
