@@ -17,13 +17,32 @@ It's laid out for a color terminal of 80 by 24 or more, with UTF-8. Nothing is s
 | `.`, `b`, `e` | Go on one step, to the next blackout, or to the end of the year |
 | `1` `2` `3` `4` | Live graphs, the report, every blackout, and finished years side by side |
 | `z` | Zoom the live graphs |
-| `n`, `?`, `q` | Build for a new year, get help, and quit |
+| `n`, `?`, `q` | Build for a new year, get help, and quit. `q` asks first if years would be lost |
 
 ## A first lesson
 Press Enter and then `e`, to run the island as it comes. It has 12 blackouts. Press `3` to read why.
 Now press `n`, Enter, → ten times and `e`, which runs the same weather with a diesel reserve of 70%.
 Press `4` to see what the safety cost in fuel. Is a third battery cheaper? Does the answer hold in
 other weather, or with a poor forecast?
+
+## Reserves and causes
+The diesel reserve sits on top of the last reserve, so the operator keeps their sum, up to 100%. The
+job reserve is counted from empty.
+
+A cut's cause is the first of these that fits its step.
+
+| Cause | When |
+|-|-|
+| L, Last reserve was kept | The last reserve could have covered the whole cut |
+| D, Diesel was too small | It was flat out, and even charged batteries couldn't have given enough power |
+| P, Peak drained battery | Any other cut while the diesel was flat out |
+| S, Storm stopped turbines | The wind was too strong for them |
+| F, Forecast was wrong | The forecast that was held an hour before made the step look better than it was |
+| O, Operator misjudged | Any other cut |
+
+Only that one step is judged. So a forecast that was wrong about earlier steps, and left the battery
+low, can still lead to an O or a P. And a P doesn't mean that full batteries would have lasted through
+the whole peak.
 
 ## What's proved
 These hold for every step that completes, whatever the weather, forecast, equipment and orders.
@@ -40,7 +59,8 @@ These hold for every step that completes, whatever the weather, forecast, equipm
   has burned fuel for the four steps before, apart from starting the year warm.
 - Each day brings all three flexible jobs. Their work leaves the list only by getting its energy
   early, or by becoming part of its customer's needs once it can't wait, and none is left after its
-  deadline. Early work never draws the battery below the diesel reserve or the last reserve.
+  deadline. Early work never draws the battery below the diesel reserve and the last reserve
+  together, or below full if those come to more than 100%.
 - Nothing is spilled while a job that could use it is waiting.
 
 **Through the year**
@@ -52,22 +72,27 @@ These hold for every step that completes, whatever the weather, forecast, equipm
 - Every step is in the logbook, once and in order. Each of the year's totals is the sum of that same
   figure in the steps, customer by customer, and the totals balance as a step does.
 - Every step with a cut is in just one blackout. A blackout has just what each customer lost in its
-  steps, and the cause that NOTES.md gives for each of them. The weather is blamed only while the
-  diesel is warming up, and the last reserve only if one was set.
+  steps, and the cause that NOTES.md gives for each of them. The weather and the operator are blamed
+  only while the diesel is warming up, and the last reserve only if one was set.
+- The diesel is called too small only in a step that needed more than wind, sun, the diesel and
+  charged batteries could give. The forecast is blamed only if wind and sun gave less than it said,
+  or customers needed more at the real temperature than at its own. The forecast that's judged is
+  the one that was out an hour before, or the first one in the year's first hour.
 
 The proofs stop at the logbook, and say nothing of what's drawn from it.
 
 ## What's only tested
-- **The screen.** For a year that has every kind of blackout, tests compare the figures and graphs of
-  the live page, the report and both lists with the logbook, each beside its name. Others press keys
-  and look at what was run.
+- **The screen.** Tests compare a year's figures and graphs on the live page, the report and both
+  lists with the logbook, each beside its name. The report, the list of blackouts and its stories are
+  tried on two years, which between them have all six causes. Other tests press keys, and look at
+  what was run and at what `q` does.
 - **The weather and its forecasts.** In the one year that's tried, no forecast has the wind exactly.
   A good one often has the day's temperatures exactly.
 - **The amounts** that equipment gives and customers need, and the costs.
 - **How well the operator plans,** and that jobs leave the job reserve alone while the diesel is off.
   One test gives it an exact forecast for two months, and finds that the diesel is never late.
-  "Forecast was wrong" is only proved to be the cause that's left over. It includes lulls that were
-  forecast, but that the operator doubted because the forecast was too gloomy at the time.
+  That it starts the diesel for the sum of the two reserves is only tested too. "Operator misjudged"
+  is only proved to be the cause that's left over.
 
 Overflow, indexes, the battery's limits on each call and that no two customers share a priority are
 checked at run time where the compiler hasn't ruled a fault out. A fault would end the program.

@@ -275,7 +275,15 @@ test "finished years are compared, and an abandoned one isn't" {
 test "the first lesson in README.md goes as it says" {
   set_time_limit(120s)
   var player = Player {}
-  expect rows_of(player.press("\re")).any(row => row.starts_with("Blackouts 12 lasting"))
+  report = rows_of(player.press("\re"))
+  for beginning in [
+    "Blackouts 12 lasting",
+    "D Diesel was too small 0 ",
+    "L Last reserve was kept 0 ",
+    "O Operator misjudged 0 ",
+  ] {
+    expect report.any(row => row.starts_with(beginning))
+  }
 
   years = rows_of(player.press("n\r{right.repeat(10)}e4"))
   expect years[2].starts_with("2 3/4/2 1 fair 70%") and years[3].starts_with("1 3/4/2 1 fair 20%")
