@@ -16,6 +16,9 @@
 10. The diesel is never called too small for a cut that charged batteries could have covered.
 11. The forecast is never blamed for a step that was at least as good as it said.
 12. Early work never draws the battery below the diesel reserve and the last reserve together.
+13. Each year of a study is exactly the year that I'd get by hand with those dials.
+14. The reserve called best is never dearer than another row, at the prices and dials that are shown.
+15. Prices change costs alone, and never what happens in a step.
 
 ## Other rules
 - A step is 15 minutes, and a year has 365 days. It starts with the diesel warm and the batteries empty.
@@ -65,9 +68,30 @@
   into a thicker one. A cut is at the foot of its bar, and shows unless it's under half an eighth.
 - The same weather number gives the same weather and forecasts, whatever is built.
 - There's no budget. A year costs $30,000 for a turbine, $8,000 for a solar field, $7,000 for a
-  battery and $1.50 for a liter of fuel. Blackouts have no price.
+  battery, $1.50 for a liter of fuel, and the customer's price for each kWh that's cut. The cuts' cost
+  is added over the customers from the exact watt-hours, and then rounded once. All rounding of
+  figures is to the nearest, halves up.
+- The prices start at $20 for homes, $15 for the dairy and $10 for the freezer plant, and last until
+  the program ends. They're dials on the study page, from $0 to $100 in steps of $5. Turning one at
+  once reprices the study and every finished year, and runs nothing again.
 - Finished years are compared until the program ends. "Built" is turbines/solar fields/batteries, and
   "Reserve" is the mean diesel reserve. An abandoned year isn't listed.
+- On page 4, ↑ and ↓ choose a year. Under the table are its three costs, the prices, its mean job
+  reserve and mean last reserve, and its priorities, or "changed" if its steps didn't all have the
+  same. The latest is chosen at first, and again whenever a year starts or ends.
+- `s` opens the study, on the build screen only. It runs each diesel reserve from 0% to 100% in steps
+  of 10%, lowest first, in the five weathers that follow the dial's. All else is as on the dials.
+- The study runs only while its page is showing, so not under the help or a question. It counts
+  finished years, and answers keys within a second. A row's figures appear once its five years are
+  done, while "best", Wins and Extra wait for all 55.
+- The best reserve has the lowest sum of its five years' costs. Wins counts the weathers in which a
+  reserve was the cheapest. A tie in either goes to the lower reserve.
+- Extra is a row's mean cost less the best row's, both as shown. The largest has the whole bar, and
+  the others are rounded up to an eighth of a cell, so only an Extra of $0 has no bar.
+- Esc leaves the study. Once it's finished, Enter does too, and sets the diesel reserve to the best.
+- The latest study is kept. `s` shows it or carries on with it if all the dials but the diesel reserve
+  and the prices are as they were for it, and otherwise starts afresh. Its years never enter the table
+  of years, and don't make `q` ask.
 - `q` asks "Quit and lose these years?" on any page, if a year is under way or any has been finished.
   `y` quits and Esc carries on, and nothing runs or changes while it asks. With nothing to lose, `q`
   quits at once, as Ctrl-C always does. While "Abandon this year?" is asked, `q` does nothing.
