@@ -1,6 +1,7 @@
 // The state of the interface, and what students can do to it. There's nothing about the screen
 // here.
 import ./choices { Choices, Dial, policy_dials }
+import ./costs { Prices }
 import ./outcome { Outcome, outcome_of }
 import ./playback { Playback }
 import ./year { Year }
@@ -11,6 +12,7 @@ pub type Question = abandon | quit
 pub data App {
   choices: Choices = Choices {},
   dial: Dial = :turbines,
+  prices: Prices = Prices {},
   // This is none while the island is being built.
   playback: Playback? = none,
   earlier_years: List<Outcome> = [],

@@ -1,6 +1,7 @@
 // What a year costs, in dollars. There's no budget, but without a price the best plan would always
 // be to build everything.
 import ./amounts { nearest }
+import ./customers { Loads }
 import ./equipment { Equipment }
 
 // These are for one year, with the purchase spread over the equipment's life.
@@ -10,6 +11,12 @@ const battery_cost = 7000
 
 const cents_per_liter = 150
 
+pub type Price = Int where 0 <= it <= 100
+
+// What it costs to cut a kWh from each customer. Students can change these, but they're no part of
+// a year's plan or orders, so they can't change what happens in it.
+pub data Prices { homes: Price = 20, dairy: Price = 15, freezer: Price = 10 }
+
 pub fn equipment_cost(equipment: Equipment) -> Size {
   equipment.turbines * turbine_cost
     + equipment.solar_fields * solar_field_cost
@@ -18,7 +25,24 @@ pub fn equipment_cost(equipment: Equipment) -> Size {
 
 pub fn fuel_cost(milliliters: Size) -> Size { nearest(milliliters * cents_per_liter, 1000 * 100) }
 
+pub fn cuts_cost(cut: Loads, prices: Prices) -> Size {
+  // The exact cost, in thousandths of a dollar, is rounded once, halves up.
+  claim 1000 * result - 500
+    <= cut.homes * prices.homes + cut.dairy * prices.dairy + cut.freezer * prices.freezer
+    < 1000 * result + 500
+
+  nearest(cut.homes * prices.homes + cut.dairy * prices.dairy + cut.freezer * prices.freezer, 1000)
+}
+
 pub fn cost_text(dollars: Size) -> Text { "${dollars.with_commas()}" }
 
 expect equipment_cost(Equipment { turbines: 3, solar_fields: 4, batteries: 2 }) == 136_000
 expect cost_text(fuel_cost(1_000_000)) == "$1,500"
+
+test cuts_cost {
+  Loads { homes: 1000, dairy: 10_000, freezer: 100_000 }, Prices {} => 1170
+  Loads { homes: 20, dairy: 20, freezer: 20 }, Prices {}            => 1
+  Loads { homes: 25, freezer: 50 }, Prices {}                       => 1
+  Loads { freezer: 49 }, Prices {}                                  => 0
+  Loads { freezer: 50 }, Prices {}                                  => 1
+}

@@ -1,6 +1,6 @@
 // What's remembered of a finished year, to compare it with others.
 import ./amounts { nearest }
-import ./costs { equipment_cost, fuel_cost }
+import ./costs { Prices, cuts_cost, equipment_cost, fuel_cost }
 import ./logbook { Totals }
 import ./year { Plan, Year }
 
@@ -19,6 +19,8 @@ pub fn outcome_of(year: Year) -> Outcome? {
   }
 }
 
-pub fn Outcome.cost(self) -> Size {
-  equipment_cost(@plan.equipment) + fuel_cost(@totals.fuel_milliliters)
+pub fn Outcome.cost(self, prices: Prices) -> Size {
+  equipment_cost(@plan.equipment)
+    + fuel_cost(@totals.fuel_milliliters)
+    + cuts_cost(@totals.flows.cut, prices)
 }

@@ -71,7 +71,7 @@ fn current_page(edit app: App) {
     :live => live_page.show(edit app)
     :report => report_page.show(playback.year.logbook)
     :blackouts => blackouts_page.show(edit playback)
-    :years => years_page.show(app.outcomes(), can_scroll: true)
+    :years => years_page.show(app.outcomes(), app.prices, can_scroll: true)
   }
 }
 

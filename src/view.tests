@@ -2,6 +2,7 @@
 import extra/tui { Frame }
 import ./amounts { energy_text, fuel_text }
 import ./choices { Choices, Dial }
+import ./costs { Prices }
 import ./customers { Priorities }
 import ./equipment { Equipment }
 import ./fixtures { rows_of }
@@ -267,9 +268,31 @@ test "finished years are compared, and an abandoned one isn't" {
   expect first.words().list()[..5] == ["1", "3/4/2", "1", "fair", "30%"]
 
   outcome = player.app.outcomes()[0]
-  expect (outcome.cost() - 136_000 - outcome.totals.fuel_milliliters * 3 / 2000).abs() <= 1
-  expect first.trim().ends_with(outcome.cost().with_commas())
+  expect (
+    outcome.cost(Prices {}) - 136_000 - outcome.totals.fuel_milliliters * 3 / 2000 - 5220
+  ).abs() <= 1
+  expect first.trim().ends_with(outcome.cost(Prices {}).with_commas())
   expect row_of(player.press("n"), "  1").trim() == first.trim() and player.app.outcomes().size == 1
+}
+
+test "a year's cost includes its cuts" {
+  set_time_limit(120s)
+  var player = Player {}
+  expect rows_of(player.press("\re4"))[2].ends_with(" $541,900")
+}
+
+// From the build screen's first dial, these keys choose the weather and the diesel reserve.
+const to_weather = down.repeat(3)
+const to_diesel_reserve = down.repeat(5)
+
+test "weathers 2 to 6 each have their own cost, with a diesel reserve of 30%" {
+  set_time_limit(120s)
+  var player = Player {}
+  _ = player.press("{to_diesel_reserve}{right}{right}{up.repeat(5)}")
+  for cost in ["$573,328", "$521,206", "$547,441", "$552,606", "$541,090"] {
+    expect rows_of(player.press("{to_weather}{right}\re4"))[2].ends_with(" {cost}")
+    _ = player.press("n")
+  }
 }
 
 test "the first lesson in README.md goes as it says" {

@@ -2,7 +2,7 @@
 import extra/term_ui as ui
 import ./amounts { energy_text, fuel_text }
 import ./calendar { duration_text }
-import ./costs { cost_text }
+import ./costs { Prices, cost_text }
 import ./look
 import ./outcome { Outcome }
 
@@ -13,7 +13,7 @@ fn row_text(cells: [Text; 8]) -> Text {
 }
 
 // Where the arrow keys have another job, it can't scroll, and shows as many years as fit.
-pub fn show(outcomes: [Outcome], can_scroll: Bool) {
+pub fn show(outcomes: [Outcome], prices: Prices, can_scroll: Bool) {
   if outcomes.is_empty() {
     ui.label("Finished years will be compared here.", style: look.muted)
     return ui.spacer()
@@ -24,15 +24,21 @@ pub fn show(outcomes: [Outcome], can_scroll: Bool) {
     style: look.strong,
   )
   if can_scroll {
-    ui.scroll_list("years", outcomes.size, row => year_row(outcomes, outcomes.size - 1 - row))
+    ui.scroll_list(
+      "years",
+      outcomes.size,
+      row => year_row(outcomes, outcomes.size - 1 - row, prices),
+    )
   } else {
     ui.with_size((_, rows) => {
-      for at in reverse max(outcomes.size - rows, 0)..outcomes.size { year_row(outcomes, at) }
+      for at in reverse max(outcomes.size - rows, 0)..outcomes.size {
+        year_row(outcomes, at, prices)
+      }
     })
   }
 }
 
-fn year_row(outcomes: [Outcome], at: Size) {
+fn year_row(outcomes: [Outcome], at: Size, prices: Prices) {
   outcome = outcomes[at]
   (plan, totals) = (outcome.plan, outcome.totals)
   ui.label(row_text([
@@ -43,6 +49,6 @@ fn year_row(outcomes: [Outcome], at: Size) {
     fuel_text(totals.fuel_milliliters),
     energy_text(totals.flows.spilled),
     "{outcome.blackouts} ({duration_text(totals.dark_steps)})",
-    cost_text(outcome.cost()),
+    cost_text(outcome.cost(prices)),
   ]))
 }

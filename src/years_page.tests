@@ -18,11 +18,15 @@ test "each year's figures are under their own headings, the latest year first" {
   outcomes = [earlier, outcome_of(year) else panic("the year is over")]
   can_scroll = each(true, false)
   var session = ui.Session.new((80, 3))
-  frame =
-    session.render((edit provider) => with ui.View = edit provider { show(outcomes, can_scroll) })
+  frame = session.render((edit provider) => with ui.View = edit provider {
+    show(outcomes, Prices {}, can_scroll)
+  })
 
   // The diesel reserve was 0% for 90 days and 40% for 275. Fuel costs $3 for 2,000 mL.
-  cost = 136_000 + (totals.fuel_milliliters * 3 + 1000) / 2000
+  cut = totals.flows.cut
+  cost = 136_000
+    + (totals.fuel_milliliters * 3 + 1000) / 2000
+    + (20 * cut.homes + 15 * cut.dairy + 10 * cut.freezer + 500) / 1000
   expect rows_of(frame.text()) == [
     "# Built Weather Reserve Fuel Wasted Blackouts Cost",
     "2 3/4/2 5 poor 30% {fuel_text(totals.fuel_milliliters)} {energy_text(totals.flows.spilled)} "
@@ -40,6 +44,9 @@ test "where there's no room for every year, the latest are shown" {
   })
 
   var session = ui.Session.new((80, 3))
-  frame = session.render((edit provider) => with ui.View = edit provider { show(outcomes, false) })
+  frame = session.render((edit provider) => with ui.View = edit provider {
+    show(outcomes, Prices {}, false)
+  })
+
   expect rows_of(frame.text()).map(row => "{row.first_bytes(2)}") == ["# ", "5 ", "4 "]
 }
