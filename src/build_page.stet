@@ -17,7 +17,7 @@ pub fn show(edit app: App) {
       ui.column(width: :fill, () => island_so_far(app.choices.plan.equipment))
     })
 
-    years_page.show(app.earlier_years, app.prices, can_scroll: false)
+    years_page.show_latest(app.earlier_years, app.prices)
   })
 
   ui.label(app.dial.hint())

@@ -60,6 +60,10 @@ pub data Priorities {
 
 pub fn Priorities.in_order(self) -> [Customer; 3] { [@first, @second, @last] }
 
+pub fn priorities_text(priorities: Priorities) -> Text {
+  priorities.in_order().map(customer => customer.name).join(", ")
+}
+
 // Returns 1 for the highest priority, and 3 for the lowest.
 pub fn Priorities.rank(self, customer: Customer) -> Int {
   if customer == @first { 1 } else if customer == @second { 2 } else { 3 }

@@ -6,8 +6,11 @@ import ./customers { Loads, Priorities }
 import ./diesel { Diesel }
 import ./equipment { Count, Equipment }
 import ./forecast { Forecast, forecast_steps }
+import ./grid { Request, Supply }
 import ./jobs { Jobs }
+import ./logbook { Totals }
 import ./operator { Policy }
+import ./outcome { Outcome }
 import ./outlook { Present }
 import ./sky { Sky }
 import ./units { Wh }
@@ -52,6 +55,21 @@ pub fn eventful_year(batteries: Count = 2) -> Year {
   year.run(90 * 96, Policy { diesel_reserve: 0, priorities })
   year.run(steps_per_year, Policy { diesel_reserve: 40, last_reserve: 15 })
   year
+}
+
+// Returns a made-up year on an island with no equipment.
+pub fn outcome_with(liters: Size = 0, cut: Loads = Loads {}) -> Outcome {
+  var battery = Battery.new(0, 0)
+  flows = grid.settle(Supply {}, Request { needs: cut }, edit battery)
+  Outcome {
+    plan: Plan { equipment: Equipment {} },
+    diesel_reserve: 0,
+    job_reserve: 0,
+    last_reserve: 0,
+    priorities: Priorities {},
+    totals: Totals { flows, fuel_milliliters: liters * 1000 },
+    blackouts: 0,
+  }
 }
 
 // Returns a screen's rows, with one space between words.

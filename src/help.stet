@@ -25,19 +25,12 @@ pub fn show() {
 
     look.heading("Reserves (the diesel reserve and the last reserve add up, to at most 100%)")
     for dial in [Dial.diesel_reserve, :job_reserve, :last_reserve] {
-      entry(dial.title, dial.hint())
+      look.entry(dial.title, dial.hint())
     }
 
     look.heading("Keys")
-    for (key, action) in keys { entry(key, action) }
+    for (key, action) in keys { look.entry(key, action) }
   })
 
   look.key_line([("Esc", "back"), ("q", "quit")])
-}
-
-fn entry(name: Str, text: Str) {
-  ui.row(() => {
-    ui.label(" {name}", style: look.strong, width: :fixed(16))
-    ui.text(text, width: :fill)
-  })
 }

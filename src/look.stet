@@ -24,6 +24,14 @@ pub fn figure(name: Str, value: Str, style: Style = Style {}) {
   })
 }
 
+// Shows a name, and a paragraph beside it.
+pub fn entry(name: Str, text: Str) {
+  ui.row(() => {
+    ui.label(" {name}", style: strong, width: :fixed(16))
+    ui.text(text, width: :fill)
+  })
+}
+
 // Shows each key with what it does, on one row.
 pub fn key_line(keys: [(Str, Str)]) {
   var runs = List<Run>()

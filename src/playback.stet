@@ -29,6 +29,8 @@ pub data Playback {
   // The row that's selected in the list of blackouts.
   blackout: Size = 0,
   is_graphing_blackout: Bool = false,
+  // The row that's selected in the table of years, where the latest is first.
+  year_row: Size = 0,
 }
 
 pub spec fn Playback.records(self) -> [Record] { @year.logbook.records }
@@ -45,7 +47,7 @@ pub fn Playback.new(plan: Plan, policy: Policy) -> Playback {
 
 pub fn Playback.is_moving(self) -> Bool { not @is_paused and not @year.is_over() }
 
-// The report comes up by itself when the year ends.
+// When the year ends, the report comes up by itself, and the table of years selects it.
 pub fn Playback.run(edit self, steps: Size, policy: Policy) {
   claim goes_on_with(policy, @records(), (old self).records())
   claim @records().size == min((old self).records().size + steps, steps_per_year)
@@ -53,7 +55,7 @@ pub fn Playback.run(edit self, steps: Size, policy: Policy) {
   if @year.is_over() { return }
 
   @year.run(steps, policy)
-  if @year.is_over() { @page = :report }
+  if @year.is_over() { (@page, @year_row) = (:report, 0) }
 }
 
 pub fn Playback.change_speed(edit self, notches: Int) {

@@ -71,15 +71,21 @@ fn current_page(edit app: App) {
     :live => live_page.show(edit app)
     :report => report_page.show(playback.year.logbook)
     :blackouts => blackouts_page.show(edit playback)
-    :years => years_page.show(app.outcomes(), app.prices, can_scroll: true)
+    :years => finished_years(edit app)
   }
+}
+
+fn finished_years(edit app: App) {
+  outcomes = app.outcomes()
+  edit playback = app.playback else return
+  years_page.show(outcomes, app.prices, edit playback.year_row)
 }
 
 fn key_help(playback: Playback) {
   var keys: List<(Str, Str)> = match playback.page {
     :live => [("↑↓←→", "orders"), ("z", "zoom")]
     :report => []
-    :years => [("↑↓", "scroll")]
+    :years => [("↑↓", "choose")]
     :blackouts => [
       ("↑↓", "choose"),
       ("Enter", if playback.is_graphing_blackout { "list" } else { "graphs" }),

@@ -295,6 +295,37 @@ test "weathers 2 to 6 each have their own cost, with a diesel reserve of 30%" {
   }
 }
 
+test "page 4 has the latest year's costs and orders, and the arrows choose another's" {
+  set_time_limit(120s)
+  var player = Player {}
+  _ = player.press("\ren\r")
+  player.wait(1s)
+  latest = rows_of(player.press("{down}{right.repeat(4)}{down.repeat(3)}{right}e4"))
+  expect latest.has("Year 2") and latest.has("Priorities changed")
+  expect latest.has("Mean reserves job reserve 80%, last reserve 0%")
+  expect ui.highlighted_text(player.frame()).contains(row_of(player.press(""), "  2").trim())
+
+  expect rows_of(player.press(down))[18..23] == [
+    "Year 1",
+    "Costs $136,000 equipment, $399,142 fuel, $6,758 cuts",
+    "Prices $20 homes, $15 dairy, $10 freezer, for each kWh that's cut",
+    "Mean reserves job reserve 60%, last reserve 0%",
+    "Priorities homes, dairy, freezer",
+  ]
+  expect rows_of(player.press(up)) == latest
+
+  // The latest is chosen again when a year starts, and when it ends.
+  expect player.press("{down}n\r4").contains("Year 2") and player.press(down).contains("Year 1")
+  expect rows_of(player.press("e4")).has("Year 3")
+    and player.press("").contains("dairy, homes, freezer")
+}
+
+test "priorities that were different for just one step have changed" {
+  set_time_limit(120s)
+  var player = Player {}
+  expect rows_of(player.press("\r{up}{right}.{left}e4")).has("Priorities changed")
+}
+
 test "the first lesson in README.md goes as it says" {
   set_time_limit(120s)
   var player = Player {}

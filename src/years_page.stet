@@ -2,7 +2,8 @@
 import extra/term_ui as ui
 import ./amounts { energy_text, fuel_text }
 import ./calendar { duration_text }
-import ./costs { Prices, cost_text }
+import ./costs { Prices, cost_text, cuts_cost, equipment_cost, fuel_cost }
+import ./customers { priorities_text }
 import ./look
 import ./outcome { Outcome }
 
@@ -12,30 +13,38 @@ fn row_text(cells: [Text; 8]) -> Text {
   List.filled_by(8, at => cells[at].pad_start(widths[at])).join("")
 }
 
-// Where the arrow keys have another job, it can't scroll, and shows as many years as fit.
-pub fn show(outcomes: [Outcome], prices: Prices, can_scroll: Bool) {
-  if outcomes.is_empty() {
-    ui.label("Finished years will be compared here.", style: look.muted)
-    return ui.spacer()
-  }
+// Page 4, where the arrow keys select a row, and there's more about that year under the table.
+pub fn show(outcomes: [Outcome], prices: Prices, edit selected: Size) {
+  if outcomes.is_empty() { return no_years() }
 
+  headings()
+  latest = outcomes.size - 1
+  selected =
+    ui.list("years", outcomes.size, selected, row => year_row(outcomes, latest - row, prices))
+  ui.separator()
+  details(outcomes, latest - selected, prices)
+}
+
+// Where the arrow keys have another job, the table has just as many years as fit.
+pub fn show_latest(outcomes: [Outcome], prices: Prices) {
+  if outcomes.is_empty() { return no_years() }
+
+  headings()
+  ui.with_size((_, rows) => {
+    for at in reverse max(outcomes.size - rows, 0)..outcomes.size { year_row(outcomes, at, prices) }
+  })
+}
+
+fn no_years() {
+  ui.label("Finished years will be compared here.", style: look.muted)
+  ui.spacer()
+}
+
+fn headings() {
   ui.label(
     row_text(["#", "Built", "Weather", "Reserve", "Fuel", "Wasted", "Blackouts", "Cost"]),
     style: look.strong,
   )
-  if can_scroll {
-    ui.scroll_list(
-      "years",
-      outcomes.size,
-      row => year_row(outcomes, outcomes.size - 1 - row, prices),
-    )
-  } else {
-    ui.with_size((_, rows) => {
-      for at in reverse max(outcomes.size - rows, 0)..outcomes.size {
-        year_row(outcomes, at, prices)
-      }
-    })
-  }
 }
 
 fn year_row(outcomes: [Outcome], at: Size, prices: Prices) {
@@ -51,4 +60,24 @@ fn year_row(outcomes: [Outcome], at: Size, prices: Prices) {
     "{outcome.blackouts} ({duration_text(totals.dark_steps)})",
     cost_text(outcome.cost(prices)),
   ]))
+}
+
+fn details(outcomes: [Outcome], at: Size, prices: Prices) {
+  outcome = outcomes[at]
+  look.heading("Year {at + 1}")
+  look.entry(
+    "Costs",
+    "{cost_text(equipment_cost(outcome.plan.equipment))} equipment, "
+      + "{cost_text(fuel_cost(outcome.totals.fuel_milliliters))} fuel, "
+      + "{cost_text(cuts_cost(outcome.totals.flows.cut, prices))} cuts",
+  )
+  look.entry(
+    "Prices",
+    "${prices.homes} homes, ${prices.dairy} dairy, ${prices.freezer} freezer, for each kWh that's cut",
+  )
+  look.entry(
+    "Mean reserves",
+    "job reserve {outcome.job_reserve}%, last reserve {outcome.last_reserve}%",
+  )
+  look.entry("Priorities", outcome.priorities.map(order => priorities_text(order)) else "changed")
 }

@@ -1,14 +1,35 @@
+import ./customers { Loads, Priorities }
 import ./equipment { Equipment }
-import ./fixtures { eventful_year, rows_of }
+import ./fixtures { eventful_year, outcome_with, rows_of }
 import ./logbook { Totals }
 import ./outcome { outcome_of }
 import ./year { Plan }
+
+// Returns the rows of page 4, on a screen that has room for two years.
+fn page_4(outcomes: [Outcome], prices: Prices, take selected: Size) -> List<Text> {
+  var session = ui.Session.new((80, 9))
+  frame = session.render((edit provider) => with ui.View = edit provider {
+    show(outcomes, prices, edit selected)
+  })
+
+  rows_of(frame.text())
+}
+
+fn latest_two(outcomes: [Outcome]) -> List<Text> {
+  var session = ui.Session.new((80, 3))
+  frame = session.render((edit provider) => with ui.View = edit provider {
+    show_latest(outcomes, Prices {})
+  })
+
+  rows_of(frame.text())
+}
 
 test "each year's figures are under their own headings, the latest year first" {
   set_time_limit(120s)
   year = eventful_year()
   (totals, blackouts) = (year.logbook.totals, year.logbook.blackouts.size)
   earlier = Outcome {
+    ..outcome_with(),
     plan: Plan { equipment: Equipment { turbines: 1, batteries: 10 }, weather: 12, quality: :good },
     diesel_reserve: 55,
     totals: Totals { fuel_milliliters: 2_000_000, diesel_steps: 400, dark_steps: 9 },
@@ -16,37 +37,48 @@ test "each year's figures are under their own headings, the latest year first" {
   }
 
   outcomes = [earlier, outcome_of(year) else panic("the year is over")]
-  can_scroll = each(true, false)
-  var session = ui.Session.new((80, 3))
-  frame = session.render((edit provider) => with ui.View = edit provider {
-    show(outcomes, Prices {}, can_scroll)
-  })
+  page = page_4(outcomes, Prices {}, 0)
 
   // The diesel reserve was 0% for 90 days and 40% for 275. Fuel costs $3 for 2,000 mL.
   cut = totals.flows.cut
   cost = 136_000
     + (totals.fuel_milliliters * 3 + 1000) / 2000
     + (20 * cut.homes + 15 * cut.dairy + 10 * cut.freezer + 500) / 1000
-  expect rows_of(frame.text()) == [
+  expect page[..3] == [
     "# Built Weather Reserve Fuel Wasted Blackouts Cost",
     "2 3/4/2 5 poor 30% {fuel_text(totals.fuel_milliliters)} {energy_text(totals.flows.spilled)} "
       + "{blackouts} ({duration_text(totals.dark_steps)}) ${cost.with_commas()}",
     "1 1/0/10 12 good 55% 2,000 L 0 Wh 7 (2 h 15) $103,000",
   ]
+  expect latest_two(outcomes) == page[..3]
+
+  // The last reserve was 0% and then 15%, and the priorities changed with it.
+  expect page[7..] == ["Mean reserves job reserve 60%, last reserve 11%", "Priorities changed"]
 }
 
-test "where there's no room for every year, the latest are shown" {
-  outcomes = List.filled(5, Outcome {
-    plan: Plan { equipment: Equipment {} },
-    diesel_reserve: 0,
-    totals: Totals {},
-    blackouts: 0,
-  })
+test "the selected year's costs and orders are under the table, each beside its name" {
+  chosen = Outcome {
+    ..outcome_with(liters: 2000, cut: Loads { homes: 1000, dairy: 10_000, freezer: 100_000 }),
+    plan: Plan { equipment: Equipment { turbines: 1 } },
+    job_reserve: 45,
+    last_reserve: 5,
+    priorities: Priorities { first: :freezer, second: :homes, last: :dairy },
+  }
 
-  var session = ui.Session.new((80, 3))
-  frame = session.render((edit provider) => with ui.View = edit provider {
-    show(outcomes, Prices {}, false)
-  })
+  page = page_4([chosen, outcome_with()], Prices { homes: 5, dairy: 100, freezer: 30 }, 1)
+  expect page[2].ends_with(" $37,005")
+  expect page[4..] == [
+    "Year 1",
+    "Costs $30,000 equipment, $3,000 fuel, $4,005 cuts",
+    "Prices $5 homes, $100 dairy, $30 freezer, for each kWh that's cut",
+    "Mean reserves job reserve 45%, last reserve 5%",
+    "Priorities freezer, homes, dairy",
+  ]
+}
 
-  expect rows_of(frame.text()).map(row => "{row.first_bytes(2)}") == ["# ", "5 ", "4 "]
+test "where there's no room for every year, the latest are shown, or those by the selected one" {
+  outcomes = List.filled(5, outcome_with())
+  expect latest_two(outcomes).map(row => "{row.first_bytes(2)}") == ["# ", "5 ", "4 "]
+  expect page_4(outcomes, Prices {}, 4)[..3].map(row => "{row.first_bytes(2)}")
+    == ["# ", "2 ", "1 "]
 }
