@@ -2,8 +2,10 @@
 // here.
 import ./choices { Choices, Dial, policy_dials }
 import ./costs { Prices }
+import ./findings
 import ./outcome { Outcome, outcome_of }
 import ./playback { Playback }
+import ./study { Study, reserve_of }
 import ./year { Year }
 
 // What students can be asked to confirm.
@@ -16,7 +18,10 @@ pub data App {
   // This is none while the island is being built.
   playback: Playback? = none,
   earlier_years: List<Outcome> = [],
-  // The year waits until this is answered.
+  // The latest study, which is kept while its page isn't showing.
+  study: Study? = none,
+  is_showing_study: Bool = false,
+  // The year or the study waits until this is answered.
   question: Question? = none,
   is_showing_help: Bool = false,
 }
@@ -39,6 +44,24 @@ pub fn App.start_year(edit self) {
 
   @playback = Playback.new(@choices.plan, @choices.policy)
   @dial = :diesel_reserve
+}
+
+pub fn App.open_study(edit self) {
+  // The study that's shown is never one of other dials, and one of these dials is never lost.
+  claim @study is some(study) and study.is_for(@choices)
+  claim if old @study is some(kept) and kept.is_for(old @choices) { @study == old @study }
+  claim @choices == old @choices
+
+  if not (@study is some(kept) and kept.is_for(@choices)) { @study = Study.new(@choices) }
+  @is_showing_study = true
+}
+
+// This does nothing until the study is finished.
+pub fn App.use_best_reserve(edit self) {
+  study = @study else return
+  best = findings.best(study.outcomes, @prices) else return
+  @choices.policy.diesel_reserve = reserve_of(best)
+  @is_showing_study = false
 }
 
 pub fn App.ask_for_new_year(edit self) {

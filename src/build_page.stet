@@ -25,10 +25,12 @@ pub fn show(edit app: App) {
     ("↑↓", "choose"),
     ("←→", "change"),
     ("Enter", "start the year"),
+    ("s", "study"),
     ("?", "help"),
     ("q", "quit"),
   ])
   if ui.is_pressed(:enter) { app.start_year() }
+  if ui.is_pressed(:char('s')) { app.open_study() }
 }
 
 fn island_so_far(equipment: Equipment) {

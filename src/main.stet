@@ -9,6 +9,7 @@ import extra/term_ui as ui
 import ./app { App }
 import ./island { Island }
 import ./operator
+import ./study { Study }
 import ./view
 import ./year { Year }
 
@@ -16,8 +17,8 @@ import ./year { Year }
 claim never uses Island.step except [Year.step]
 claim never uses operator.decide except [Island.step]
 
-// Nor is there another way to run a year than these two, which claim to use the students' orders.
-claim never uses Year.run except [App.start_year, view.time_keys]
+// Nor is there another way to run a year than these three, which claim to use the students' orders.
+claim never uses Year.run except [App.start_year, view.time_keys, Study.run]
 
 // Runs a small island's electricity through a year of changing weather.
 data Options is cli.Cli {}

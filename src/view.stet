@@ -10,6 +10,7 @@ import ./live_page
 import ./look
 import ./playback { Page, Playback }
 import ./report_page
+import ./study_page
 import ./year { Year }
 import ./years_page
 
@@ -18,6 +19,8 @@ pub fn show(edit app: App) {
   if app.is_showing_help {
     help.show()
     if ui.is_pressed(:escape) { app.is_showing_help = false }
+  } else if app.is_showing_study {
+    study_page.show(edit app)
   } else if app.playback is none {
     build_page.show(edit app)
   } else {

@@ -185,7 +185,7 @@ const quit_question = "Quit and lose these years?"
 
 test "q quits at once if there's nothing to lose" {
   var player = Player {}
-  _ = player.press(each("q", "?q", "\rnyq"))
+  _ = player.press(each("q", "?q", "\rnyq", "sq"))
   expect player.session.has_quit()
 }
 
@@ -397,4 +397,103 @@ test "any keys can be pressed, on a screen of any size" (choices: List<u8>, colu
 test "the build screen keeps its keys in view on a short terminal" {
   var player = Player { session: ui.Session.new((80, 17)) }
   expect player.press("").contains("start the year")
+}
+
+fn Player.years_studied(self) -> Int {
+  @app.study.map(study => study.outcomes.size) else panic("no study")
+}
+
+// Lets the study run until it has finished this many years, and returns the screen's rows.
+fn Player.study_until(edit self, years: Int) -> List<Text> {
+  while @years_studied() < years { @wait(125ms) }
+  rows_of(@press(""))
+}
+
+// The study's table is on these rows of the screen, from 0% to 100%.
+fn table_of(rows: [Text]) -> [Text] { rows[6..17] }
+
+test "s opens the study from the build screen, and from nowhere else" {
+  var player = Player {}
+  before = player.press(each("?", "\r ", "\r 2", "\r 3", "\r 4", "\r n"))
+  expect player.press("s") == before and player.app.study is none
+}
+
+test "the study names what's on the dials" {
+  var player = Player {}
+  expect player.press("").contains("s study")
+  _ = player.press("{down}{right}{down}{left}{down}{right}{down}{left}{down}{new_orders}")
+  expect rows_of(player.press("s"))[1..6] == [
+    "Study of the diesel reserve: 0 of 55 years run",
+    "3 turbines, 5 solar fields and 1 battery",
+    "Weathers 3 to 7, with a poor forecast",
+    "Job reserve 55%, last reserve 10%, priorities freezer, homes, dairy",
+    "Reserve Mean fuel Mean cut Most cut Mean cost Wins Extra",
+  ]
+}
+
+test "the study runs only while its page is showing and nothing is asked" {
+  set_time_limit(120s)
+  (away, back) = each(("\x1b", "s"), ("?", "\x1b"), ("q", "\x1b"))
+  var player = Player {}
+  _ = player.press("\rens")
+  page = player.study_until(1)
+  _ = player.press(away)
+  player.wait(5s)
+  expect rows_of(player.press(back)) == page and page[1].contains("1 of 55")
+  player.wait(5s)
+  expect player.years_studied() > 1 and player.app.outcomes().size == 1
+}
+
+test "s starts afresh only if a dial other than the diesel reserve isn't as it was" {
+  set_time_limit(120s)
+  (keys, years) = each(
+    ("{to_diesel_reserve}{right}", 1),
+    ("{right}{left}", 1),
+    ("\r{right}ny", 1),
+    ("{to_weather}{right}", 0),
+    ("\r{down}{right}ny", 0),
+  )
+  var player = Player {}
+  _ = player.press("s")
+  _ = player.study_until(1)
+  _ = player.press("\x1b")
+  expect player.press("{keys}s").contains(": {years} of 55")
+}
+
+test "the first island's study can be left and taken up again, and advises 30%" {
+  set_time_limit(300s)
+  var player = Player {}
+  _ = player.press("s")
+  expect table_of(player.study_until(4))[0] == "0%"
+
+  unfinished = player.study_until(14)
+  expect table_of(unfinished)[0] == "0% 269,243 L 2,610 kWh 2,932 kWh $569,195"
+  expect table_of(unfinished)[2..4] == ["20%", "30%"] and unfinished[1].contains("14 of 55")
+  expect rows_of(player.press("\r")) == unfinished
+  expect rows_of(player.press("\x1b")).any(row => row.starts_with("Diesel reserve 20%"))
+  expect rows_of(player.press("s")) == unfinished
+  expect not player.study_until(54).any(row => row.contains("best") or row.contains("█"))
+
+  finished = player.study_until(55)
+  rows = table_of(finished)
+  expect finished[3] == "Weathers 2 to 6, with a fair forecast"
+  expect rows[0] == "0% 269,243 L 2,610 kWh 2,932 kWh $569,195 0 $22,061 ███████████"
+  expect rows[2] == "20% 271,067 L 388 kWh 460 kWh $547,827 0 $693 ▍"
+  expect rows[3] == "30% 271,816 L 249 kWh 334 kWh $547,134 4 $0 best"
+  expect rows[5] == "50% 273,399 L 145 kWh 179 kWh $548,063 1 $929 ▌"
+  expect rows[10] == "100% 288,504 L 56 kWh 115 kWh $569,373 0 $22,239 ███████████"
+  expect wins_of(finished) == "0 0 0 4 0 1 0 0 0 0 0" and player.press("").count("best") == 1
+  expect not player.press("").contains("…") and not player.app.has_years_to_lose()
+
+  // The advice is tried on the dial's own weather, and the study is kept meanwhile.
+  building = rows_of(player.press("\r"))
+  expect ["Diesel reserve 30%", "Weather 1"].all(dial => building.any(row => row.starts_with(dial)))
+  years = rows_of(player.press("\re4"))
+  expect years[2].starts_with("1 3/4/2 1 fair 30%") and years[2].ends_with(" $541,223")
+  expect years[3] == "" and years.has("Costs $136,000 equipment, $400,003 fuel, $5,220 cuts")
+  expect rows_of(player.press("ns")) == finished
+}
+
+fn wins_of(rows: [Text]) -> Text {
+  table_of(rows).map(row => row.words().get(8) else panic("{row} has no wins")).join(" ")
 }

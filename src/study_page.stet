@@ -1,0 +1,117 @@
+// The page that runs a study of the diesel reserve, and shows what it has found.
+import extra/term_ui as ui
+import extra/tui { Style }
+import ./amounts { energy_text, fuel_text }
+import ./app { App }
+import ./calendar { steps_per_day }
+import ./costs { Prices, cost_text }
+import ./customers { priorities_text }
+import ./findings
+import ./look
+import ./outcome { Outcome }
+import ./study { Row, Study, reserve_count, reserve_of, weather_count, year_count }
+
+// Keys are answered between beats, so each runs only a small part of a year.
+const beat = 1ms
+const steps_per_beat = 30 * steps_per_day
+
+pub fn show(edit app: App) {
+  edit study = app.study else return
+  if not study.is_finished() and app.question is none and ui.every("study", beat) {
+    study.run(steps_per_beat)
+  }
+
+  ui.column(height: :fill, () => {
+    subject(study)
+    reserves(study.outcomes, app.prices)
+  })
+
+  var keys: List<(Str, Str)> = []
+  if study.is_finished() {
+    ui.label(
+      "The study hasn't seen weather {study.choices.plan.weather}, so test its advice there."
+    )
+    keys.push(("Enter", "use the advice"))
+  } else {
+    ui.label("Each reserve is being run for a whole year in each weather.")
+  }
+
+  look.key_line(keys + [("Esc", "leave the study"), ("?", "help"), ("q", "quit")])
+  if ui.is_pressed(:enter) { app.use_best_reserve() }
+  if ui.is_pressed(:escape) { app.is_showing_study = false }
+}
+
+fn subject(study: Study) {
+  (plan, policy) = (study.choices.plan, study.choices.policy)
+  look.heading("Study of the diesel reserve: {study.outcomes.size} of {year_count} years run")
+  ui.label(
+    "{plan.equipment.turbines.with_noun("turbine", "turbines")}, "
+      + "{plan.equipment.solar_fields.with_noun("solar field", "solar fields")} and "
+      + "{plan.equipment.batteries.with_noun("battery", "batteries")}"
+  )
+  ui.label(
+    "Weathers {study.weather(0)} to {study.weather(weather_count - 1)}, with a {plan.quality.name} forecast"
+  )
+  ui.label(
+    "Job reserve {policy.job_reserve}%, last reserve {policy.last_reserve}%, "
+      + "priorities {priorities_text(policy.priorities)}"
+  )
+}
+
+const headings = ["Reserve", "Mean fuel", "Mean cut", "Most cut", "Mean cost", "Wins", "Extra"]
+const widths = [7, 11, 11, 11, 12, 5, 11]
+
+// The bars have what's left of 80 columns.
+const bar_width = 80 - widths.sum() - 1
+
+fn row_text(cells: [Text]) -> Text {
+  List.filled_by(cells.size, at => cells[at].pad_start(widths[at])).join("")
+}
+
+fn reserves(outcomes: [Outcome], prices: Prices) {
+  ui.label(row_text(headings.map(heading => "{heading}")), style: look.strong)
+  best = findings.best(outcomes, prices) else {
+    for row in 0..reserve_count { ui.label(row_text(figures(outcomes, row, prices))) }
+    return
+  }
+
+  extras = List.filled_by(reserve_count, row => findings.extra(outcomes, row, prices))
+  largest = extras.max() else panic("there are rows")
+  for row in 0..reserve_count {
+    standing = ["{findings.wins(outcomes, row, prices)}", cost_text(extras[row])]
+    mark = if row == best { "best" } else { bar(extras[row], largest) }
+    ui.label(
+      "{row_text(figures(outcomes, row, prices) + standing)} {mark}",
+      style: if row == best { Style { bold: true, color: :green } } else { Style {} },
+    )
+  }
+}
+
+// Returns a row's reserve, and once its own years are done, the figures that come from them.
+fn figures(outcomes: [Outcome], row: Row, prices: Prices) -> List<Text> {
+  reserve = "{reserve_of(row)}%"
+  years = findings.years_of(outcomes, row) else return [reserve]
+  cuts = years.map(year => year.totals.flows.cut.total())
+  [
+    reserve,
+    fuel_text(years.sum(year => year.totals.fuel_milliliters), weather_count),
+    energy_text(cuts.sum(), weather_count),
+    energy_text(cuts.max() else panic("a row has years")),
+    cost_text(findings.mean_cost(outcomes, row, prices)),
+  ]
+}
+
+// A bar is rounded up to an eighth of a cell, so that any amount shows.
+fn bar(amount: Size, largest: Size) -> Text {
+  if amount == 0 { return "" }
+
+  eighths = (8 * bar_width * amount).ceil_div(largest)
+  "█".repeat(eighths / 8) + ["", "▏", "▎", "▍", "▌", "▋", "▊", "▉"][eighths % 8]
+}
+
+test bar {
+  0, 0      => ""
+  1, 22_000 => "▏"
+  50, 100   => "█████▌"
+  100, 100  => "███████████"
+}
