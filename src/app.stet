@@ -1,7 +1,8 @@
 // The state of the interface, and what students can do to it. There's nothing about the screen
 // here.
-import ./choices { Choices, Dial, policy_dials }
+import ./choices { Choices, Dial, Turn, policy_dials }
 import ./costs { Prices }
+import ./customers { Customer }
 import ./findings
 import ./outcome { Outcome, outcome_of }
 import ./playback { Playback }
@@ -15,6 +16,8 @@ pub data App {
   choices: Choices = Choices {},
   dial: Dial = :turbines,
   prices: Prices = Prices {},
+  // The customer whose price is selected on the study's page.
+  price_dial: Customer = :homes,
   // This is none while the island is being built.
   playback: Playback? = none,
   earlier_years: List<Outcome> = [],
@@ -35,6 +38,17 @@ pub fn App.move_selection(edit self, rows: Int) {
   dials = @dials()
   at = dials.find(@dial) else panic("the selected dial is on the screen")
   @dial = dials[(at + rows).floor_mod(dials.size)]
+}
+
+pub fn App.move_price_selection(edit self, rows: Int) {
+  @price_dial = Customer.all[(Int(@price_dial) + rows).floor_mod(Customer.all.size)]
+}
+
+pub fn App.turn_price(edit self, turn: Turn) {
+  // No year, order or study changes with a price.
+  claim identical(self, App { ..old self, prices: @prices })
+
+  @prices.turn(@price_dial, turn)
 }
 
 pub fn App.start_year(edit self) {

@@ -1,7 +1,8 @@
 // What a year costs, in dollars. There's no budget, but without a price the best plan would always
 // be to build everything.
 import ./amounts { nearest }
-import ./customers { Loads }
+import ./choices { Turn }
+import ./customers { Customer, Loads }
 import ./equipment { Equipment }
 
 // These are for one year, with the purchase spread over the equipment's life.
@@ -11,11 +12,31 @@ const battery_cost = 7000
 
 const cents_per_liter = 150
 
-pub type Price = Int where 0 <= it <= 100
+const max_price = 100
+
+pub type Price = Int where 0 <= it <= max_price
 
 // What it costs to cut a kWh from each customer. Students can change these, but they're no part of
 // a year's plan or orders, so they can't change what happens in it.
 pub data Prices { homes: Price = 20, dairy: Price = 15, freezer: Price = 10 }
+
+pub fn Prices.get(self, customer: Customer) -> Price {
+  match customer {
+    :homes => @homes
+    :dairy => @dairy
+    :freezer => @freezer
+  }
+}
+
+// Like any dial, a price stops at the ends of its range.
+pub fn Prices.turn(edit self, customer: Customer, turn: Turn) {
+  price = (@get(customer) + if turn is :up { 5 } else { -5 }).clamp(0, max_price)
+  match customer {
+    :homes => @homes = price
+    :dairy => @dairy = price
+    :freezer => @freezer = price
+  }
+}
 
 pub fn equipment_cost(equipment: Equipment) -> Size {
   equipment.turbines * turbine_cost

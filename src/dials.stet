@@ -1,8 +1,10 @@
-// The list of dials, and the arrow keys that work it.
+// The lists of dials, and the arrow keys that work them.
 import extra/term_ui as ui
 import extra/tui { Style }
 import ./app { App }
 import ./choices { Dial }
+import ./costs { cost_text }
+import ./customers { Customer }
 import ./look
 
 pub const width = 26
@@ -18,14 +20,32 @@ pub fn show(edit app: App) {
   for dial in app.dials() {
     if heading_above(dial) is some(title) { look.heading(title) }
 
-    is_selected = dial == app.dial
-    reading = app.choices.reading(dial).pad_start(4)
-    value = if is_selected { "‹ {reading} ›" } else { "  {reading}  " }
-    ui.label(" {dial.title.pad_end(width - 9)}{value}", style: Style { reverse: is_selected })
+    dial_row(dial.title, app.choices.reading(dial), is_selected: dial == app.dial)
   }
 
   if ui.is_pressed(:up) { app.move_selection(-1) }
   if ui.is_pressed(:down) { app.move_selection(1) }
   if ui.is_pressed(:left) { app.choices.turn(app.dial, :down) }
   if ui.is_pressed(:right) { app.choices.turn(app.dial, :up) }
+}
+
+pub fn show_prices(edit app: App) {
+  look.heading("Price of a kWh that's cut")
+  for customer in Customer.all {
+    dial_row(
+      customer.title,
+      cost_text(app.prices.get(customer)),
+      is_selected: customer == app.price_dial,
+    )
+  }
+
+  if ui.is_pressed(:up) { app.move_price_selection(-1) }
+  if ui.is_pressed(:down) { app.move_price_selection(1) }
+  if ui.is_pressed(:left) { app.turn_price(:down) }
+  if ui.is_pressed(:right) { app.turn_price(:up) }
+}
+
+fn dial_row(title: Str, reading: Str, is_selected: Bool) {
+  value = if is_selected { "‹ {reading.pad_start(4)} ›" } else { "  {reading.pad_start(4)}  " }
+  ui.label(" {title.pad_end(width - 9)}{value}", style: Style { reverse: is_selected })
 }

@@ -6,6 +6,7 @@ import ./app { App }
 import ./calendar { steps_per_day }
 import ./costs { Prices, cost_text }
 import ./customers { priorities_text }
+import ./dials
 import ./findings
 import ./look
 import ./outcome { Outcome }
@@ -16,21 +17,18 @@ const beat = 1ms
 const steps_per_beat = 30 * steps_per_day
 
 pub fn show(edit app: App) {
-  edit study = app.study else return
-  if not study.is_finished() and app.question is none and ui.every("study", beat) {
-    study.run(steps_per_beat)
-  }
-
+  keep_time(edit app)
+  study = app.study else panic("the page is only opened with a study")
   ui.column(height: :fill, () => {
     subject(study)
     reserves(study.outcomes, app.prices)
   })
 
-  var keys: List<(Str, Str)> = []
-  if study.is_finished() {
-    ui.label(
-      "The study hasn't seen weather {study.choices.plan.weather}, so test its advice there."
-    )
+  (is_finished, unseen) = (study.is_finished(), study.choices.plan.weather)
+  ui.column(width: :fixed(dials.width), () => dials.show_prices(edit app))
+  var keys: List<(Str, Str)> = [("↑↓←→", "prices")]
+  if is_finished {
+    ui.label("The study hasn't seen weather {unseen}, so test its advice there.")
     keys.push(("Enter", "use the advice"))
   } else {
     ui.label("Each reserve is being run for a whole year in each weather.")
@@ -39,6 +37,13 @@ pub fn show(edit app: App) {
   look.key_line(keys + [("Esc", "leave the study"), ("?", "help"), ("q", "quit")])
   if ui.is_pressed(:enter) { app.use_best_reserve() }
   if ui.is_pressed(:escape) { app.is_showing_study = false }
+}
+
+fn keep_time(edit app: App) {
+  edit study = app.study else return
+  if not study.is_finished() and app.question is none and ui.every("study", beat) {
+    study.run(steps_per_beat)
+  }
 }
 
 fn subject(study: Study) {

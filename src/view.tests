@@ -385,7 +385,7 @@ test "no text is cut off at 80 by 24, on the smallest island, the first or the l
 test "any keys can be pressed, on a screen of any size" (choices: List<u8>, columns: u8, rows: u8) {
   set_time_limit(120s)
   var player = Player { session: ui.Session.new((Int(columns), Int(rows))) }
-  _ = player.press("\rb")
+  _ = player.press(each("\rb", "s"))
   for choice in choices.first_items(30) {
     events = player.session.active_events()
     player.session.send_event(events[choice % events.size])
@@ -492,8 +492,51 @@ test "the first island's study can be left and taken up again, and advises 30%" 
   expect years[2].starts_with("1 3/4/2 1 fair 30%") and years[2].ends_with(" $541,223")
   expect years[3] == "" and years.has("Costs $136,000 equipment, $400,003 fuel, $5,220 cuts")
   expect rows_of(player.press("ns")) == finished
+
+  // New prices need no time to pass.
+  dear = rows_of(player.press(right.repeat(16)))
+  expect table_of(dear)[6].ends_with(" $550,693 1 $0 best")
+    and wins_of(dear) == "0 0 0 1 1 1 1 0 1 0 0"
+  expect rows_of(player.press("\x1b"))
+    .any(row => row.starts_with("1 3/4/2") and row.ends_with(" $550,891"))
+
+  _ = player.press("s")
+  free = rows_of(player.press("{left.repeat(20)}{down}".repeat(3)))
+  expect table_of(free)[0].ends_with(" $539,865 5 $0 best")
+  for at, row in rows {
+    amounts = row.cut('$').0
+    expect table_of(dear)[at].starts_with(amounts) and table_of(free)[at].starts_with(amounts)
+  }
+
+  _ = player.press("\r")
+  expect player.app.choices.policy.diesel_reserve == 0
 }
 
 fn wins_of(rows: [Text]) -> Text {
   table_of(rows).map(row => row.words().get(8) else panic("{row} has no wins")).join(" ")
+}
+
+test "each price has a dial of its own, which goes from $0 to $100 by $5" {
+  var player = Player {}
+  expect rows_of(player.press("s"))[19..22] == ["Homes ‹ $20 ›", "Dairy $15", "Freezer $10"]
+  turned = player.press("{right.repeat(30)}{up}{left.repeat(30)}{up}{right}")
+  expect rows_of(turned)[19..22] == ["Homes $100", "Dairy ‹ $20 ›", "Freezer $0"]
+  expect player.app.prices == Prices { homes: 100, dairy: 20, freezer: 0 }
+  expect player.app.choices == Choices {}
+
+  // They outlast the study that they were set in.
+  _ = player.press("\x1b")
+  expect rows_of(player.press("{right}s"))[19..22] == rows_of(turned)[19..22]
+}
+
+test "a price changes the cost of a year, whenever it was run, and nothing else about it" {
+  set_time_limit(120s)
+  var player = Player {}
+  _ = player.press("\rens{right.repeat(16)}")
+  _ = player.press("\x1b")
+  years = rows_of(player.press("\re4"))
+  [earlier, later] = player.app.outcomes() else panic("two years were run")
+  expect earlier == later and years[2][1..] == years[3][1..]
+  expect not years[3].ends_with("$541,900")
+    and years[20].starts_with("Prices $100 homes, $15 dairy")
 }
