@@ -2,7 +2,8 @@
 Run a small island's electricity through a year of invented weather. Add turbines, solar fields and
 batteries, and then tell an automatic operator how much battery to hold back and whom to cut first.
 The operator has only an imperfect forecast, and its diesel takes an hour to warm up. Live graphs and
-a yearly report show the fuel used, the power wasted and the cause of each blackout.
+a yearly report show the fuel used, the power wasted and the cause of each blackout. A study then
+shows how much battery it pays to hold back.
 
     stet build
     tmp/main
@@ -11,8 +12,9 @@ It's laid out for a color terminal of 80 by 24 or more, with UTF-8. Nothing is s
 
 | Key | What it does |
 |-|-|
-| ↑ ↓ ← → | Choose a dial, and turn it |
+| ↑ ↓ ← → | Choose a dial, and turn it. On page 4, ↑ and ↓ choose a year |
 | Enter | Start the year. In the list of blackouts, show one on the graphs |
+| `s` | From the build screen, study the diesel reserve and set the prices of cuts. Esc goes back, and once it's finished, Enter goes back with the best reserve |
 | Space, `+`, `-` | Pause, and change the speed |
 | `.`, `b`, `e` | Go on one step, to the next blackout, or to the end of the year |
 | `1` `2` `3` `4` | Live graphs, the report, every blackout, and finished years side by side |
@@ -22,8 +24,24 @@ It's laid out for a color terminal of 80 by 24 or more, with UTF-8. Nothing is s
 ## A first lesson
 Press Enter and then `e`, to run the island as it comes. It has 12 blackouts. Press `3` to read why.
 Now press `n`, Enter, → ten times and `e`, which runs the same weather with a diesel reserve of 70%.
-Press `4` to see what the safety cost in fuel. Is a third battery cheaper? Does the answer hold in
-other weather, or with a poor forecast?
+Press `4`, and then ↓, to see what the safety cost in fuel and what it saved in cuts.
+
+So how much should be held back? Press `n` and `s`. The study runs each reserve from 0% to 100% in
+weathers 2 to 6, which takes about ten seconds. The bars show a valley, and 30% is best. It hasn't
+seen weather 1, so test its advice there: press Enter to take it, and then Enter, `e` and `4`. That
+year costs $541,223, and the first cost $541,900.
+
+Press `n` and `s` again, and hold → until a kWh cut from homes costs $100. The best is now 60%. What
+if cuts were free? Is a third battery cheaper? Does the answer hold with a poor forecast?
+
+## Costs
+A year costs its equipment, its fuel and its cuts. Each kWh that's cut costs $20 for homes, $15 for the
+dairy and $10 for the freezer plant, until you turn those prices on the study's page. That reprices
+the study and every finished year at once.
+
+In the study, the best reserve has the lowest sum of its five years' costs. "Wins" counts the weathers
+in which a reserve was the cheapest, and "Extra" is its mean cost less the best one's. A tie goes to
+the lower reserve.
 
 ## Reserves and causes
 The diesel reserve sits on top of the last reserve, so the operator keeps their sum, up to 100%. The
@@ -79,16 +97,33 @@ These hold for every step that completes, whatever the weather, forecast, equipm
   or customers needed more at the real temperature than at its own. The forecast that's judged is
   the one that was out an hour before, or the first one in the year's first hour.
 
-The proofs stop at the logbook, and say nothing of what's drawn from it.
+**In the study**
+- Its years go through the reserves from 0% to 100%, each in the five weathers after the dial's. Each
+  has the equipment and forecast that the study began with, and each of its steps has that year's
+  reserve and the other orders that the study began with. That this gives just the figures of a year
+  that's run by hand is only tested.
+- `s` never opens a study of other dials, apart from the diesel reserve, and keeps the latest study
+  if it's of the same ones.
+- A best reserve is found just when all 55 years are done. It has the lowest sum of its five years'
+  costs, with a tie going to the lower reserve, and no row has a lower mean cost. That the page marks
+  that row, and that Enter takes it, is only tested.
+- The cuts' cost is each customer's exact watt-hours at its own price, added up and rounded once,
+  halves up. Turning a price changes nothing but the prices.
+
+Apart from those, the proofs stop at the logbook, and say nothing of what's drawn from it.
 
 ## What's only tested
 - **The screen.** Tests compare a year's figures and graphs on the live page, the report and both
   lists with the logbook, each beside its name. The report, the list of blackouts and its stories are
   tried on two years, which between them have all six causes. Other tests press keys, and look at
   what was run and at what `q` does.
+- **The study's page.** Its means, Wins, Extra and bars are compared with known figures in the first
+  island's study, and some of them in three more. Other tests check that it runs only while it's
+  showing, and a script checks that keys are answered within a second.
 - **The weather and its forecasts.** In the one year that's tried, no forecast has the wind exactly.
   A good one often has the day's temperatures exactly.
-- **The amounts** that equipment gives and customers need, and the costs.
+- **The amounts** that equipment gives and customers need, and the costs of equipment and fuel, and
+  that a year's cost is the sum of its three.
 - **How well the operator plans,** and that jobs leave the job reserve alone while the diesel is off.
   One test gives it an exact forecast for two months, and finds that the diesel is never late.
   That it starts the diesel for the sum of the two reserves is only tested too. "Operator misjudged"
@@ -105,5 +140,6 @@ checked at run time where the compiler hasn't ruled a fault out. A fault would e
 | outlook, operator | What the operator expects, and what it decides |
 | grid, island, year | Sharing out a step's energy, running a step, and running a year |
 | logbook, blackouts, outcome, costs | What's recorded |
+| study, findings | Running a study's years, and comparing its reserves |
 | app, choices, playback | The state of the interface |
 | view, the pages, dials, graphs, chart, picture, help | The screen and its keys |

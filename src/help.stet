@@ -10,6 +10,10 @@ const keys = [
   (".  b  e", "go on one step, to the next blackout, or to the end of the year"),
   ("1 2 3 4", "live graphs, report, blackouts, and finished years"),
   ("z", "zoom the live graphs"),
+  (
+    "s",
+    "from the build screen, study which diesel reserve is cheapest, and set the prices of cuts",
+  ),
   ("n  q", "build for a new year, and quit"),
 ]
 
@@ -20,7 +24,8 @@ pub fn show() {
       "Keep the lights on with little fuel and waste. The operator knows only the present and a "
         + "forecast, and the {max_kw} kW diesel takes an hour to warm up. When the forecast is "
         + "wrong, only the battery that you held back can cover that hour. Hot water, cheese and "
-        + "ice are flexible jobs, which wait for spare power until their deadlines."
+        + "ice are flexible jobs, which wait for spare power until their deadlines. "
+        + "You pay for equipment, fuel and each kWh that's cut."
     )
 
     look.heading("Reserves (the diesel reserve and the last reserve add up, to at most 100%)")

@@ -363,6 +363,7 @@ test "the help is whole at 80 by 24, and it and the hints say that the reserves 
   screen = player.press("?")
   expect screen.contains("the last reserve add up") and not screen.contains("…")
   expect screen.contains("The task") and screen.contains("build for a new year, and quit")
+  expect screen.contains("study which diesel reserve is cheapest")
 }
 
 test "no text is cut off at 80 by 24, on the smallest island, the first or the largest" {
