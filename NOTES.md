@@ -1,5 +1,11 @@
 # Notes
 
+## Open question
+- What should become of charge that no longer fits when a battery is sent back? The ticket says that
+  the store "just gets smaller", but by rule 1 no energy may vanish. For now `[` always works, the
+  store keeps all that fits, and the rest is counted as discharged and lost in the next step. The
+  other way is to refuse `[` until the charge fits, which a high reserve could put off all year.
+
 ## Rules that must always hold
 1. No energy appears or vanishes. In every step, what's generated and discharged equals what's used,
    stored, lost and spilled, in whole watt-hours.
@@ -11,7 +17,7 @@
 6. A delayed job is never forgotten. By its deadline it's done, or what's missing is reported as cut.
    Nor does it wait while power that it could use is spilled.
 7. Every blackout is in the report, with its cause.
-8. Each step is run with the reserves and priorities that are on the screen.
+8. Each step is run with the reserves, priorities and number of batteries that are on the screen.
 9. Each figure that I'm shown is the one that its label names, and a total is the sum of its steps.
 10. The diesel is never called too small for a cut that charged batteries could have covered.
 11. The forecast is never blamed for a step that was at least as good as it said.
@@ -19,12 +25,25 @@
 13. Each year of a study is exactly the year that I'd get by hand with those dials.
 14. The reserve called best is never dearer than another row, at the prices and dials that are shown.
 15. Prices change costs alone, and never what happens in a step.
+16. I pay for each battery for just the steps in which I had it.
+17. A year in which I press neither `]` nor `[` has what was built in every step, and so has every
+    year of a study.
 
 ## Other rules
 - A step is 15 minutes, and a year has 365 days. It starts with the diesel warm and the batteries empty.
 - The island has 99 sites for each kind of equipment. It's offered with 3 turbines, 4 solar fields and
-  2 batteries, which students can take away. Equipment is fixed for the year, while reserves and
-  priorities can change at any time.
+  2 batteries, which students can take away. Turbines and solar fields are fixed for the year, while
+  batteries, reserves and priorities can change at any time.
+- On any of a year's four pages, `]` hires a battery and `[` sends one back, within 0 to 99. They do
+  nothing under the help or a question, or once the year is over. The live page shows the number at
+  once, and it counts from the next step, so presses that cancel out between two steps change nothing.
+  The build screen's dial doesn't move.
+- The batteries are one store, and a hired one brings no charge. Reserves, causes and stories go by
+  the batteries that each step had. A column of the battery graph is its steps' charge as a share of
+  their capacity.
+- Charge that no longer fits leaves with the batteries that are sent back. The live page's balance
+  and the report count it as discharged and lost. It never reaches the grid, so it isn't on the
+  "Supply" graph, and isn't part of what the batteries gave in a cause or a story.
 - A turbine gives nothing up to 3 m/s, 100 kW from 12 m/s, and nothing from 25 m/s. A solar field
   gives up to 50 kW. A battery holds 100 kWh, moves 100 kW, and loses a tenth of what goes in.
 - The diesel gives 60 to 240 kW, which is less than a cold evening needs. It burns 12 L an hour
@@ -67,18 +86,20 @@
 - Graphs are drawn to an eighth of a cell, but a cell has two colors, so a thin layer can be merged
   into a thicker one. A cut is at the foot of its bar, and shows unless it's under half an eighth.
 - The same weather number gives the same weather and forecasts, whatever is built.
-- There's no budget. A year costs $30,000 for a turbine, $8,000 for a solar field, $7,000 for a
-  battery, $1.50 for a liter of fuel, and the customer's price for each kWh that's cut. The cuts' cost
+- There's no budget. A year costs $30,000 for a turbine, $8,000 for a solar field, $7,000 times the
+  mean number of batteries over its steps, $1.50 for a liter of fuel, and the customer's price for each
+  kWh that's cut. The batteries' cost is rounded once, and is part of the equipment's. The cuts' cost
   is added over the customers from the exact watt-hours, and then rounded once. All rounding of
   figures is to the nearest, halves up.
 - The prices start at $20 for homes, $15 for the dairy and $10 for the freezer plant, and last until
   the program ends. They're dials on the study page, from $0 to $100 in steps of $5. Turning one at
   once reprices the study and every finished year, and runs nothing again.
-- Finished years are compared until the program ends. "Built" is turbines/solar fields/batteries, and
-  "Reserve" is the mean diesel reserve. An abandoned year isn't listed.
+- Finished years are compared until the program ends. "Built" is the turbines/solar fields/batteries
+  that a year started with, and "Reserve" is the mean diesel reserve. An abandoned year isn't listed.
 - On page 4, ↑ and ↓ choose a year. Under the table are its three costs, the prices, its mean job
   reserve and mean last reserve, and its priorities, or "changed" if its steps didn't all have the
-  same. The latest is chosen at first, and again whenever a year starts or ends.
+  same. So are the fewest and the most batteries that its steps had, as "2 to 3", or just the number
+  if they all had the same. The latest is chosen at first, and again whenever a year starts or ends.
 - `s` opens the study, on the build screen only. It runs each diesel reserve from 0% to 100% in steps
   of 10%, lowest first, in the five weathers that follow the dial's. All else is as on the dials.
 - The study runs only while its page is showing, so not under the help or a question. It counts
