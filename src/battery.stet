@@ -9,6 +9,16 @@ pub type Battery { pub readonly capacity: Wh, pub readonly rate: Wh, pub readonl
 
 pub fn Battery.new(capacity: Wh, rate: Wh) -> Battery { Battery { capacity, rate } }
 
+// Takes on the capacity and rate of `size`, and keeps all the charge that fits. Returns the rest.
+pub fn Battery.resize(edit self, size: Battery) -> Wh {
+  claim @capacity == size.capacity and @rate == size.rate
+  claim @charge + result == old @charge and (result == 0 or @charge == @capacity)
+
+  left_over = max(@charge - size.capacity, 0)
+  self = Battery { ..size, charge: @charge - left_over }
+  left_over
+}
+
 // Returns the charge of a battery that's this full.
 pub fn Battery.level(self, percent: Percent) -> Wh {
   claim 100 * result <= @capacity * percent < 100 * (result + 1)

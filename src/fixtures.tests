@@ -7,6 +7,7 @@ import ./diesel { Diesel }
 import ./equipment { Count, Equipment }
 import ./forecast { Forecast, forecast_steps }
 import ./grid { Request, Supply }
+import ./island { Island }
 import ./jobs { Jobs }
 import ./logbook { Totals }
 import ./operator { Policy }
@@ -43,6 +44,17 @@ pub fn present_at(now: Step, sky: Sky, charge_kwh: Size, diesel: Diesel) -> Pres
   for _ in 0..now { jobs.advance(Loads {}) }
   battery = charged(equipment.empty_battery(), charge_kwh * 1000)
   Present { sky, equipment, battery, diesel, jobs }
+}
+
+// Returns an island at 04:00, whose nine turbines have filled its batteries. Its diesel is cold.
+pub fn full_island(batteries: Count) -> Island {
+  var island = Island.new(Equipment { turbines: 9, batteries })
+  for _ in 0..16 {
+    _ = island.step(windy, turning(0, windy, 0, windy), Policy {})
+  }
+
+  expect island.battery.charge == 100_000 * batteries and island.diesel.warmed == 0
+  island
 }
 
 // Returns a whole year whose orders change on 1 April. It has blackouts for every customer, and of

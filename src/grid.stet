@@ -37,6 +37,9 @@ pub spec fn exact_total(loads: Loads) -> Int { loads.homes + loads.dairy + loads
 
 pub fn Flows.zero() -> Flows { Flows {} }
 
+// This energy leaves the battery without reaching the grid.
+pub fn Flows.lost_from_battery(charge: Wh) -> Flows { Flows { discharged: charge, lost: charge } }
+
 pub fn Flows.used(self) -> Wh {
   claim result == exact_total(@served) + exact_total(@early_work)
 

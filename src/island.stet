@@ -5,7 +5,7 @@ import ./calendar { Step, steps_per_day }
 import ./customers { Customer }
 import ./demand
 import ./diesel { Activity, Diesel, max_output, warm_up_steps }
-import ./equipment { Equipment }
+import ./equipment { Count, Equipment }
 import ./forecast { Forecast }
 import ./grid { Flows, Request, Supply, cuts_lowest_first, cuts_only_as_needed, exact_total }
 import ./jobs { Jobs }
@@ -15,6 +15,7 @@ import ./sky { Sky }
 import ./units { Wh }
 
 pub type Island {
+  // What the next step will have. Until then, `battery` keeps the size that it had in the last.
   pub readonly equipment: Equipment,
   pub readonly battery: Battery,
   pub readonly diesel: Diesel,
@@ -32,6 +33,10 @@ pub type Record {
   pub readonly policy: Policy,
   // The jobs at the start of the step.
   pub readonly jobs: Jobs,
+  pub readonly batteries: Count,
+  // The charge that no longer fitted when the step began, since batteries had been sent back.
+  pub readonly charge_sent_back: Wh,
+  // What went through the grid. `books` adds the charge that was sent back.
   pub readonly flows: Flows,
   pub readonly diesel: Activity,
   pub readonly fuel_milliliters: Size,
@@ -41,6 +46,9 @@ pub type Record {
   // What the operator expected of wind and sun one warm-up later.
   pub readonly expected_later: Wh,
 }
+  // Each battery adds 100 kWh and 100 kW to the store.
+  claim @battery.capacity == 100_000 * @batteries and @battery.rate == 25_000 * @batteries
+
   claim cuts_lowest_first(@flows, @policy.priorities)
   claim cuts_only_as_needed(
     @flows,
@@ -76,6 +84,10 @@ pub type Record {
   claim (@diesel is :running) == (@flows.supply.diesel > 0)
   claim @fuel_milliliters == if @diesel is :off { 0 } else { 3000 + @flows.supply.diesel / 4 }
 
+// Returns all the energy that moved in the step. Charge that was sent back mustn't just vanish, so
+// it counts as discharged and lost.
+pub fn Record.books(self) -> Flows { @flows.plus(Flows.lost_from_battery(@charge_sent_back)) }
+
 // The island has run on diesel until now, and its new batteries are empty.
 pub fn Island.new(equipment: Equipment) -> Island {
   Island { equipment, battery: equipment.empty_battery(), diesel: Diesel.warm(), jobs: Jobs.new() }
@@ -83,12 +95,17 @@ pub fn Island.new(equipment: Equipment) -> Island {
 
 pub fn Island.now(self) -> Step { @jobs.now }
 
+pub fn Island.set_batteries(edit self, count: Count) { @equipment.batteries = count }
+
 pub fn Island.step(edit self, sky: Sky, forecast: Forecast, policy: Policy) -> Record uses nothing {
   claim @now() == (old self).now() + 1 and result.battery == @battery
-  claim @battery.charge == old @battery.charge + result.flows.stored - result.flows.discharged
-  claim @battery.capacity == old @battery.capacity and @battery.rate == old @battery.rate
+  claim @battery.charge == old @battery.charge + result.books().stored - result.books().discharged
+  claim result.batteries == old @equipment.batteries
   claim result.flows.supply.wind == @equipment.wind_energy(sky) and @equipment == old @equipment
   claim result.flows.supply.sun == @equipment.sun_energy(sky, old @jobs.now)
+
+  // A hired battery brings no charge, and those that are sent back take only what no longer fits.
+  claim result.charge_sent_back == max(old @battery.charge - @battery.capacity, 0)
 
   // The record has the weather and the orders that the step was run with.
   claim result.sky == sky and result.policy == policy and result.jobs == old @jobs
@@ -101,7 +118,9 @@ pub fn Island.step(edit self, sky: Sky, forecast: Forecast, policy: Policy) -> R
       and told == forecast
       and orders == policy
       and present.equipment == old @equipment
-      and present.battery == old @battery
+      and present.battery.capacity == 100_000 * old @equipment.batteries
+      and present.battery.rate == 25_000 * old @equipment.batteries
+      and present.battery.charge == min(old @battery.charge, present.battery.capacity)
       and present.diesel == old @diesel
       and present.jobs == old @jobs
   }
@@ -133,6 +152,7 @@ pub fn Island.step(edit self, sky: Sky, forecast: Forecast, policy: Policy) -> R
     == if result.fuel_milliliters > 0 { min(old @diesel.warmed + 1, 4) } else { 0 }
 
   now = @now()
+  charge_sent_back = @battery.resize(@equipment.empty_battery())
   present = Present { sky, equipment: @equipment, battery: @battery, diesel: @diesel, jobs: @jobs }
   orders = operator.decide(present, forecast, policy)
   burn = @diesel.step(orders.diesel)
@@ -159,6 +179,8 @@ pub fn Island.step(edit self, sky: Sky, forecast: Forecast, policy: Policy) -> R
     forecast_later: forecast.at(now + warm_up_steps),
     policy,
     jobs: present.jobs,
+    batteries: @equipment.batteries,
+    charge_sent_back,
     flows,
     diesel: burn.activity,
     fuel_milliliters: burn.milliliters,

@@ -1,5 +1,5 @@
 import ./customers { Loads, Priorities }
-import ./fixtures { calm, turning, windy }
+import ./fixtures { calm, full_island, turning, windy }
 import ./forecast { forecast_steps, issue_interval }
 import ./units { from_kw }
 
@@ -42,6 +42,7 @@ fn sky_at(skies: [Sky; 7], step: Step) -> Sky { skies[step / 8 % 7] }
 test "a day's books agree with the battery and the jobs" (
   equipment: Equipment,
   policies: [Policy; 2],
+  changes: [Count?; 9],
   real: [Sky; 7],
   predicted: [Sky; 7],
 ) {
@@ -50,7 +51,8 @@ test "a day's books agree with the battery and the jobs" (
     issued_at = now - now % issue_interval
     skies = List.filled_by(forecast_steps, lead => sky_at(predicted, issued_at + lead))
     sky = sky_at(real, now)
-    flows = island.step(sky, Forecast { issued_at, skies }, policies[now / 10 % 2]).flows
+    if now % 11 == 0 and changes[now / 11] is some(count) { island.set_batteries(count) }
+    flows = island.step(sky, Forecast { issued_at, skies }, policies[now / 10 % 2]).books()
     generated += flows.supply.total()
     gone += flows.used() + flows.lost + flows.spilled
     work += flows.used() + flows.cut.total() - demand.needs(now, sky).total()
@@ -70,4 +72,29 @@ test "a record has what was expected an hour later, and not what came" {
   // The wind is forecast to come at 10:00, when the sun will be higher too.
   record = island.step(calm, turning(9 * 4, calm, 4, windy), Policy {})
   expect record.expected_later == from_kw(300) + equipment.sun_energy(windy, 10 * 4)
+}
+
+test "a hired battery brings room and power, but no charge" {
+  var island = full_island(batteries: 1)
+  island.set_batteries(2)
+  record = island.step(calm, turning(0, windy, 0, windy), Policy {})
+  expect record.battery.capacity == 200_000 and record.flows.discharged == from_kw(115)
+  expect record.battery.charge == 100_000 - from_kw(115) and record.books() == record.flows
+}
+
+test "charge that no longer fits is in the books, but serves nobody" {
+  var island = full_island(batteries: 3)
+  island.set_batteries(1)
+  record = island.step(calm, turning(0, windy, 0, windy), Policy {})
+  expect record.flows.discharged == from_kw(100) and record.flows.cut.total() == from_kw(15)
+  expect record.battery.charge == 75_000
+  expect (record.books().discharged, record.books().lost, record.books().spilled)
+    == (225_000, 200_000, 0)
+}
+
+test "no charge is lost if the batteries are hired again before the next step" {
+  var island = full_island(batteries: 3)
+  island.set_batteries(0)
+  island.set_batteries(3)
+  expect island == full_island(batteries: 3)
 }

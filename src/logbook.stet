@@ -14,15 +14,16 @@ pub data Totals {
   dark_steps: Size = 0,
 }
 
-// Every total is the sum of the same figure in each step.
+// Every total is the sum of the same figure in each step. Charge that was sent back with a battery
+// is both discharged and lost.
 pub spec fn adds_up(totals: Totals, records: [Record]) -> Bool {
   flows = totals.flows
   flows.supply.wind == records.sum(record => record.flows.supply.wind)
     and flows.supply.sun == records.sum(record => record.flows.supply.sun)
     and flows.supply.diesel == records.sum(record => record.flows.supply.diesel)
-    and flows.discharged == records.sum(record => record.flows.discharged)
+    and flows.discharged == records.sum(record => record.flows.discharged + record.charge_sent_back)
     and flows.stored == records.sum(record => record.flows.stored)
-    and flows.lost == records.sum(record => record.flows.lost)
+    and flows.lost == records.sum(record => record.flows.lost + record.charge_sent_back)
     and flows.spilled == records.sum(record => record.flows.spilled)
     and totals.fuel_milliliters == records.sum(record => record.fuel_milliliters)
     and totals.diesel_steps == records.count(record => record.diesel is not :off)
@@ -40,7 +41,7 @@ spec fn adds_up_for(customer: Customer, flows: Flows, records: [Record]) -> Bool
 }
 
 fn Totals.add(edit self, record: Record) {
-  @flows = @flows.plus(record.flows)
+  @flows = @flows.plus(record.books())
   @fuel_milliliters += record.fuel_milliliters
   if record.diesel is not :off { @diesel_steps += 1 }
   if record.flows.cut.total() > 0 { @dark_steps += 1 }
@@ -73,6 +74,7 @@ spec fn is_true_to(blackout: Blackout, records: [Record], equipment: Equipment) 
 }
 
 pub type Logbook {
+  // What was built. Each record has its own number of batteries.
   pub readonly equipment: Equipment,
   // A step's record is at that index.
   pub readonly records: List<Record> = [],

@@ -39,6 +39,7 @@ pub spec fn Playback.records(self) -> [Record] { @year.logbook.records }
 pub fn Playback.new(plan: Plan, policy: Policy) -> Playback {
   claim result.year.plan == plan
   claim result.records().size == 1 and result.records()[0].policy == policy
+  claim result.records()[0].batteries == result.year.batteries() == plan.equipment.batteries
 
   var year = Year.new(plan)
   year.run(1, policy)
@@ -49,7 +50,7 @@ pub fn Playback.is_moving(self) -> Bool { not @is_paused and not @year.is_over()
 
 // When the year ends, the report comes up by itself, and the table of years selects it.
 pub fn Playback.run(edit self, steps: Size, policy: Policy) {
-  claim goes_on_with(policy, @records(), (old self).records())
+  claim goes_on_with(policy, @year, old @year)
   claim @records().size == min((old self).records().size + steps, steps_per_year)
 
   if @year.is_over() { return }
@@ -65,7 +66,7 @@ pub fn Playback.change_speed(edit self, notches: Int) {
 pub fn Playback.next_zoom(edit self) { @zoom = Zoom.all[(Int(@zoom) + 1) % Zoom.all.size] }
 
 pub fn Playback.single_step(edit self, policy: Policy) {
-  claim goes_on_with(policy, @records(), (old self).records())
+  claim goes_on_with(policy, @year, old @year)
 
   @is_paused = true
   @run(1, policy)
@@ -73,7 +74,7 @@ pub fn Playback.single_step(edit self, policy: Policy) {
 
 // Pauses at the first step of the next blackout.
 pub fn Playback.skip_to_blackout(edit self, policy: Policy) {
-  claim goes_on_with(policy, @records(), (old self).records())
+  claim goes_on_with(policy, @year, old @year)
 
   @is_paused = true
   so_far = @year.logbook.blackouts.size
@@ -82,7 +83,7 @@ pub fn Playback.skip_to_blackout(edit self, policy: Policy) {
 }
 
 pub fn Playback.skip_to_end(edit self, policy: Policy) {
-  claim goes_on_with(policy, @records(), (old self).records())
+  claim goes_on_with(policy, @year, old @year)
   claim @records().size == steps_per_year
 
   @run(steps_per_year, policy)

@@ -36,12 +36,17 @@ spec fn is_plan_for(plan: Plan, choices: Choices, at: Int) -> Bool {
     and plan.quality == choices.plan.quality
 }
 
-// The diesel reserve goes up by 10% after every five years, and the other orders are the dials'.
+// The diesel reserve goes up by 10% after every five years. The other orders and the batteries are
+// the dials'.
 spec fn is_year_for(year: Year, choices: Choices, at: Int) -> Bool {
-  is_plan_for(year.plan, choices, at) and every record in year.logbook.records {
-    record.policy.diesel_reserve == at / 5 * 10
-      and has_same_other_orders(record.policy, choices.policy)
-  }
+  built = choices.plan.equipment.batteries
+  is_plan_for(year.plan, choices, at)
+    and year.batteries() == built
+    and every record in year.logbook.records {
+      record.batteries == built
+        and record.policy.diesel_reserve == at / 5 * 10
+        and has_same_other_orders(record.policy, choices.policy)
+    }
 }
 
 spec fn has_same_other_orders(one: Policy, other: Policy) -> Bool {

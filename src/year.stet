@@ -1,7 +1,7 @@
 // A year being run. This is the only module that holds both the real weather and the island.
 import ./blackouts { foretold }
 import ./calendar { Step, steps_per_year }
-import ./equipment { Equipment }
+import ./equipment { Count, Equipment }
 import ./forecast { Forecast, Quality, issue_interval }
 import ./island { Island, Record }
 import ./logbook { Logbook }
@@ -20,9 +20,10 @@ pub type Year {
   pub readonly forecast: Forecast,
   weather: Weather,
 }
-  // The island and its weather are the ones that were planned, and no step is left out of the
-  // logbook.
-  claim @island.equipment == @plan.equipment and @logbook.equipment == @plan.equipment
+  // Apart from its batteries, the island and its weather are the ones that were planned, and no
+  // step is left out of the logbook.
+  claim @island.equipment == Equipment { ..@plan.equipment, batteries: @island.equipment.batteries }
+  claim @logbook.equipment == @plan.equipment
   claim @weather == Weather.invent(@plan.weather)
   claim @logbook.records.size == @island.jobs.now <= steps_per_year
 
@@ -69,15 +70,24 @@ spec fn has_burned(records: [Record], until: Int, steps: Int) -> Bool {
   }
 }
 
-// The steps in `records` are those in `earlier`, and then only steps that were run with `policy`.
-pub spec fn goes_on_with(policy: Policy, records: [Record], earlier: [Record]) -> Bool {
-  records.size >= earlier.size and every step, record in records {
-    if step < earlier.size { record == earlier[step] } else { record.policy == policy }
-  }
+// `year` has the steps of `earlier`, and then only steps that were run with `policy` and with the
+// batteries that had been chosen. That choice still stands.
+pub spec fn goes_on_with(policy: Policy, year: Year, earlier: Year) -> Bool {
+  (records, so_far) = (year.logbook.records, earlier.logbook.records)
+  year.batteries() == earlier.batteries()
+    and records.size >= so_far.size
+    and every step, record in records {
+      if step < so_far.size {
+        record == so_far[step]
+      } else {
+        record.policy == policy and record.batteries == earlier.batteries()
+      }
+    }
 }
 
 pub fn Year.new(plan: Plan) -> Year {
   claim result.plan == plan and result.logbook.records.is_empty()
+  claim result.batteries() == plan.equipment.batteries
 
   weather = Weather.invent(plan.weather)
   Year {
@@ -102,9 +112,20 @@ pub fn Year.forecast_for(self, step: Step) -> Sky {
 
 pub fn Year.is_over(self) -> Bool { @now() >= steps_per_year }
 
+// Returns how many batteries the next step will have.
+pub fn Year.batteries(self) -> Count { @island.equipment.batteries }
+
+pub fn Year.set_batteries(edit self, count: Count) {
+  // What was built stays as it was, and so do the charge and every step so far.
+  claim @batteries() == count
+  claim @plan == old @plan and @logbook == old @logbook and @island.battery == old @island.battery
+
+  @island.set_batteries(count)
+}
+
 // Runs this many steps, or to the end of the year if that comes first.
 pub fn Year.run(edit self, steps: Size, policy: Policy) {
-  claim goes_on_with(policy, @logbook.records, old @logbook.records)
+  claim goes_on_with(policy, self, old self)
   claim @logbook.records.size == min(old @logbook.records.size + steps, steps_per_year)
   claim @plan == old @plan
 
@@ -125,7 +146,7 @@ fn Year.step(edit self, policy: Policy) {
       and forecast == (old @weather).forecast(last_issue(now), old @plan.quality)
   }
 
-  claim goes_on_with(policy, @logbook.records, old @logbook.records)
+  claim goes_on_with(policy, self, old self)
   claim @logbook.records.size == old @logbook.records.size + 1 and @plan == old @plan
 
   now = @now()

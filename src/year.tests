@@ -185,3 +185,18 @@ test "reserves that add up to 100% or more give the same year" {
   full = logbook_after(steps_per_year, modest, Policy { diesel_reserve: 50, last_reserve: 50 })
   expect full.totals == over.totals and full.blackouts == over.blackouts
 }
+
+test "a year's books still balance when charged batteries are sent back" {
+  var year = Year.new(Plan { equipment: Equipment { turbines: 9, batteries: 4 } })
+  counts = [4, 1, 99, 3, 0, 2]
+  for count in counts {
+    year.set_batteries(count)
+    year.run(500, Policy { diesel_reserve: 100 })
+  }
+
+  (records, flows) = (year.logbook.records[..], year.logbook.totals.flows)
+  expect records.all(record => record.batteries == counts[record.jobs.now / 500])
+  expect records.count(record => record.charge_sent_back > 0) == 3
+  expect flows.supply.total()
+    == flows.used() + flows.lost + flows.spilled + year.island.battery.charge
+}
