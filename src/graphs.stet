@@ -80,7 +80,8 @@ fn graph(window: Window, share: u16, least_top: Size, column_at: fn(Size) -> Col
 }
 
 // What's cut is at the bottom, where even a thin layer can be drawn. What's spilled is on top, and
-// taken off the wind first, then the sun, then the diesel.
+// taken off the wind first, then the sun, then the diesel. Charge that was sent back with a battery
+// supplied nothing, and is left out.
 fn power_column(records: [Record]) -> Column {
   if records.is_empty() { return Column {} }
 
@@ -94,7 +95,7 @@ fn power_column(records: [Record]) -> Column {
     (useful - diesel - sun, look.wind),
     (sun, look.sun),
     (diesel, look.diesel),
-    (flows.discharged, look.battery),
+    (records.sum(record => record.flows.discharged), look.battery),
     (flows.spilled, look.wasted),
   ]
 
@@ -129,8 +130,10 @@ fn weather_column(year: Year, window: Window, column: Size) -> Column {
 
 fn battery_column(records: [Record]) -> Column {
   latest = records.last() else return Column {}
-  value =
-    percent(records.sum(record => record.battery.charge), latest.battery.capacity * records.size)
+  value = percent(
+    records.sum(record => record.battery.charge),
+    records.sum(record => record.battery.capacity),
+  )
   Column { layers: [Layer { value, color: look.battery }], mark: latest.policy.reserves() }
 }
 

@@ -1,5 +1,5 @@
-import ./equipment { Equipment }
-import ./fixtures { eventful_year, seen_in }
+import ./equipment { Count, Equipment }
+import ./fixtures { eventful_year, full_island, seen_in, turning, windy }
 import ./operator { Policy }
 import ./year { Plan }
 
@@ -208,4 +208,29 @@ test "the battery's dotted line is at the two reserves together, up to 100%" {
   var year = year_after(1)
   year.run(1, Policy { diesel_reserve, last_reserve })
   expect battery_column(year.logbook.records).mark == level
+}
+
+// Returns a windy step with each number of batteries, after four were filled.
+fn steps_with(counts: [Count]) -> List<Record> {
+  var island = full_island(batteries: 4)
+  counts.map(count => {
+    island.set_batteries(count)
+    island.step(windy, turning(0, windy, 0, windy), Policy {})
+  })
+}
+
+fn charge_drawn(counts: [Count]) -> Size { battery_column(steps_with(counts)).layers[0].value }
+
+test charge_drawn {
+  [4, 4, 4, 1] => 100
+  [4, 4, 0, 0] => 100
+  [0, 0]       => 0
+  // They hold 400 kWh of 400, and then 0 of 0, and then 22.5 of 100.
+  [4, 0, 1]    => 85
+}
+
+test "charge that was sent back isn't drawn as supply" {
+  records = steps_with([1])
+  expect records[0].charge_sent_back == 300_000
+  expect power_column(records).layers.sum(layer => layer.value) == 900
 }

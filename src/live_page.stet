@@ -32,7 +32,7 @@ pub fn show(edit app: App) {
 
   if app.playback is some(playback) {
     ui.label(operator_text(playback.year.latest()))
-    ui.label(balance_text(playback.year.latest().flows), style: look.muted)
+    ui.label(balance_text(playback.year.latest().books()), style: look.muted)
   }
 }
 
@@ -102,7 +102,10 @@ fn balance_text(flows: Flows) -> Text {
     (flows.lost, "lost"),
     (flows.spilled, "spilled"),
   ])
-  "Wh: {sources} = {sinks}"
+  balance = "Wh: {sources} = {sinks}"
+
+  // Only the charge of batteries that were sent back can make it too long for a row.
+  if balance.size > 80 { balance.replace(" + ", "+") } else { balance }
 }
 
 // Terms of 0 are left out, so that the balance fits on one row.

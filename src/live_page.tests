@@ -21,6 +21,15 @@ test balance_with {
   200 => "Wh: 200 made = 50 used + 90 stored + 10 lost + 50 spilled"
 }
 
+test "the balance fits on a row even when 99 full batteries are sent back from the largest island" {
+  var battery = Battery.new(0, 0)
+  flows =
+    settle(Supply { wind: 3_712_500 }, Request { needs: Loads { homes: 100_000 } }, edit battery)
+  balance = balance_text(flows.plus(Flows.lost_from_battery(9_900_000)))
+  expect balance == "Wh: 3712500 made+9900000 discharged = 100000 used+9900000 lost+3612500 spilled"
+  expect balance.size <= 80
+}
+
 expect sum_text([(0, "made")]) == "0"
 
 test "whatever the operator says fits on a row, with every job delayed" {
