@@ -1,6 +1,7 @@
 // What a year costs, in dollars. There's no budget, but without a price the best plan would always
 // be to build everything.
 import ./amounts { nearest }
+import ./calendar { steps_per_year }
 import ./choices { Turn }
 import ./customers { Customer, Loads }
 import ./equipment { Equipment }
@@ -38,10 +39,19 @@ pub fn Prices.turn(edit self, customer: Customer, turn: Turn) {
   }
 }
 
+// This is for equipment that's kept all year.
 pub fn equipment_cost(equipment: Equipment) -> Size {
   equipment.turbines * turbine_cost
     + equipment.solar_fields * solar_field_cost
     + equipment.batteries * battery_cost
+}
+
+// `battery_steps` is the sum of the number of batteries in each of a year's steps.
+pub fn batteries_cost(battery_steps: Size) -> Size {
+  // It's $7,000 times the mean number over the 35,040 steps, rounded once, halves up.
+  claim 35_040 * result - 17_520 <= 7000 * battery_steps < 35_040 * result + 17_520
+
+  nearest(battery_steps * battery_cost, steps_per_year)
 }
 
 pub fn fuel_cost(milliliters: Size) -> Size { nearest(milliliters * cents_per_liter, 1000 * 100) }
@@ -59,6 +69,15 @@ pub fn cost_text(dollars: Size) -> Text { "${dollars.with_commas()}" }
 
 expect equipment_cost(Equipment { turbines: 3, solar_fields: 4, batteries: 2 }) == 136_000
 expect cost_text(fuel_cost(1_000_000)) == "$1,500"
+
+test batteries_cost {
+  0           => 0
+  2           => 0
+  3           => 1
+  // This is $87.50 exactly.
+  438         => 88
+  99 * 35_040 => 693_000
+}
 
 test cuts_cost {
   Loads { homes: 1000, dairy: 10_000, freezer: 100_000 }, Prices {} => 1170

@@ -79,6 +79,8 @@ pub fn outcome_with(liters: Size = 0, cut: Loads = Loads {}) -> Outcome {
     job_reserve: 0,
     last_reserve: 0,
     priorities: Priorities {},
+    fewest_batteries: 0,
+    most_batteries: 0,
     totals: Totals { flows, fuel_milliliters: liters * 1000 },
     blackouts: 0,
   }

@@ -12,6 +12,8 @@ pub data Totals {
   // The steps in which the diesel was on, and those in which somebody was cut.
   diesel_steps: Size = 0,
   dark_steps: Size = 0,
+  // Each battery is counted once for each step that had it.
+  battery_steps: Size = 0,
 }
 
 // Every total is the sum of the same figure in each step. Charge that was sent back with a battery
@@ -28,6 +30,7 @@ pub spec fn adds_up(totals: Totals, records: [Record]) -> Bool {
     and totals.fuel_milliliters == records.sum(record => record.fuel_milliliters)
     and totals.diesel_steps == records.count(record => record.diesel is not :off)
     and totals.dark_steps == records.count(record => exact_total(record.flows.cut) > 0)
+    and totals.battery_steps == records.sum(record => record.batteries)
     and adds_up_for(:homes, flows, records)
     and adds_up_for(:dairy, flows, records)
     and adds_up_for(:freezer, flows, records)
@@ -45,6 +48,7 @@ fn Totals.add(edit self, record: Record) {
   @fuel_milliliters += record.fuel_milliliters
   if record.diesel is not :off { @diesel_steps += 1 }
   if record.flows.cut.total() > 0 { @dark_steps += 1 }
+  @battery_steps += record.batteries
 }
 
 pub fn totals_of(records: [Record]) -> Totals {

@@ -305,12 +305,13 @@ test "page 4 has the latest year's costs and orders, and the arrows choose anoth
   expect latest.has("Mean reserves job reserve 80%, last reserve 0%")
   expect ui.highlighted_text(player.frame()).contains(row_of(player.press(""), "  2").trim())
 
-  expect rows_of(player.press(down))[18..23] == [
+  expect rows_of(player.press(down))[17..23] == [
     "Year 1",
     "Costs $136,000 equipment, $399,142 fuel, $6,758 cuts",
     "Prices $20 homes, $15 dairy, $10 freezer, for each kWh that's cut",
     "Mean reserves job reserve 60%, last reserve 0%",
     "Priorities homes, dairy, freezer",
+    "Batteries 2",
   ]
   expect rows_of(player.press(up)) == latest
 
@@ -539,5 +540,5 @@ test "a price changes the cost of a year, whenever it was run, and nothing else 
   [earlier, later] = player.app.outcomes() else panic("two years were run")
   expect earlier == later and years[2][1..] == years[3][1..]
   expect not years[3].ends_with("$541,900")
-    and years[20].starts_with("Prices $100 homes, $15 dairy")
+    and years[19].starts_with("Prices $100 homes, $15 dairy")
 }

@@ -2,7 +2,7 @@
 import extra/term_ui as ui
 import ./amounts { energy_text, fuel_text }
 import ./calendar { duration_text }
-import ./costs { Prices, cost_text, cuts_cost, equipment_cost, fuel_cost }
+import ./costs { Prices, cost_text, cuts_cost, fuel_cost }
 import ./customers { priorities_text }
 import ./look
 import ./outcome { Outcome }
@@ -67,7 +67,7 @@ fn details(outcomes: [Outcome], at: Size, prices: Prices) {
   look.heading("Year {at + 1}")
   look.entry(
     "Costs",
-    "{cost_text(equipment_cost(outcome.plan.equipment))} equipment, "
+    "{cost_text(outcome.equipment_cost())} equipment, "
       + "{cost_text(fuel_cost(outcome.totals.fuel_milliliters))} fuel, "
       + "{cost_text(cuts_cost(outcome.totals.flows.cut, prices))} cuts",
   )
@@ -80,4 +80,6 @@ fn details(outcomes: [Outcome], at: Size, prices: Prices) {
     "job reserve {outcome.job_reserve}%, last reserve {outcome.last_reserve}%",
   )
   look.entry("Priorities", outcome.priorities.map(order => priorities_text(order)) else "changed")
+  (fewest, most) = (outcome.fewest_batteries, outcome.most_batteries)
+  look.entry("Batteries", if fewest == most { "{most}" } else { "{fewest} to {most}" })
 }

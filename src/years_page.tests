@@ -2,12 +2,13 @@ import ./customers { Loads, Priorities }
 import ./equipment { Equipment }
 import ./fixtures { eventful_year, outcome_with, rows_of }
 import ./logbook { Totals }
+import ./operator { Policy }
 import ./outcome { outcome_of }
-import ./year { Plan }
+import ./year { Plan, Year }
 
 // Returns the rows of page 4, on a screen that has room for two years.
 fn page_4(outcomes: [Outcome], prices: Prices, take selected: Size) -> List<Text> {
-  var session = ui.Session.new((80, 9))
+  var session = ui.Session.new((80, 10))
   frame = session.render((edit provider) => with ui.View = edit provider {
     show(outcomes, prices, edit selected)
   })
@@ -32,7 +33,12 @@ test "each year's figures are under their own headings, the latest year first" {
     ..outcome_with(),
     plan: Plan { equipment: Equipment { turbines: 1, batteries: 10 }, weather: 12, quality: :good },
     diesel_reserve: 55,
-    totals: Totals { fuel_milliliters: 2_000_000, diesel_steps: 400, dark_steps: 9 },
+    totals: Totals {
+      fuel_milliliters: 2_000_000,
+      diesel_steps: 400,
+      dark_steps: 9,
+      battery_steps: 10 * 35_040,
+    },
     blackouts: 7,
   }
 
@@ -53,7 +59,8 @@ test "each year's figures are under their own headings, the latest year first" {
   expect latest_two(outcomes) == page[..3]
 
   // The last reserve was 0% and then 15%, and the priorities changed with it.
-  expect page[7..] == ["Mean reserves job reserve 60%, last reserve 11%", "Priorities changed"]
+  expect page[7..]
+    == ["Mean reserves job reserve 60%, last reserve 11%", "Priorities changed", "Batteries 2"]
 }
 
 test "the selected year's costs and orders are under the table, each beside its name" {
@@ -73,6 +80,7 @@ test "the selected year's costs and orders are under the table, each beside its 
     "Prices $5 homes, $100 dairy, $30 freezer, for each kWh that's cut",
     "Mean reserves job reserve 45%, last reserve 5%",
     "Priorities freezer, homes, dairy",
+    "Batteries 0",
   ]
 }
 
@@ -81,4 +89,18 @@ test "where there's no room for every year, the latest are shown, or those by th
   expect latest_two(outcomes).map(row => "{row.first_bytes(2)}") == ["# ", "5 ", "4 "]
   expect page_4(outcomes, Prices {}, 4)[..3].map(row => "{row.first_bytes(2)}")
     == ["# ", "2 ", "1 "]
+}
+
+test "batteries are paid for by the step, and even one step counts for the fewest and the most" {
+  set_time_limit(120s)
+  var year = Year.new(Plan { equipment: Equipment { batteries: 2 } })
+  for (count, steps) in [(2, 1), (99, 1), (3, 35_037), (1, 1)] {
+    year.set_batteries(count)
+    year.run(steps, Policy {})
+  }
+
+  // The mean is 105,213 / 35,040, which costs $21,018.58.
+  page = page_4([outcome_of(year) else panic("the year is over")], Prices {}, 0)
+  expect page[1].starts_with("1 0/0/2 ") and page[5].starts_with("Costs $21,019 equipment")
+  expect page[9] == "Batteries 1 to 99"
 }
