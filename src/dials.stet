@@ -5,6 +5,7 @@ import ./app { App }
 import ./choices { Dial }
 import ./costs { cost_text }
 import ./customers { Customer }
+import ./equipment { Count }
 import ./look
 
 pub const width = 26
@@ -27,6 +28,11 @@ pub fn show(edit app: App) {
   if ui.is_pressed(:down) { app.move_selection(1) }
   if ui.is_pressed(:left) { app.choices.turn(app.dial, :down) }
   if ui.is_pressed(:right) { app.choices.turn(app.dial, :up) }
+}
+
+// During a year, this has keys of its own, which are shown where a dial has its arrows.
+pub fn show_batteries(count: Count) {
+  ui.label(" {"Batteries".pad_end(width - 9)}[ {"{count}".pad_start(4)} ]")
 }
 
 pub fn show_prices(edit app: App) {

@@ -118,13 +118,12 @@ test "the page shows the latest step, and the year's totals" {
   panel.put_frame(0, 0, Frame.new((53, 20)))
   totals = logbook.totals
   expect rows_of(panel.text())[7..]
-    == rows_for(latest) + [
+    == ["Batteries [ 2 ]"] + rows_for(latest) + [
       "This year",
       "Fuel used {fuel_text(totals.fuel_milliliters)}",
       "Power wasted {energy_text(totals.flows.spilled)}",
       "Blackouts {logbook.blackouts.size} ({duration_text(totals.dark_steps)})",
       "↳ {logbook.blackouts[logbook.blackouts.size - 1].cause.title}",
-      "",
       operator_text(latest),
       balance_text(latest.flows),
     ]

@@ -20,6 +20,9 @@ claim never uses operator.decide except [Island.step]
 // Nor is there another way to run a year than these three, which claim to use the students' orders.
 claim never uses Year.run except [App.start_year, view.time_keys, Study.run]
 
+// Only `]` and `[` change the number of batteries.
+claim never uses Island.set_batteries except [view.battery_keys]
+
 // Runs a small island's electricity through a year of changing weather.
 data Options is cli.Cli {}
 

@@ -1,5 +1,6 @@
 // A year on the screen, and how fast it's going.
 import ./calendar { steps_per_year }
+import ./equipment { max_count }
 import ./graphs { Zoom }
 import ./island { Record }
 import ./operator { Policy }
@@ -57,6 +58,16 @@ pub fn Playback.run(edit self, steps: Size, policy: Policy) {
 
   @year.run(steps, policy)
   if @year.is_over() { (@page, @year_row) = (:report, 0) }
+}
+
+// Hires this many, or sends them back if it's negative. The number stops at the ends of its range.
+pub fn Playback.hire_batteries(edit self, more: Int) {
+  claim @records() == (old self).records() and @year.plan == old @year.plan
+  claim if (old @year).is_over() { identical(self, old self) }
+
+  if @year.is_over() { return }
+
+  @year.set_batteries((@year.batteries() + more).clamp(0, max_count))
 }
 
 pub fn Playback.change_speed(edit self, notches: Int) {

@@ -60,6 +60,7 @@ fn year_pages(edit app: App) {
   current_page(edit app)
   if app.playback is some(playback) { key_help(playback) }
   time_keys(edit app)
+  if edit app.playback is some(playback) { battery_keys(edit playback) }
   if ui.is_pressed(:char('n')) { app.ask_for_new_year() }
   if app.question == :abandon { abandon_dialog(edit app) }
 }
@@ -120,6 +121,11 @@ fn time_keys(edit app: App) {
   if ui.is_pressed(:char('.')) { playback.single_step(policy) }
   if ui.is_pressed(:char('b')) { playback.skip_to_blackout(policy) }
   if ui.is_pressed(:char('e')) { playback.skip_to_end(policy) }
+}
+
+fn battery_keys(edit playback: Playback) {
+  if ui.is_pressed(:char(']')) { playback.hire_batteries(1) }
+  if ui.is_pressed(:char('[')) { playback.hire_batteries(-1) }
 }
 
 fn abandon_dialog(edit app: App) {

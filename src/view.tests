@@ -1,11 +1,13 @@
 // A Session runs the view with no terminal.
 import extra/tui { Frame }
 import ./amounts { energy_text, fuel_text }
+import ./blackouts { Cause }
 import ./choices { Choices, Dial }
 import ./costs { Prices }
 import ./customers { Priorities }
 import ./equipment { Equipment }
 import ./fixtures { rows_of }
+import ./logbook { Logbook }
 import ./operator { Policy }
 import ./year { Plan }
 
@@ -100,7 +102,7 @@ test "z goes round the zooms" {
   expect player.press("z").contains("╵03:00") and player.press("z") == hourly
 }
 
-test "orders can change during the year, and equipment can't" {
+test "orders can change during the year, and turbines can't" {
   var player = Player {}
   screen = player.press("\r{right}{up}{right}")
   expect player.app.choices.policy.diesel_reserve == 25
@@ -198,7 +200,7 @@ test "q asks on every page of a year that's under way, and nothing happens until
   expect asking.contains(quit_question)
 
   player.wait(1s)
-  for key in "e b . + - z n ? q 1 2 3 4 \t \r {up} {down} {left} {right}".split(' ').list()
+  for key in "e b . + - ] [ z n ? q 1 2 3 4 \t \r {up} {down} {left} {right}".split(' ').list()
       + [" "] {
     expect player.press(key) == asking
   }
@@ -541,4 +543,157 @@ test "a price changes the cost of a year, whenever it was run, and nothing else 
   expect earlier == later and years[2][1..] == years[3][1..]
   expect not years[3].ends_with("$541,900")
     and years[19].starts_with("Prices $100 homes, $15 dairy")
+}
+
+fn Player.logbook(self) -> Logbook {
+  @app.playback.map(playback => playback.year.logbook) else panic("no year")
+}
+
+// Returns the number of batteries on the live page after these keys.
+fn Player.batteries_after(edit self, keys: Str) -> Int {
+  (_, some(rest)) = @press(keys).cut_text("Batteries        [") else panic("it isn't the live page")
+  rest.cut(']').0.trim().to_int() else panic("there's no number")
+}
+
+// Ends the year. Returns its row on page 4 without the power wasted, then its costs and batteries.
+fn Player.finish(edit self) -> List<Text> {
+  rows = rows_of(@press("e4"))
+  words = rows[2].words().list()
+  ["{words[1]} {words[5..7].join(" ")} {words[9..].join(" ")}", rows[18], rows[22]]
+}
+
+// Returns how many blackouts were F, O, S, D, P and L.
+fn Player.causes(self) -> List<Size> {
+  blackouts = @logbook().blackouts
+  Cause.all.map(cause => blackouts.count(blackout => blackout.cause == cause))
+}
+
+test "] hires a battery at once, and the next year starts from what was built" {
+  set_time_limit(120s)
+  var player = Player {}
+  expect player.press("\rb").contains("13 Jan 18:30 paused") and player.now() == 1227
+  expect player.batteries_after("") == 2 and player.batteries_after("]") == 3
+  expect not player.press("").contains("…")
+  expect player.finish() == [
+    "3/4/2 264,328 L 4 (4 h 30) $541,350",
+    "Costs $142,755 equipment, $396,492 fuel, $2,103 cuts",
+    "Batteries 2 to 3",
+  ]
+  expect rows_of(player.press("n")).any(row => row.starts_with("Batteries 2"))
+  expect player.app.choices == Choices {} and player.batteries_after("\r") == 2
+}
+
+test "[ sends a battery back from the report" {
+  set_time_limit(120s)
+  var player = Player {}
+  expect player.press("\rbbbbbb").contains("26 Apr 17:45")
+  _ = player.press("2[")
+  expect player.finish() == [
+    "3/4/2 267,947 L 38 (17 h 45) $542,540",
+    "Costs $131,220 equipment, $401,920 fuel, $9,400 cuts",
+    "Batteries 1 to 2",
+  ]
+  expect player.causes() == [24, 7, 5, 0, 2, 0]
+}
+
+test "hired batteries give their power in the very next step" {
+  set_time_limit(120s)
+  var player = Player {}
+  storm = player.press("\rbbbb")
+  expect storm.contains("27 Jan 05:30") and storm.contains("Freezer     CUT BY 11 kW")
+  if each(true, false) {
+    screen = player.press("]].")
+    expect screen.contains("27 Jan 05:45") and screen.contains(" 52750 discharged")
+    expect not screen.contains("CUT BY") and rows_of(screen).any(row => row.ends_with("Battery 1%"))
+  } else {
+    screen = player.press(".")
+    expect screen.contains(" 50000 discharged") and screen.contains("CUT BY")
+  }
+}
+
+test "[ stops at no batteries, and an earlier blackout keeps its cause and its story" {
+  set_time_limit(120s)
+  var player = Player {}
+  story = rows_of(player.press("\rb3"))[19..23].join(" ")
+  expect story.contains("charged batteries would have been enough. The battery ran empty")
+  expect player.batteries_after("[[[1") == 0
+  expect player.finish() == [
+    "3/4/2 281,818 L 223 (184 h 15) $591,342",
+    "Costs $122,490 equipment, $422,728 fuel, $46,124 cuts",
+    "Batteries 0 to 2",
+  ]
+  expect player.causes() == [100, 22, 6, 94, 1, 0]
+  list = rows_of(player.press("3"))
+  expect list[2].starts_with("13 Jan 18:30") and list[2].contains("P Peak drained battery")
+  expect list[19..23].join(" ") == story
+}
+
+test "a battery that's hired for some months is paid for in just those" {
+  set_time_limit(120s)
+  var player = Player {}
+  expect player.press("\rb]bbb").contains("10 Oct 08:00")
+  _ = player.press("[")
+  expect player.finish() == [
+    "3/4/2 264,908 L 8 (5 h 45) $541,953",
+    "Costs $141,170 equipment, $397,363 fuel, $3,420 cuts",
+    "Batteries 2 to 3",
+  ]
+}
+
+test "presses that cancel out change nothing, and nor do those after the year's end" {
+  set_time_limit(120s)
+  var player = Player {}, untouched = Player {}
+  _ = player.press("\rb{each("][", "[]")}")
+  _ = untouched.press("\rb")
+  finished = player.finish()
+  expect finished == untouched.finish() and player.logbook() == untouched.logbook()
+  expect finished[0].ends_with(" $541,900") and finished[2] == "Batteries 2"
+  expect player.batteries_after("]1") == 2 and player.batteries_after("[") == 2
+  expect player.finish() == finished
+}
+
+test "hiring the first batteries turns a diesel that's too small into a peak" {
+  set_time_limit(120s)
+  var player = Player {}
+  screen = player.press("{down}{down}{left}{left}\rb")
+  expect screen.contains("1 Jan 17:00") and screen.contains("↳ Diesel was too small")
+  next = player.press("]]].")
+  expect next.contains("1 Jan 17:15") and next.contains("↳ Peak drained battery")
+  expect player.logbook().blackouts.last()?.start == player.now() - 1
+  expect player.finish() == [
+    "3/4/0 264,262 L 6 (5 h 45) $541,678",
+    "Costs $142,959 equipment, $396,393 fuel, $2,326 cuts",
+    "Batteries 0 to 3",
+  ]
+}
+
+test "] stops at 99 batteries, and [ does nothing under a question or the help" {
+  var player = Player {}
+  expect player.batteries_after("{down}{down}{right.repeat(97)}\r ]") == 99
+  _ = player.press("{each("q", "n", "?")}[")
+  expect player.batteries_after("\x1b") == 99 and player.batteries_after("[") == 98
+}
+
+test "the batteries that are chosen on any page are in every later step, however time moves on" {
+  set_time_limit(120s)
+  var player = Player {}
+  _ = player.press("\r{each("1", "2", "3", "4")}]]][{each("", ".", "b")}")
+  player.wait(1s)
+  records = player.logbook().records
+  expect records.size > 1 and records[0].batteries == 2
+  expect records[1..].all(record => record.batteries == 4)
+}
+
+test "the charge of full batteries that are sent back is in the live page's books and the report's" {
+  var player = Player {}
+  _ = player.press("{right.repeat(96)}\r ")
+  while player.logbook().totals.flows.stored < 200_000 { _ = player.press(".") }
+  before = player.logbook().totals.flows
+  expect before.discharged == 0
+
+  balance = row_of(player.press("[[."), "Wh:")
+  expect balance.contains("+ 200000 discharged =") and balance.contains("+ 200000 lost")
+  report = rows_of(player.press("2"))
+  expect report[20].contains("Stored 200,000") and report[22].starts_with("Battery 200,000 ")
+  expect report[21].contains("Lost {(before.lost + 200_000).with_commas()}")
 }
