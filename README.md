@@ -15,6 +15,7 @@ It's laid out for a color terminal of 80 by 24 or more, with UTF-8. Nothing is s
 | ↑ ↓ ← → | Choose a dial, and turn it. On page 4, ↑ and ↓ choose a year |
 | Enter | Start the year. In the list of blackouts, show one on the graphs |
 | `s` | From the build screen, study the diesel reserve and set the prices of cuts. Esc goes back, and once it's finished, Enter goes back with the best reserve |
+| `]`, `[` | During a year, hire one more battery, and send one back, from the next step on |
 | Space, `+`, `-` | Pause, and change the speed |
 | `.`, `b`, `e` | Go on one step, to the next blackout, or to the end of the year |
 | `1` `2` `3` `4` | Live graphs, the report, every blackout, and finished years side by side |
@@ -34,10 +35,17 @@ year costs $541,223, and the first cost $541,900.
 Press `n` and `s` again, and hold → until a kWh cut from homes costs $100. The best is now 60%. What
 if cuts were free? Is a third battery cheaper? Does the answer hold with a poor forecast?
 
+Does a third battery pay if it's hired for just the winter? Start a year, and press `]` to hire one and
+`[` to send it back. Page 4 shows what that cost, and the fewest and the most batteries that you had.
+
 ## Costs
 A year costs its equipment, its fuel and its cuts. Each kWh that's cut costs $20 for homes, $15 for the
 dairy and $10 for the freezer plant, until you turn those prices on the study's page. That reprices
 the study and every finished year at once.
+
+Batteries cost $7,000 times their mean number over the year's steps, as part of the equipment. They act
+as one store, and a hired one brings no charge. When one is sent back, any charge that no longer fits
+goes with it, and is counted as discharged and lost.
 
 In the study, the best reserve has the lowest sum of its five years' costs. "Wins" counts the weathers
 in which a reserve was the cheapest, and "Extra" is its mean cost less the best one's. A tie goes to

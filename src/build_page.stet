@@ -39,6 +39,6 @@ fn island_so_far(equipment: Equipment) {
   sun = equipment.solar_fields * solar_kw
   ui.label("Wind {wind} kW, sun {sun} kW, battery {equipment.batteries * battery_kwh} kWh")
   ui.label(
-    "{cost_text(equipment_cost(equipment))} a year, plus fuel for the {diesel.max_kw} kW diesel"
+    "Diesel {diesel.max_kw} kW. {cost_text(equipment_cost(equipment))} a year, plus fuel and cuts"
   )
 }

@@ -6,10 +6,10 @@ import ./look
 
 const keys = [
   ("↑ ↓ ← →", "choose a dial, and turn it"),
-  ("Space  + -", "pause, and change the speed"),
+  ("]  [", "hire a battery, or send one back, losing charge that won't fit"),
+  ("Space  + -  z", "pause, change the speed, and zoom the live graphs"),
   (".  b  e", "go on one step, to the next blackout, or to the end of the year"),
   ("1 2 3 4", "live graphs, report, blackouts, and finished years"),
-  ("z", "zoom the live graphs"),
   (
     "s",
     "from the build screen, study which diesel reserve is cheapest, and set the prices of cuts",

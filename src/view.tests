@@ -54,6 +54,7 @@ test "the build screen has each kind of equipment beside its own name" {
   }
 
   expect screen.contains("Wind 100 kW, sun 300 kW, battery 500 kWh")
+  expect screen.contains("$113,000 a year, plus fuel and cuts")
   expect (screen.count("●"), screen.count("▞▞"), screen.count("▮")) == (1, 6, 5)
 }
 
@@ -367,6 +368,7 @@ test "the help is whole at 80 by 24, and it and the hints say that the reserves 
   expect screen.contains("the last reserve add up") and not screen.contains("…")
   expect screen.contains("The task") and screen.contains("build for a new year, and quit")
   expect screen.contains("study which diesel reserve is cheapest")
+  expect rows_of(screen).has("] [ hire a battery, or send one back, losing charge that won't fit")
 }
 
 test "no text is cut off at 80 by 24, on the smallest island, the first or the largest" {

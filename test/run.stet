@@ -23,13 +23,25 @@ fn main() {
   player.press("\r")
   player.wait_for("start the year")
 
-  // The year moves on by itself, and then e runs the rest of it.
+  // The year moves on by itself.
   player.press("\r")
   player.wait_for("6 h/s")
   player.wait_for("1 Jan 00:", is_shown: false)
+
+  // All the batteries are sent back with their charge, and the step's balance is still whole.
+  player.press(" {".".repeat(20)}{"[".repeat(100)}.")
+  player.wait_for("Battery none")
+  player.wait_for(" lost")
+  if player.text().contains("…") { panic("something is cut off in {player.text()}") }
+
+  // They're hired again, and e runs the rest of the year.
+  player.press("]".repeat(100))
+  player.wait_for("Batteries [ 99 ]")
   player.press("e")
   player.wait_for("The year is over")
   player.wait_for("Spilled")
+  player.press("4")
+  player.wait_for("Batteries 0 to 99")
   player.press("q")
   player.wait_for("Quit and lose these years?")
   player.press("y")
