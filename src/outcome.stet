@@ -39,6 +39,13 @@ pub fn outcome_of(year: Year) -> Outcome? {
   if not year.is_over() { return none }
 
   records = year.logbook.records[..]
+  spec built = year.plan.equipment.batteries
+  prove if records.all(record => record.batteries == built) {
+    year.logbook.totals.battery_steps == 35_040 * built
+  } by {
+    sum_bounds(records, record => record.batteries, built, built)
+  }
+
   priorities = records[0].policy.priorities
   batteries = records.map(record => record.batteries)
   Outcome {

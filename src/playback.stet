@@ -63,7 +63,11 @@ pub fn Playback.run(edit self, steps: Size, policy: Policy) {
 // Hires this many, or sends them back if it's negative. The number stops at the ends of its range.
 pub fn Playback.hire_batteries(edit self, more: Int) {
   claim @records() == (old self).records() and @year.plan == old @year.plan
-  claim if (old @year).is_over() { identical(self, old self) }
+  claim if (old @year).is_over() {
+    identical(self, old self)
+  } else {
+    @year.batteries() == min(max((old @year).batteries() + more, 0), 99)
+  }
 
   if @year.is_over() { return }
 
