@@ -76,7 +76,10 @@ These hold for every step that completes, whatever the weather, forecast, equipm
 **In a step**
 - Energy generated and discharged equals energy used, stored, lost and spilled, in whole watt-hours.
   The battery changes by just what was stored or discharged, loses a tenth of what goes in, and stays
-  within its capacity and its power.
+  within its capacity. What it takes from the grid or gives to it stays within its power.
+- The store has 100 kWh and 100 kW for each battery that the step has. A hired battery brings no
+  charge. Those that are sent back take only the charge that no longer fits, which is counted as
+  discharged and lost.
 - All that a customer needs is either served or counted as cut. Nobody is cut while a customer of
   lower priority is served anything.
 - Nobody is cut while energy is spilled, stored or spent on a job that could wait, or while the
@@ -95,6 +98,11 @@ These hold for every step that completes, whatever the weather, forecast, equipm
   can invent the real weather. That the forecaster doesn't give that weather away is only tested.
 - However time is moved on, each step is run with the orders that students have chosen at that
   moment. That the dials show and change those orders rightly is only tested.
+- Each step has the number of batteries that was last chosen, which starts as what was built. Only
+  the code for `]` and `[` can change it, and that changes no earlier step, nor what was built. That
+  those keys work on each page, and that the live page shows the number, is only tested.
+- A finished year's batteries cost $7,000 times their mean number over its steps, rounded once, halves
+  up. If every step had what was built, its equipment has the build screen's cost.
 - Every step is in the logbook, once and in order. Each of the year's totals is the sum of that same
   figure in the steps, customer by customer, and the totals balance as a step does.
 - Every step with a cut is in just one blackout. A blackout has just what each customer lost in its
@@ -108,8 +116,8 @@ These hold for every step that completes, whatever the weather, forecast, equipm
 **In the study**
 - Its years go through the reserves from 0% to 100%, each in the five weathers after the dial's. Each
   has the equipment and forecast that the study began with, and each of its steps has that year's
-  reserve and the other orders that the study began with. That this gives just the figures of a year
-  that's run by hand is only tested.
+  reserve, and the batteries and other orders that the study began with. That this gives just the
+  figures of a year that's run by hand is only tested.
 - `s` never opens a study of other dials, apart from the diesel reserve, and keeps the latest study
   if it's of the same ones.
 - A best reserve is found just when all 55 years are done. It has the lowest sum of its five years'
@@ -130,8 +138,10 @@ Apart from those, the proofs stop at the logbook, and say nothing of what's draw
   showing, and a script checks that keys are answered within a second.
 - **The weather and its forecasts.** In the one year that's tried, no forecast has the wind exactly.
   A good one often has the day's temperatures exactly.
-- **The amounts** that equipment gives and customers need, and the costs of equipment and fuel, and
-  that a year's cost is the sum of its three.
+- **The amounts** that equipment gives and customers need, the cost of fuel, and that a year's cost is
+  the sum of its three.
+- **The fewest and the most batteries** on page 4, and that a year with neither `]` nor `[` has the
+  figures that it had before batteries could be hired.
 - **How well the operator plans,** and that jobs leave the job reserve alone while the diesel is off.
   One test gives it an exact forecast for two months, and finds that the diesel is never late.
   That it starts the diesel for the sum of the two reserves is only tested too. "Operator misjudged"
