@@ -71,75 +71,77 @@ low, can still lead to an O or a P. And a P doesn't mean that full batteries wou
 the whole peak.
 
 ## What's proved
-These hold for every step that completes, whatever the weather, forecast, equipment and orders.
+A year is run in steps of 15 minutes. These rules hold for every step that completes, whatever the
+weather, forecast, equipment and orders.
+
+They're about what the program runs and records. That each key and dial does the right thing, and that
+the screen shows the recorded figures, is only tested.
 
 **In a step**
 - Energy generated and discharged equals energy used, stored, lost and spilled, in whole watt-hours.
-  The battery changes by just what was stored or discharged, loses a tenth of what goes in, and stays
-  within its capacity. What it takes from the grid or gives to it stays within its power.
-- The store has 100 kWh and 100 kW for each battery that the step has. A hired battery brings no
-  charge. Those that are sent back take only the charge that no longer fits, which is counted as
-  discharged and lost.
+- The batteries hold 100 kWh and move 100 kW each, and never more. Their charge changes by just what
+  was stored or discharged, and a tenth of what goes in is lost.
+- A hired battery brings no charge. One that's sent back takes only the charge that no longer fits,
+  which is counted as discharged and lost.
 - All that a customer needs is either served or counted as cut. Nobody is cut while a customer of
   lower priority is served anything.
 - Nobody is cut while energy is spilled, stored or spent on a job that could wait, or while the
   battery could give more, apart from the last reserve. That reserve goes only to the first priority.
 - Whenever somebody is cut, the diesel is warming up or running flat out. It gives nothing until it
-  has burned fuel for the four steps before, apart from starting the year warm.
-- Each day brings all three flexible jobs. Their work leaves the list only by getting its energy
-  early, or by becoming part of its customer's needs once it can't wait, and none is left after its
-  deadline. Early work never draws the battery below the diesel reserve and the last reserve
+  has burned fuel for the hour before, apart from starting the year warm.
+- Each day brings all three flexible jobs. By a job's deadline, all of it has been done or counted as
+  cut. Nothing is spilled while a job that could use it is waiting.
+- A job that runs early never draws the battery below the diesel reserve and the last reserve
   together, or below full if those come to more than 100%.
-- Nothing is spilled while a job that could use it is waiting.
 
 **Through the year**
-- The operator is handed the present, the orders and the forecaster's latest forecast, and uses
-  nothing else. The compiler checks that there's no other way to call it, and that only src/year.stet
-  can invent the real weather. That the forecaster doesn't give that weather away is only tested.
-- However time is moved on, each step is run with the orders that students have chosen at that
-  moment. That the dials show and change those orders rightly is only tested.
-- Each step has the number of batteries that was last chosen, which starts as what was built. Only
-  the code for `]` and `[` can change it, and that changes no earlier step, nor what was built. That
-  those keys work on each page, and that the live page shows the number, is only tested.
-- A finished year's batteries cost $7,000 times their mean number over its steps, rounded once, halves
-  up. If every step had what was built, its equipment has the build screen's cost.
-- Every step is in the logbook, once and in order. Each of the year's totals is the sum of that same
-  figure in the steps, customer by customer, and the totals balance as a step does.
-- Every step with a cut is in just one blackout. A blackout has just what each customer lost in its
-  steps, and the cause that NOTES.md gives for each of them. The weather and the operator are blamed
-  only while the diesel is warming up, and the last reserve only if one was set.
+- The operator decides from the present, the orders and the latest forecast alone. That the forecast
+  doesn't give the real weather away is only tested.
+- However time is moved on, each step is run with the orders and the number of batteries that were
+  last chosen. That number starts as what was built, and only hiring or sending back changes it.
+  Neither changes an earlier step, or what was built.
+- Every step is recorded, once and in order. Each of the year's totals is the sum of its steps,
+  customer by customer, and the totals balance as a step does.
+
+**Blackouts**
+- Every step with a cut is in just one blackout, which has just what each customer lost in its steps.
+- A blackout's cause is the first in the table above that fits each of its steps. That needn't be what
+  led to the cut: one that comes of sending a battery back can be blamed on the operator or the forecast.
+- A storm, the forecast and the operator are blamed only while the diesel is warming up, and the last
+  reserve only if one was set.
 - The diesel is called too small only in a step that needed more than wind, sun, the diesel and
-  charged batteries could give. The forecast is blamed only if wind and sun gave less than it said,
-  or customers needed more at the real temperature than at its own. The forecast that's judged is
-  the one that was out an hour before, or the first one in the year's first hour.
+  charged batteries could give.
+- The forecast is blamed only if wind and sun gave less than it said, or customers needed more at the
+  real temperature than at the one it gave. The forecast that's judged is the one that was out an hour
+  before, or the first one in the year's first hour.
+
+**Costs**
+- A finished year's batteries cost $7,000 times their mean number over its steps, rounded once, halves
+  up. If that number never changed, the year's equipment costs what it did when it was built.
+- The cost of cuts is each customer's exact watt-hours at its own price, added up and rounded once,
+  halves up. Turning a price changes nothing that happened in a year or a study.
 
 **In the study**
-- Its years go through the reserves from 0% to 100%, each in the five weathers after the dial's. Each
-  has the equipment and forecast that the study began with, and each of its steps has that year's
-  reserve, and the batteries and other orders that the study began with. That this gives just the
-  figures of a year that's run by hand is only tested.
-- `s` never opens a study of other dials, apart from the diesel reserve, and keeps the latest study
-  if it's of the same ones.
-- A best reserve is found just when all 55 years are done. It has the lowest sum of its five years'
-  costs, with a tie going to the lower reserve, and no row has a lower mean cost. That the page marks
-  that row, and that Enter takes it, is only tested.
-- The cuts' cost is each customer's exact watt-hours at its own price, added up and rounded once,
-  halves up. Turning a price changes nothing but the prices.
-
-Apart from those, the proofs stop at the logbook, and say nothing of what's drawn from it.
+- It runs each diesel reserve from 0% to 100%, in the five weathers after the dial's. The equipment,
+  the forecast and the other orders stay as they were when it began. That each of its years has just
+  the figures that you'd get by hand is only tested.
+- The study that opens is always for the dials as they are, apart from the diesel reserve. If the
+  latest study was for those dials, it's kept.
+- A best reserve is found when all 55 years are done, and no sooner. It has the lowest sum of its five
+  years' costs, with a tie going to the lower reserve, and no other has a lower mean cost.
 
 ## What's only tested
 - **The screen.** Tests compare a year's figures and graphs on the live page, the report and both
-  lists with the logbook, each beside its name. The report, the list of blackouts and its stories are
-  tried on two years, which between them have all six causes. Other tests press keys, and look at
-  what was run and at what `q` does.
+  lists with what was recorded, each beside its name. The report, the list of blackouts and its
+  stories are tried on two years, which between them have all six causes. Other tests press keys, and
+  look at what was run and at what `q` does.
 - **The study's page.** Its means, Wins, Extra and bars are compared with known figures in the first
   island's study, and some of them in three more. Other tests check that it runs only while it's
   showing, and a script checks that keys are answered within a second.
 - **The weather and its forecasts.** In the one year that's tried, no forecast has the wind exactly.
   A good one often has the day's temperatures exactly.
 - **The amounts** that equipment gives and customers need, the cost of fuel, and that a year's cost is
-  the sum of its three.
+  the sum of its own equipment, fuel and cuts.
 - **The fewest and the most batteries** on page 4, and that a year with neither `]` nor `[` has the
   figures that it had before batteries could be hired.
 - **How well the operator plans,** and that jobs leave the job reserve alone while the diesel is off.
