@@ -31,3 +31,46 @@ program. Press Enter and Space together, so that the year pauses on 1 Jan at 00:
    `.`, `]` and `.`, 100 kWh is gone, and the diesel runs flat out to replace it. Unless the year is
    paused, the next step comes within a quarter of a second. The report adds that charge to "Battery"
    and "Lost", where it can't be told from what the batteries supplied or lost in charging.
+
+## 7 January 2027, a second look (d814b8d)
+One small bug was found, in a story's words. No figure was wrong.
+
+### The bug
+**An S's story says that the storm came before the diesel was warm, even when it was warm and running.**
+- **Input.** In a fresh program, turn Weather to 38. Press Enter, `b` five times and `3`, for the
+  blackout of 27 Oct at 10:30. To watch it happen, press `b` four times and `.` 1,482 times, to 08:30,
+  and step on from there.
+- **The right answer** is a story that's true of what happened. The diesel was giving 60 kW when the
+  storm came at 09:00, and still at 09:15. The operator stopped it at 09:30 and started it again at
+  10:00, all in that one storm. Students read the story to learn why they were cut. The letter S is
+  right by NOTES.md, but nothing there allows a story to put events in the wrong order.
+- **What it did.** The story says "A storm came before the diesel was warm." Enter shows the graphs,
+  which contradict it.
+
+It's rare. The first island has 210 S blackouts in weathers 1 to 40. In four of them the diesel had
+already run in the same storm: in weathers 9, 26, 31 and 38.
+
+### What was tried
+- The operator with an exact forecast, for 400 whole years, with 0 to 99 of each kind of equipment and
+  reserves from 0% to 100%. Nobody was cut while the diesel warmed, and it never rested under 2 hours.
+  The reserves were drawn on only with the diesel flat out. While it wasn't running, no job took the
+  battery below the job reserve.
+- A study with its dials and prices moved (6/1/3, weather 0, a poor forecast, a last reserve, and the
+  freezer first), against its 55 years run by hand. Mean fuel, mean cost, Wins, Extra and "best" all
+  agreed. Then page 4 with those years, scrolling it as another ended. The program held 18 MB.
+- The stories of 14,547 blackouts in 150 years, with last reserves and all three forecasts. Those in
+  which the operator had seen a cut coming led to the bug.
+- The terminal: Ctrl-Z and `fg`, Ctrl-C in a study, SIGTERM, a closed window, no terminal, pasted text
+  and unused keys. The fastest speed holds 7 days a second on all four pages, even at 250 by 70.
+
+### For the owner to decide
+NOTES.md allows both of these.
+
+1. **The operator can say "All clear" in a storm that it sees and that's forecast to go on.** In the
+   bug's year at 09:30, the wind is 25.6 m/s, and the forecast has 35.7 now and 30.8 in an hour. The
+   operator takes the forecast's present error off, which gives a wind just under 25 m/s. So it expects
+   314 kW and stops the diesel, and 58 kWh is then cut. That's put down to the storm.
+2. **A forecast that's out by less than 1 kW is called wrong, with a story that shows no error.** Build
+   3/1/0, with weather 6 and a good forecast. Press Enter, `3` and `b` 24 times, to 29 Jan at 10:00.
+   The cut is 20 kW and the cause is F, but wind and sun "gave 140 kW" and "The forecast had said
+   140 kW". It was the operator that had expected 174 kW. Five of 2,593 F stories read like that.
