@@ -699,3 +699,33 @@ test "the charge of full batteries that are sent back is in the live page's book
   expect report[20].contains("Stored 200,000") and report[22].starts_with("Battery 200,000 ")
   expect report[21].contains("Lost {(before.lost + 200_000).with_commas()}")
 }
+
+test "the diesel stays on in a storm that the operator expects to drop" {
+  set_time_limit(120s)
+  var player = Player {}
+  _ = player.press("{to_weather}{right.repeat(37)}\r bbbb")
+  storm = player.press(".".repeat(1486))
+  expect storm.contains("27 Oct 09:30") and storm.contains("25.6 m/s")
+  expect storm.contains("Operator: Running the diesel.")
+  expect rows_of(storm).any(row => row.ends_with("Diesel 60 kW"))
+
+  later = player.press("....")
+  expect later.contains("27 Oct 10:30") and not later.contains("CUT BY")
+  expect rows_of(later).any(row => row.ends_with("Diesel 172 kW"))
+  expect player.finish()[0] == "3/4/2 283,342 L 5 (1 h 45) $562,519"
+  fifth = rows_of(player.press("3"))[6]
+  expect fifth.starts_with("27 Oct 19:00") and fifth.contains("S Storm stopped turbines")
+}
+
+test "a diesel that's running when a storm comes stays on" {
+  set_time_limit(120s)
+  var player = Player {}
+  _ = player.press("{to_weather}{right.repeat(17)}\r ")
+  summary = player.finish()[0]
+
+  // This is 25 October, from 13:00 to 13:45.
+  records = player.logbook().records[297 * 96 + 52..297 * 96 + 56]
+  expect records.map(record => record.sky.wind >= 250) == [false, true, true, true]
+  expect records.all(record => record.diesel is :running and record.flows.cut.total() == 0)
+  expect summary == "3/4/2 251,088 L 9 (3 h 30) $515,011"
+}
