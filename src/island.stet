@@ -130,6 +130,11 @@ pub fn Island.step(edit self, sky: Sky, forecast: Forecast, policy: Policy) -> R
     and result.reason == orders.reason
     and (result.diesel is :off) == (orders.diesel is :stop)
 
+  // It's never stopped while a storm has the turbines stopped.
+  claim if @equipment.turbines > 0 and sky.wind >= 250 and old @diesel.warmed > 0 {
+    result.diesel is not :off
+  }
+
   // All that a customer needs, with the work that's due, is either served or reported as cut.
   claim every customer: Customer {
     result.flows.served.get(customer) + result.flows.cut.get(customer)

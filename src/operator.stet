@@ -41,6 +41,13 @@ pub fn decide(present: Present, forecast: Forecast, policy: Policy) -> Orders us
 
   claim (result.diesel is :stop) == (result.reason is :enough or result.reason is :stopping)
 
+  // A diesel that's on stays on while a storm has the turbines stopped, whatever is forecast.
+  claim if present.equipment.turbines > 0
+      and present.sky.wind >= 250
+      and present.diesel.warmed > 0 {
+    result.diesel is :run(_)
+  }
+
   // Early work fits in what wind, sun and the diesel can spare, and the battery above the reserves.
   claim if exact_total(result.early_work) > 0 {
     floor = present.battery.level(policy.reserves())

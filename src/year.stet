@@ -1,6 +1,7 @@
 // A year being run. This is the only module that holds both the real weather and the island.
 import ./blackouts { foretold }
 import ./calendar { Step, steps_per_year }
+import ./diesel { Activity }
 import ./equipment { Count, Equipment }
 import ./forecast { Forecast, Quality, issue_interval }
 import ./island { Island, Record }
@@ -52,6 +53,24 @@ pub type Year {
     if record.flows.supply.diesel > 0 { has_burned(@logbook.records, step, 4) }
   }
 
+  // The diesel is as the latest step left it.
+  claim if @logbook.records.last() is some(latest) {
+    (@island.diesel.warmed > 0) == (latest.diesel is not :off)
+      and (@island.diesel.warmed == 4 or latest.diesel is not :running)
+  } else {
+    @island.diesel.warmed == 4
+  }
+
+  // In a storm, a diesel that was on in the step before is still on, and one that was running still
+  // runs.
+  claim every step, record in @logbook.records {
+    if @plan.equipment.turbines > 0 and record.sky.wind >= 250 {
+      earlier = if step == 0 { Activity.running } else { @logbook.records[step - 1].diesel }
+      (earlier is :off or record.diesel is not :off)
+        and (earlier is not :running or record.diesel is :running)
+    }
+  }
+
 // A forecast comes out every six hours.
 spec fn last_issue(step: Int) -> Int { step / 24 * 24 }
 
@@ -62,6 +81,18 @@ pub proof fn is_judged_by_the_earlier_forecast(year: Year, step: Step) {
   claim if year.weather.forecast(last_issue(max(step - 4, 0)), year.plan.quality) returns held {
     foretold(year.logbook.records, step) == held.at(step)
   }
+}
+
+// If the diesel isn't running in a storm, the storm came first: the diesel hasn't run since the
+// step before it began. So an S's story is true.
+pub proof fn storm_came_first(year: Year, since: Step, step: Step) {
+  require since <= step < year.logbook.records.size and year.plan.equipment.turbines > 0
+  require every at in since + 1..=step { year.logbook.records[at].sky.wind >= 250 }
+  require year.logbook.records[step].diesel is not :running
+
+  claim year.logbook.records[since].diesel is not :running
+
+  if since < step { storm_came_first(year, since, step - 1) }
 }
 
 spec fn has_burned(records: [Record], until: Int, steps: Int) -> Bool {
