@@ -28,6 +28,7 @@
 16. I pay for each battery for just the steps in which I had it.
 17. A year in which I press neither `]` nor `[` has what was built in every step, and so has every
     year of a study.
+18. The operator never stops the diesel while a storm has the turbines stopped.
 
 ## Other rules
 - A step is 15 minutes, and a year has 365 days. It starts with the diesel warm and the batteries empty.
@@ -58,7 +59,7 @@
 - The diesel reserve sits on top of the last reserve, so the operator keeps their sum, up to 100%.
   That's the battery graph's dotted line. The dials and the table of years show what was chosen.
 - The diesel is started at the last moment that's expected to keep that sum. It's stopped only if
-  it's expected to rest for 2 hours.
+  it's expected to rest for 2 hours. One that a storm keeps on runs as it does at any other time.
 - A job runs early on spare wind and sun, once the battery is on its way to the job reserve, and on
   whatever the diesel's least output would spill. If its deadline is within 12 hours and too little
   surplus is expected, it also takes what a running diesel can spare, or else battery above the

@@ -55,6 +55,9 @@ the lower reserve.
 The diesel reserve sits on top of the last reserve, so the operator keeps their sum, up to 100%. The
 job reserve is counted from empty.
 
+While a storm has the turbines stopped, a diesel that's warming or running stays on, whatever the
+forecast says. A storm alone doesn't start a cold one.
+
 A cut's cause is the first of these that fits its step.
 
 | Cause | When |
@@ -89,6 +92,7 @@ the screen shows the recorded figures, is only tested.
   battery could give more, apart from the last reserve. That reserve goes only to the first priority.
 - Whenever somebody is cut, the diesel is warming up or running flat out. It gives nothing until it
   has burned fuel for the hour before, apart from starting the year warm.
+- The diesel is never stopped while a storm has the turbines stopped.
 - Each day brings all three flexible jobs. By a job's deadline, all of it has been done or counted as
   cut. Nothing is spilled while a job that could use it is waiting.
 - A job that runs early never draws the battery below the diesel reserve and the last reserve
@@ -109,6 +113,7 @@ the screen shows the recorded figures, is only tested.
   led to the cut: one that comes of sending a battery back can be blamed on the operator or the forecast.
 - A storm, the forecast and the operator are blamed only while the diesel is warming up, and the last
   reserve only if one was set.
+- If the diesel isn't running in a storm, it hasn't run in that storm, or in the step before it came.
 - The diesel is called too small only in a step that needed more than wind, sun, the diesel and
   charged batteries could give.
 - The forecast is blamed only if wind and sun gave less than it said, or customers needed more at the
@@ -146,8 +151,9 @@ the screen shows the recorded figures, is only tested.
   figures that it had before batteries could be hired.
 - **How well the operator plans,** and that jobs leave the job reserve alone while the diesel is off.
   One test gives it an exact forecast for two months, and finds that the diesel is never late.
-  That it starts the diesel for the sum of the two reserves is only tested too. "Operator misjudged"
-  is only proved to be the cause that's left over.
+  That it starts the diesel for the sum of the two reserves is only tested too, and so is that it
+  otherwise treats a storm as it does a calm. "Operator misjudged" is only proved to be the cause
+  that's left over.
 
 Overflow, indexes, the battery's limits on each call and that no two customers share a priority are
 checked at run time where the compiler hasn't ruled a fault out. A fault would end the program.

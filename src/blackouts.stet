@@ -3,7 +3,7 @@ import ./calendar { Step }
 import ./customers { Loads }
 import ./demand
 import ./diesel { max_output, warm_up_steps }
-import ./equipment { Equipment, is_storm }
+import ./equipment { Equipment }
 import ./grid { exact_total }
 import ./island { Record }
 import ./sky { Sky }
@@ -80,7 +80,7 @@ pub fn cause_of(record: Record, said: Sky, equipment: Equipment) -> Cause? {
     return if cut > unused_power { :overload } else { :peak }
   }
 
-  if equipment.turbines > 0 and is_storm(record.sky) { return :storm }
+  if equipment.is_stopped_by_storm(record.sky) { return :storm }
 
   step = record.jobs.now
   looked_better = surplus(said, step, equipment) > surplus(record.sky, step, equipment)

@@ -21,7 +21,9 @@ const storm_wind = 250
 
 pub data Equipment { turbines: Count = 0, solar_fields: Count = 0, batteries: Count = 0 }
 
-pub fn is_storm(sky: Sky) -> Bool { sky.wind >= storm_wind }
+pub fn Equipment.is_stopped_by_storm(self, sky: Sky) -> Bool {
+  @turbines > 0 and sky.wind >= storm_wind
+}
 
 fn turbine_energy(wind: Wind) -> Wh {
   if wind <= start_wind or wind >= storm_wind { return 0 }

@@ -2,7 +2,7 @@
 // and the forecast alone.
 import ./battery { Battery, Percent, charging_loss, intake_for }
 import ./customers { Customer, Loads, Priorities }
-import ./diesel { Command, Diesel, max_output, min_output, warm_up_steps }
+import ./diesel { Command, max_output, min_output, warm_up_steps }
 import ./forecast { Forecast }
 import ./grid { exact_total }
 import ./jobs { Jobs, job_of }
@@ -78,7 +78,7 @@ pub fn decide(present: Present, forecast: Forecast, policy: Policy) -> Orders us
   battery = present.battery
   gaps = present.gaps(forecast)
   reserve = battery.level(policy.reserves())
-  reason = diesel_reason(gaps, battery, present.diesel, reserve)
+  reason = diesel_reason(gaps, present, reserve)
   is_on = reason is not :enough and reason is not :stopping
 
   // The charge to end this step with. While the diesel is off, no job may bring its start closer.
@@ -125,14 +125,17 @@ fn is_worth_delaying(jobs: Jobs, customer: Customer, gaps: [Int]) -> Bool {
     or gaps[..steps_left].sum(gap => (-gap).clamp(0, job.rate)) >= jobs.remaining.get(customer)
 }
 
-fn diesel_reason(gaps: [Int], battery: Battery, diesel: Diesel, reserve: Wh) -> Reason {
+fn diesel_reason(gaps: [Int], present: Present, reserve: Wh) -> Reason {
+  (battery, diesel) = (present.battery, present.diesel)
   is_short_now = gaps[0] > battery.can_give(reserve)
   if diesel.warmed == 0 {
     if is_short_now { return :short_now }
     return if can_wait(gaps, battery, reserve, start_notice) { :enough } else { :short_soon }
   }
 
-  if not is_short_now and can_wait(gaps, battery, reserve, stop_notice) { return :stopping }
+  // A wind that's expected just under a storm's promises full power, so it's not to be counted on.
+  must_stay_on = is_short_now or present.equipment.is_stopped_by_storm(present.sky)
+  if not must_stay_on and can_wait(gaps, battery, reserve, stop_notice) { return :stopping }
   if diesel.is_ready() { :covering } else { :warming }
 }
 

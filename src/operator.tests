@@ -1,3 +1,6 @@
+import arrays
+import ./diesel { Diesel }
+import ./equipment { Equipment }
 import ./fixtures { calm, present_at, turning, windy }
 import ./sky { Sky }
 import ./units { from_kw }
@@ -67,6 +70,40 @@ test "the diesel stops only if it can rest for two hours" {
   policy = Policy { diesel_reserve: 100 }
   expect decide(present, turning(0, windy, 12, calm), policy).reason == :stopping
   expect decide(present, turning(0, windy, 11, calm), policy).reason == :covering
+}
+
+const storm = Sky { ..calm, wind: 250 }
+
+test "a storm keeps the diesel on, even with full batteries and wind to come" {
+  var warming = Diesel.cold()
+  _ = warming.step(:run(0))
+  (diesel, reason) = each(
+    (Diesel.warm(), Reason.covering),
+    (warming, Reason.warming),
+    (Diesel.cold(), Reason.enough),
+  )
+  expect decide(present_at(0, storm, 800, diesel), turning(0, storm, 1, windy), Policy {}).reason
+    == reason
+}
+
+test "a storm is like a calm, unless the diesel would be stopped on an island with turbines" (
+  policy: Policy,
+  later: Sky,
+  hour: u8,
+  charge: Percent,
+) {
+  (now, turbines, diesel) = (Int(hour) % 24 * 4, each(0, 4), each(Diesel.cold(), Diesel.warm()))
+  [in_storm, in_calm] = arrays.map([storm, calm], sky => {
+    present = present_at(now, sky, charge * 8, diesel)
+    equipment = Equipment { ..present.equipment, turbines }
+    decide(Present { ..present, equipment }, turning(now, sky, 1, later), policy)
+  })
+
+  if turbines > 0 and in_calm.reason is :stopping {
+    expect in_storm.reason is :covering
+  } else {
+    expect in_storm == in_calm
+  }
 }
 
 test "jobs take spare wind, once the battery holds their reserve" {

@@ -292,7 +292,7 @@ test "weathers 2 to 6 each have their own cost, with a diesel reserve of 30%" {
   set_time_limit(120s)
   var player = Player {}
   _ = player.press("{to_diesel_reserve}{right}{right}{up.repeat(5)}")
-  for cost in ["$573,328", "$521,206", "$547,441", "$552,606", "$541,090"] {
+  for cost in ["$573,328", "$521,206", "$547,441", "$551,751", "$541,090"] {
     expect rows_of(player.press("{to_weather}{right}\re4"))[2].ends_with(" {cost}")
     _ = player.press("n")
   }
@@ -473,7 +473,7 @@ test "the first island's study can be left and taken up again, and advises 30%" 
   expect table_of(player.study_until(4))[0] == "0%"
 
   unfinished = player.study_until(14)
-  expect table_of(unfinished)[0] == "0% 269,243 L 2,610 kWh 2,932 kWh $569,195"
+  expect table_of(unfinished)[0] == "0% 269,257 L 2,572 kWh 2,932 kWh $568,675"
   expect table_of(unfinished)[2..4] == ["20%", "30%"] and unfinished[1].contains("14 of 55")
   expect rows_of(player.press("\r")) == unfinished
   expect rows_of(player.press("\x1b")).any(row => row.starts_with("Diesel reserve 20%"))
@@ -483,12 +483,12 @@ test "the first island's study can be left and taken up again, and advises 30%" 
   finished = player.study_until(55)
   rows = table_of(finished)
   expect finished[3] == "Weathers 2 to 6, with a fair forecast"
-  expect rows[0] == "0% 269,243 L 2,610 kWh 2,932 kWh $569,195 0 $22,061 ███████████"
-  expect rows[2] == "20% 271,067 L 388 kWh 460 kWh $547,827 0 $693 ▍"
-  expect rows[3] == "30% 271,816 L 249 kWh 334 kWh $547,134 4 $0 best"
-  expect rows[5] == "50% 273,399 L 145 kWh 179 kWh $548,063 1 $929 ▌"
-  expect rows[10] == "100% 288,504 L 56 kWh 115 kWh $569,373 0 $22,239 ███████████"
-  expect wins_of(finished) == "0 0 0 4 0 1 0 0 0 0 0" and player.press("").count("best") == 1
+  expect rows[0] == "0% 269,257 L 2,572 kWh 2,932 kWh $568,675 0 $21,712 ██████████▊"
+  expect rows[2] == "20% 271,072 L 376 kWh 448 kWh $547,658 0 $695 ▍"
+  expect rows[3] == "30% 271,820 L 238 kWh 294 kWh $546,963 5 $0 best"
+  expect rows[5] == "50% 273,403 L 145 kWh 179 kWh $548,069 0 $1,106 ▋"
+  expect rows[10] == "100% 288,504 L 56 kWh 115 kWh $569,373 0 $22,410 ███████████"
+  expect wins_of(finished) == "0 0 0 5 0 0 0 0 0 0 0" and player.press("").count("best") == 1
   expect not player.press("").contains("…") and not player.app.has_years_to_lose()
 
   // The advice is tried on the dial's own weather, and the study is kept meanwhile.
@@ -508,7 +508,7 @@ test "the first island's study can be left and taken up again, and advises 30%" 
 
   _ = player.press("s")
   free = rows_of(player.press("{left.repeat(20)}{down}".repeat(3)))
-  expect table_of(free)[0].ends_with(" $539,865 5 $0 best")
+  expect table_of(free)[0].ends_with(" $539,885 5 $0 best")
   for at, row in rows {
     amounts = row.cut('$').0
     expect table_of(dear)[at].starts_with(amounts) and table_of(free)[at].starts_with(amounts)

@@ -12,7 +12,7 @@ fn main() {
 
   player.press("{right}{right}")
   good = player.study()
-  if not (good[2].starts_with("$543,946 ") and good[2].ends_with(" best")) {
+  if not (good[2].starts_with("$543,693 ") and good[2].ends_with(" best")) {
     panic("with a good forecast, it showed {good}")
   }
 
