@@ -729,3 +729,28 @@ test "a diesel that's running when a storm comes stays on" {
   expect records.all(record => record.diesel is :running and record.flows.cut.total() == 0)
   expect summary == "3/4/2 251,088 L 9 (3 h 30) $515,011"
 }
+
+// Returns the selected blackout's story, after keys that lead to the list of blackouts.
+fn Player.story_after(edit self, keys: Str) -> Text {
+  rows_of(@press(keys))[19..23].join(" ").trim()
+}
+
+test "the story of a cut that follows [ says so, and its cause is as it was" {
+  var player = Player {}
+  expect player.press("\r {".".repeat(391)}").contains("5 Jan 01:45")
+  expect player.story_after("[[.3").ends_with(
+    "The diesel wasn't warm yet. There was no battery. A battery had just been sent back."
+  )
+  expect rows_of(player.press(""))[2].starts_with("5 Jan 02:00 15 min O Operator misjudged")
+}
+
+test "a story tells of a battery that went an hour before, but no earlier" {
+  (steps, ending) = each(
+    (62, "There was no battery. A battery had just been sent back."),
+    (61, "There was no battery."),
+  )
+  var player = Player {}
+  expect player.story_after("{down}{down}{left}{left}\r {".".repeat(steps)}].[.b3")
+    .ends_with(ending)
+  expect rows_of(player.press(""))[2].starts_with("1 Jan 17:00 15 min D Diesel was too small")
+}
