@@ -1,6 +1,8 @@
+import random
 import ./demand
 import ./equipment { Equipment }
 import ./fixtures { calm, eventful_year, rows_of, turning, windy }
+import ./forecast { Quality }
 import ./island { Island }
 import ./operator { Policy }
 import ./weather { Weather }
@@ -172,4 +174,31 @@ test "a story in the year's first hour has the first forecast, and no expectatio
   expect story(logbook.blackouts[0], logbook)
     == "The island needed 115 kW. Wind and sun gave 0 kW. The forecast had said 300 kW. "
       + "The diesel wasn't warm yet. There was no battery."
+}
+
+type Few = Int where 0 <= it <= 5
+
+// A January in which batteries come and go every few steps, so that it has many blackouts.
+data Month { turbines: Few, solar_fields: Few, weather: u8, quality: Quality, policy: Policy }
+
+fn Month.logbook(self) -> Logbook {
+  equipment = Equipment { turbines: @turbines, solar_fields: @solar_fields }
+  var year = Year.new(Plan { equipment, weather: @weather, quality: @quality })
+  var rng = random.new(@weather)
+  while year.now() < 31 * 96 {
+    year.run(rng.between(1, 12), @policy)
+    year.set_batteries(rng.below(4))
+  }
+
+  year.logbook
+}
+
+test "a story ends by saying so just when batteries went in the hour up to it" (month: Month) {
+  set_time_limit(120s)
+  logbook = month.logbook()
+  for blackout in logbook.blackouts {
+    counts = logbook.records[..blackout.start + 1].last_items(6).map(record => record.batteries)
+    expect story(blackout, logbook).ends_with(". A battery had just been sent back.")
+      == not counts.is_sorted()
+  }
 }
