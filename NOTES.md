@@ -81,6 +81,8 @@
 - A blackout's story is of its first step. For F and O it also gives the wind and sun of the forecast
   that was judged, which may be older than the one on the graph. If an F forecast didn't overstate
   those, it gives that forecast's temperature and the real one.
+- A story ends "A battery had just been sent back." if its step, or any of the four before, had fewer
+  batteries than the step before that. That goes for any number and any cause, and changes no cause.
 - "Wasted" is what was spilled. What batteries lose is shown apart, as "lost".
 - The "Supply" graph includes power that goes into the battery. That's drawn as wind, sun or diesel
   when it goes in, and as battery when it comes out.

@@ -71,7 +71,8 @@ A cut's cause is the first of these that fits its step.
 
 Only that one step is judged. So a forecast that was wrong about earlier steps, and left the battery
 low, can still lead to an O or a P. And a P doesn't mean that full batteries would have lasted through
-the whole peak.
+the whole peak. If batteries were sent back in that step or the hour before it, the blackout's story
+says so.
 
 ## What's proved
 A year is run in steps of 15 minutes. These rules hold for every step that completes, whatever the

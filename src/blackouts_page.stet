@@ -2,13 +2,14 @@
 import extra/term_ui as ui
 import ./amounts { charge_text, energy_text, kilowatts }
 import ./blackouts { Blackout, Cause, foretold }
-import ./calendar { date_text, duration_text, time_text }
+import ./calendar { Step, date_text, duration_text, time_text }
 import ./customers { Customer }
 import ./diesel { warm_up_steps }
 import ./graphs
 import ./island { Record }
 import ./logbook { Logbook }
 import ./playback { Playback }
+import ./units { steps_per_hour }
 
 const columns = [
   ui.TableColumn { title: "Began", width: :fixed(12), align: :right },
@@ -79,7 +80,22 @@ fn story(blackout: Blackout, logbook: Logbook) -> Text {
     story.add(". {forecast_text(blackout, logbook)}")
   }
 
-  "{story}. {cause_text(blackout.cause)} {battery_text(record)}"
+  story.add(". {cause_text(blackout.cause)} {battery_text(record)}")
+  if was_battery_just_sent_back(logbook.records, blackout.start) {
+    story.add(" A battery had just been sent back.")
+  }
+
+  story
+}
+
+// Returns whether this step, or one in the hour before it, had fewer batteries than the step
+// before.
+fn was_battery_just_sent_back(records: [Record], step: Step) -> Bool {
+  for at in max(step - steps_per_hour, 1)..=step {
+    if records[at].batteries < records[at - 1].batteries { return true }
+  }
+
+  false
 }
 
 // A forecast that was wrong, but didn't overstate wind and sun, was wrong about the temperature.

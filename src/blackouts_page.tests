@@ -5,6 +5,7 @@ import ./fixtures { calm, eventful_year, rows_of, turning, windy }
 import ./forecast { Quality }
 import ./island { Island }
 import ./operator { Policy }
+import ./sky { Sky }
 import ./weather { Weather }
 import ./year { Plan, Year }
 
@@ -139,6 +140,34 @@ test "every story of a year is whole at 80 by 24, under the list or the graphs" 
   }
 }
 
+test "the longest kind of story fits its four rows, with the widest figures" {
+  // All the batteries go, and then a new one has one step in which to charge.
+  equipment = Equipment { turbines: 9, batteries: 8 }
+  var island = Island.new(equipment), logbook = Logbook.new(equipment)
+  forecast = turning(0, windy, 16, calm)
+  for step in 0..16 {
+    if step >= 14 { island.set_batteries(step - 14) }
+    logbook.add(island.step(windy, forecast, Policy {}))
+  }
+
+  logbook.add(island.step(Sky { temperature: 14 }, forecast, Policy { diesel_reserve: 100 }))
+  told = story(logbook.blackouts[0], logbook)
+  expect told.ends_with(
+    "but 15°C was forecast and 14°C came. The diesel wasn't warm yet. "
+      + "The battery ran empty, with the diesel reserve set to 100%. A battery had just been sent back."
+  )
+
+  // Wind and sun can be expected to give 14,850 kW, but here they gave less than was needed.
+  widest = told
+    .replace("expected 0 kW", "expected 14850 kW")
+    .replace(" 0 kW", " 500 kW")
+    .replace("15°C", "-15°C")
+    .replace("14°C", "-16°C")
+  var session = ui.Session.new((80, 4))
+  frame = session.render((edit provider) => with ui.View = edit provider { ui.text(widest) })
+  expect rows_of(frame.text()).join(" ") == widest
+}
+
 // Returns the row and the story of a blackout on the first island, with no diesel reserve.
 fn with_no_reserve(start: Size) -> (Text, Text) {
   var year = Year.new(Plan { equipment: Equipment { turbines: 3, solar_fields: 4, batteries: 2 } })
@@ -181,7 +210,7 @@ type Few = Int where 0 <= it <= 5
 // A January in which batteries come and go every few steps, so that it has many blackouts.
 data Month { turbines: Few, solar_fields: Few, weather: u8, quality: Quality, policy: Policy }
 
-fn Month.logbook(self) -> Logbook {
+fn Month.run(self) -> Year {
   equipment = Equipment { turbines: @turbines, solar_fields: @solar_fields }
   var year = Year.new(Plan { equipment, weather: @weather, quality: @quality })
   var rng = random.new(@weather)
@@ -190,15 +219,25 @@ fn Month.logbook(self) -> Logbook {
     year.set_batteries(rng.below(4))
   }
 
-  year.logbook
+  year
 }
 
 test "a story ends by saying so just when batteries went in the hour up to it" (month: Month) {
   set_time_limit(120s)
-  logbook = month.logbook()
+  logbook = month.run().logbook
   for blackout in logbook.blackouts {
     counts = logbook.records[..blackout.start + 1].last_items(6).map(record => record.batteries)
     expect story(blackout, logbook).ends_with(". A battery had just been sent back.")
       == not counts.is_sorted()
+  }
+}
+
+test "a month's longest story is whole at 80 by 24" (month: Month) {
+  set_time_limit(120s)
+  year = month.run()
+  stories = year.logbook.blackouts.map(blackout => story(blackout, year.logbook))
+  if stories.find_max_by(told => told.size) is some(longest) {
+    var playback = Playback { year, blackout: longest, is_graphing_blackout: true }
+    expect rows_of(playback.screen("", (80, 22)))[18..].join(" ").trim() == stories[longest]
   }
 }
