@@ -754,3 +754,13 @@ test "a story tells of a battery that went an hour before, but no earlier" {
     .ends_with(ending)
   expect rows_of(player.press(""))[2].starts_with("1 Jan 17:00 15 min D Diesel was too small")
 }
+
+test "the story of a peak that drained a full battery doesn't say to charge it" {
+  var player = Player {}
+  keys = "{down}{down}{left}{down.repeat(3)}{right.repeat(16)}\r b3"
+  expect player.story_after(keys).ends_with(
+    "The diesel was flat out, and the battery had too little charge. "
+      + "The battery ran empty, with the diesel reserve set to 100%."
+  )
+  expect rows_of(player.press(""))[2].starts_with("13 Jan 18:15 15 min P Peak drained battery")
+}
