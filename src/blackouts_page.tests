@@ -241,3 +241,59 @@ test "a month's longest story is whole at 80 by 24" (month: Month) {
     expect rows_of(playback.screen("", (80, 22)))[18..].join(" ").trim() == stories[longest]
   }
 }
+
+// Returns all that the records bear out about a step with a cut. What would have happened in
+// another year isn't among it.
+fn facts_of(step: Step, logbook: Logbook) -> List<Text> {
+  (records, record) = (logbook.records[..=step], logbook.records[step])
+  (flows, battery, equipment) = (record.flows, record.battery, logbook.equipment)
+  needs = demand.needs(step, record.sky).plus(record.jobs.due_at(step)).total()
+  given = equipment.renewables(record.sky, step)
+  (missing, had) = (needs - given - flows.supply.diesel, battery.charge + flows.discharged)
+  was_flat_out = flows.supply.diesel == 60_000
+  before_storm = records.find_last_where(earlier => earlier.sky.wind < 250) else 0
+
+  gave = "Wind and sun gave {kilowatts(given)} kW"
+  expected = kilowatts(records[max(step - 4, 0)].expected_later)
+  said = foretold(records, step)
+  forecast = "The forecast had said {kilowatts(equipment.renewables(said, step))} kW"
+  candidates: List<(Text, Bool)> = [
+    ("The island needed {kilowatts(needs)} kW", true),
+    (gave, true),
+    ("{gave}, and an hour before, the operator had expected {expected} kW", step >= 4),
+    (forecast, true),
+    (
+      "{forecast}, but {said.temperature}°C was forecast and {record.sky.temperature}°C came",
+      said.temperature != record.sky.temperature,
+    ),
+    ("The diesel wasn't warm yet", record.diesel is :warming),
+    (
+      "A storm came before the diesel was warm",
+      before_storm < step and records[before_storm..].all(since => since.diesel is not :running),
+    ),
+    ("The diesel was running flat out", was_flat_out),
+    (
+      "The diesel was flat out, and the battery had too little charge",
+      was_flat_out and had < missing <= battery.rate,
+    ),
+    ("There was enough for everyone, with the last reserve", missing <= min(had, battery.rate)),
+    ("There was no battery", record.batteries == 0),
+    (
+      "A battery had just been sent back",
+      not records.last_items(6).map(earlier => earlier.batteries).is_sorted(),
+    ),
+  ]
+
+  candidates.filter(candidate => candidate.1).map(candidate => candidate.0)
+}
+
+test "each sentence of a story is true of what happened" (month: Month) {
+  set_time_limit(120s)
+  logbook = month.run().logbook
+  for blackout in logbook.blackouts {
+    facts = facts_of(blackout.start, logbook)
+    for sentence in story(blackout, logbook).trim_suffix(".").split_text(". ") {
+      if not sentence.starts_with("The battery") { expect facts.has(sentence) }
+    }
+  }
+}
