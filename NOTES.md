@@ -29,6 +29,7 @@
 17. A year in which I press neither `]` nor `[` has what was built in every step, and so has every
     year of a study.
 18. The operator never stops the diesel while a storm has the turbines stopped.
+19. Each sentence of a story is true of what happened.
 
 ## Other rules
 - A step is 15 minutes, and a year has 365 days. It starts with the diesel warm and the batteries empty.
@@ -81,6 +82,7 @@
 - A blackout's story is of its first step. For F and O it also gives the wind and sun of the forecast
   that was judged, which may be older than the one on the graph. If an F forecast didn't overstate
   those, it gives that forecast's temperature and the real one.
+- A P's story says "The diesel was flat out, and the battery had too little charge."
 - A story ends "A battery had just been sent back." if its step, or any of the four before, had fewer
   batteries than the step before that. That goes for any number and any cause, and changes no cause.
 - "Wasted" is what was spilled. What batteries lose is shown apart, as "lost".

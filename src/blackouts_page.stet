@@ -112,7 +112,7 @@ table cause_text(cause: Cause) -> Str {
   :wrong_forecast or :misjudged => "The diesel wasn't warm yet."
   :storm                        => "A storm came before the diesel was warm."
   :overload                     => "The diesel was running flat out."
-  :peak                         => "The diesel was flat out, and charged batteries would have been enough."
+  :peak                         => "The diesel was flat out, and the battery had too little charge."
   :kept_back                    => "There was enough for everyone, with the last reserve."
 }
 

@@ -107,7 +107,7 @@ test "every story of a year has its own figures, cause and battery" {
           :wrong_forecast | :misjudged => "{forecast}. The diesel wasn't warm yet."
           :storm => "A storm came before the diesel was warm."
           :overload => "The diesel was running flat out."
-          :peak => "The diesel was flat out, and charged batteries would have been enough."
+          :peak => "The diesel was flat out, and the battery had too little charge."
           :kept_back => "There was enough for everyone, with the last reserve."
         }
     )

@@ -617,7 +617,7 @@ test "[ stops at no batteries, and an earlier blackout keeps its cause and its s
   set_time_limit(120s)
   var player = Player {}
   story = rows_of(player.press("\rb3"))[19..23].join(" ")
-  expect story.contains("charged batteries would have been enough. The battery ran empty")
+  expect story.contains("the battery had too little charge. The battery ran empty")
   expect player.batteries_after("[[[1") == 0
   expect player.finish() == [
     "3/4/2 281,818 L 223 (184 h 15) $591,342",
