@@ -764,3 +764,21 @@ test "the story of a peak that drained a full battery doesn't say to charge it" 
   )
   expect rows_of(player.press(""))[2].starts_with("13 Jan 18:15 15 min P Peak drained battery")
 }
+
+test "a forecast that's out by under 1 kW isn't called wrong, and an F's story shows the error" {
+  set_time_limit(120s)
+  var player = Player {}
+  _ = player.press("{down}{left.repeat(3)}{down}{left}{left}{down}{right.repeat(5)}{down}{right}\r")
+  expect player.finish()[0].contains(" 240 (255 h) ")
+
+  // These are 29 January at 09:15, and 7 February at 07:15.
+  blackouts = player.logbook().blackouts
+  expect blackouts.any(blackout => {
+    (blackout.start, blackout.steps(), blackout.cause) == (28 * 96 + 37, 4, :misjudged)
+  })
+
+  at = blackouts.find_where(blackout => blackout.start == 37 * 96 + 29) else panic("none began")
+  expect blackouts[at].cause == :wrong_forecast
+  expect player.story_after("3{down.repeat(at)}")
+    .contains("The forecast had said 236 kW, but 5°C was forecast and 4°C came.")
+}
