@@ -1,4 +1,5 @@
 // What a blackout is, and what caused it.
+import ./amounts { kilowatts }
 import ./calendar { Step }
 import ./customers { Loads }
 import ./demand
@@ -66,6 +67,13 @@ pub fn cause_of(record: Record, said: Sky, equipment: Equipment) -> Cause? {
     (came, now) = (record.sky, record.jobs.now)
     equipment.renewables(came, now) < equipment.renewables(said, now)
       or exact_total(demand.needs(now, came)) > exact_total(demand.needs(now, said))
+  }
+
+  // Nor is it blamed for an error that students can't see, in whole kW or whole degrees.
+  claim if result == :wrong_forecast {
+    (came, now) = (record.sky, record.jobs.now)
+    kilowatts(equipment.renewables(came, now)) < kilowatts(equipment.renewables(said, now))
+      or came.temperature != said.temperature
   }
 
   // The weather and the operator are blamed only while the diesel is on its way.

@@ -297,3 +297,34 @@ test "each sentence of a story is true of what happened" (month: Month) {
     }
   }
 }
+
+type Breeze = Int where 30 <= it <= 45
+type Slip = Int where -2 <= it <= 2
+
+// In a light wind, 0.1 m/s is worth less than 1 kW.
+test "an F's story shows a figure that the forecast had wrong" (
+  turbines: Few,
+  wind: Breeze,
+  wind_slip: Slip,
+  degrees_slip: Slip,
+) {
+  (equipment, came) = (Equipment { turbines: turbines + 2 }, Sky { ..calm, wind })
+  said = Sky { wind: wind + wind_slip, temperature: came.temperature + degrees_slip }
+
+  // The diesel is stopped for a forecast of wind, and the next is too late for it to warm up.
+  var island = Island.new(equipment), logbook = Logbook.new(equipment)
+  logbook.add(island.step(windy, turning(0, windy, 0, windy), Policy {}))
+  logbook.add(island.step(came, turning(0, said, 0, said), Policy {}))
+
+  blackout = logbook.blackouts[0]
+  if blackout.cause is :wrong_forecast {
+    told = story(blackout, logbook)
+    expect figure_after(told, "had said ", " kW") > figure_after(told, "gave ", " kW")
+      or figure_after(told, "but ", "°C") != figure_after(told, "forecast and ", "°C")
+  }
+}
+
+fn figure_after(told: Str, words: Str, unit: Str) -> Int {
+  (_, some(rest)) = told.cut_text(words) else panic("'{words}' isn't in {told}")
+  rest.cut_text(unit).0.to_int() else panic("no figure follows '{words}' in {told}")
+}
