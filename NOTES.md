@@ -29,7 +29,8 @@
 17. A year in which I press neither `]` nor `[` has what was built in every step, and so has every
     year of a study.
 18. The operator never stops the diesel while a storm has the turbines stopped.
-19. Each sentence of a story is true of what happened.
+19. Each sentence of a story is true of what happened, and an F's story always shows a figure that the
+    forecast had wrong.
 
 ## Other rules
 - A step is 15 minutes, and a year has 365 days. It starts with the diesel warm and the batteries empty.
@@ -75,13 +76,13 @@
      limit, which is 0 with no batteries.
   3. P: the diesel was flat out.
   4. S: a storm had stopped the turbines.
-  5. F: wind and sun, less what customers need at the temperature, came to strictly more by the
-     forecast that the operator held an hour before than in fact. In the year's first hour, that's
-     the first forecast.
+  5. F: wind and sun, less what customers need at the temperature, came to at least 1 kW (250 Wh) more
+     by the forecast that the operator held an hour before than in fact. In the year's first hour,
+     that's the first forecast.
   6. O: any other cut.
 - A blackout's story is of its first step. For F and O it also gives the wind and sun of the forecast
-  that was judged, which may be older than the one on the graph. If an F forecast didn't overstate
-  those, it gives that forecast's temperature and the real one.
+  that was judged, which may be older than the one on the graph. An F's story gives that forecast's
+  temperature and the real one, unless its kW, as shown, is more than is shown for wind and sun.
 - A P's story says "The diesel was flat out, and the battery had too little charge."
 - A story ends "A battery had just been sent back." if its step, or any of the four before, had fewer
   batteries than the step before that. That goes for any number and any cause, and changes no cause.

@@ -66,7 +66,7 @@ A cut's cause is the first of these that fits its step.
 | D, Diesel was too small | It was flat out, and even charged batteries couldn't have given enough power |
 | P, Peak drained battery | Any other cut while the diesel was flat out |
 | S, Storm stopped turbines | The wind was too strong for them |
-| F, Forecast was wrong | The forecast that was held an hour before made the step look better than it was |
+| F, Forecast was wrong | The forecast that was held an hour before made the step look at least 1 kW better than it was |
 | O, Operator misjudged | Any other cut |
 
 Only that one step is judged. So a forecast that was wrong about earlier steps, and left the battery
@@ -118,7 +118,8 @@ the screen shows the recorded figures, is only tested.
 - The diesel is called too small only in a step that needed more than wind, sun, the diesel and
   charged batteries could give.
 - The forecast is blamed only if wind and sun gave less than it said, or customers needed more at the
-  real temperature than at the one it gave. The forecast that's judged is the one that was out an hour
+  real temperature than at the one it gave. It always had the temperature wrong, or else promised more
+  even when both are rounded to whole kW. The forecast that's judged is the one that was out an hour
   before, or the first one in the year's first hour.
 
 **Costs**

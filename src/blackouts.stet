@@ -8,6 +8,7 @@ import ./equipment { Equipment }
 import ./grid { exact_total }
 import ./island { Record }
 import ./sky { Sky }
+import ./units { from_kw }
 
 // The letter marks a blackout on the graphs.
 pub table Cause  | letter: Str | title: Str {
@@ -18,6 +19,10 @@ pub table Cause  | letter: Str | title: Str {
   peak           | "P"         | "Peak drained battery"
   kept_back      | "L"         | "Last reserve was kept"
 }
+
+// A forecast that's out by less than this isn't called wrong, since a story couldn't show its
+// error.
+const least_error = from_kw(1)
 
 // Returns what was said of a step by the forecast that the operator held an hour before, when there
 // was still time to warm the diesel. In the year's first hour, that's the first forecast.
@@ -35,7 +40,7 @@ pub spec fn is_cause(cause: Cause, record: Record, said: Sky, equipment: Equipme
   was_storm = equipment.turbines > 0 and record.sky.wind >= 250
   (came, now) = (record.sky, record.jobs.now)
   looked_better = equipment.renewables(said, now) - exact_total(demand.needs(now, said))
-    > equipment.renewables(came, now) - exact_total(demand.needs(now, came))
+    >= equipment.renewables(came, now) - exact_total(demand.needs(now, came)) + 250
   cut > 0 and match cause {
     :kept_back => could_cover
     :overload => was_flat_out and was_too_much
@@ -91,8 +96,8 @@ pub fn cause_of(record: Record, said: Sky, equipment: Equipment) -> Cause? {
   if equipment.is_stopped_by_storm(record.sky) { return :storm }
 
   step = record.jobs.now
-  looked_better = surplus(said, step, equipment) > surplus(record.sky, step, equipment)
-  if looked_better { :wrong_forecast } else { :misjudged }
+  error = surplus(said, step, equipment) - surplus(record.sky, step, equipment)
+  if error >= least_error { :wrong_forecast } else { :misjudged }
 }
 
 // Returns wind and sun, less what customers need. Jobs are left out, since weather doesn't change

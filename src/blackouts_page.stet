@@ -98,13 +98,14 @@ fn was_battery_just_sent_back(records: [Record], step: Step) -> Bool {
   false
 }
 
-// A forecast that was wrong, but didn't overstate wind and sun, was wrong about the temperature.
+// A forecast that was wrong, but isn't seen to overstate wind and sun, had the temperature wrong.
 fn forecast_text(blackout: Blackout, logbook: Logbook) -> Text {
   (step, equipment) = (blackout.start, logbook.equipment)
   (said, came) = (foretold(logbook.records, step), logbook.records[step].sky)
-  promised = equipment.renewables(said, step)
-  text = "The forecast had said {kilowatts(promised)} kW"
-  if blackout.cause is :misjudged or promised > equipment.renewables(came, step) { return text }
+  promised = kilowatts(equipment.renewables(said, step))
+  given = kilowatts(equipment.renewables(came, step))
+  text = "The forecast had said {promised} kW"
+  if blackout.cause is :misjudged or promised > given { return text }
   "{text}, but {said.temperature}°C was forecast and {came.temperature}°C came"
 }
 

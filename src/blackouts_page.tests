@@ -101,7 +101,7 @@ test "every story of a year has its own figures, cause and battery" {
       "The island needed {kilowatts(needs.total())} kW. Wind and sun gave {kilowatts(given)} kW, "
         + "and an hour before, the operator had expected {kilowatts(hour_before.expected_later)} kW. "
         + match blackout.cause {
-          :wrong_forecast if promised <= given =>
+          :wrong_forecast if kilowatts(promised) <= kilowatts(given) =>
             "{forecast}, but {said.temperature}°C was forecast and {first.sky.temperature}°C came. "
               + "The diesel wasn't warm yet."
           :wrong_forecast | :misjudged => "{forecast}. The diesel wasn't warm yet."

@@ -94,12 +94,13 @@ test "a cut in the year's first hour is judged by the first forecast" {
   expect cause_of_lull(each(1..4), corrected_at: 24) == :wrong_forecast
 }
 
-test "the forecast is blamed only if it made the step look strictly better" {
+test "the forecast is blamed only if it made the step look at least 1 kW better" {
   equipment = Equipment { turbines: 3 }
   record = surprised_by(calm, equipment).records[16]
   (said, cause) = each(
     (calm, Cause.misjudged),
-    (Sky { ..calm, wind: 31 }, Cause.wrong_forecast),
+    (Sky { ..calm, wind: 31 }, Cause.misjudged),
+    (Sky { ..calm, wind: 32 }, Cause.wrong_forecast),
     // A wind that's too light to turn a turbine is no better than none.
     (Sky { ..calm, wind: 30 }, Cause.misjudged),
     // The island needs least at 15 °C, and the 2 kW more at 14 °C outweigh this wind.
@@ -110,4 +111,16 @@ test "the forecast is blamed only if it made the step look strictly better" {
   // It's wrong about the temperature alone, on either side.
   other = surprised_by(Sky { ..calm, temperature: each(14, 16) }, equipment).records[16]
   expect cause_of(other, calm, equipment) == :wrong_forecast
+}
+
+test "a forecast that's out by 250 Wh is wrong, and one that's out by 249 isn't" {
+  equipment = Equipment { turbines: 3 }
+  (wind, said, cause) = each(
+    // It promised 750 Wh more wind, and a need of 500 Wh more.
+    (42, Sky { wind: 45, temperature: 14 }, Cause.wrong_forecast),
+    // It promised 7,749 Wh more wind, and a need of 7,500 Wh more.
+    (50, Sky { wind: 67, temperature: 0 }, Cause.misjudged),
+  )
+  record = surprised_by(Sky { ..calm, wind }, equipment).records[16]
+  expect cause_of(record, said, equipment) == cause
 }

@@ -140,7 +140,7 @@ test "the island as it comes has one peak, on 13 January at 18:30" {
 test "with no diesel reserve, the diesel is never too small" {
   set_time_limit(120s)
   expect summary(logbook_after(steps_per_year, modest, Policy { diesel_reserve: 0 }))
-    == "264,546 L, 97 h 30: F 102, O 16, P 82, S 6"
+    == "264,546 L, 97 h 30: F 101, O 17, P 82, S 6"
 }
 
 test "with no batteries, the diesel is too small for every peak" {
