@@ -782,3 +782,10 @@ test "a forecast that's out by under 1 kW isn't called wrong, and an F's story s
   expect player.story_after("3{down.repeat(at)}")
     .contains("The forecast had said 236 kW, but 5°C was forecast and 4°C came.")
 }
+
+test "batteries that never had any charge didn't run empty" {
+  var player = Player {}
+  expect player.story_after("{down}{down}{left}{left}\r b]]].3{down}")
+    .ends_with("The battery was empty, with the diesel reserve set to 20%.")
+  expect rows_of(player.press(""))[3].starts_with("1 Jan 17:15 15 min P Peak drained battery")
+}
