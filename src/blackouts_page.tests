@@ -257,6 +257,7 @@ fn facts_of(step: Step, logbook: Logbook) -> List<Text> {
   expected = kilowatts(records[max(step - 4, 0)].expected_later)
   said = foretold(records, step)
   forecast = "The forecast had said {kilowatts(equipment.renewables(said, step))} kW"
+  reserve = "with the diesel reserve set to {record.policy.diesel_reserve}%"
   candidates: List<(Text, Bool)> = [
     ("The island needed {kilowatts(needs)} kW", true),
     (gave, true),
@@ -279,6 +280,16 @@ fn facts_of(step: Step, logbook: Logbook) -> List<Text> {
     ("There was enough for everyone, with the last reserve", missing <= min(had, battery.rate)),
     ("There was no battery", record.batteries == 0),
     (
+      "The battery was at its limit of {100 * record.batteries} kW",
+      0 < flows.discharged == 25_000 * record.batteries,
+    ),
+    ("The battery ran empty, {reserve}", had > 0 and battery.charge == 0),
+    ("The battery was empty, {reserve}", had == 0 and record.batteries > 0),
+    (
+      "The battery kept {charge_text(battery)} for the first priority",
+      0 < battery.charge <= battery.level(record.policy.last_reserve),
+    ),
+    (
       "A battery had just been sent back",
       not records.last_items(6).map(earlier => earlier.batteries).is_sorted(),
     ),
@@ -293,7 +304,7 @@ test "each sentence of a story is true of what happened" (month: Month) {
   for blackout in logbook.blackouts {
     facts = facts_of(blackout.start, logbook)
     for sentence in story(blackout, logbook).trim_suffix(".").split_text(". ") {
-      if not sentence.starts_with("The battery") { expect facts.has(sentence) }
+      expect facts.has(sentence)
     }
   }
 }
