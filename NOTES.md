@@ -84,6 +84,8 @@
   that was judged, which may be older than the one on the graph. An F's story gives that forecast's
   temperature and the real one, unless its kW, as shown, is more than is shown for wind and sun.
 - A P's story says "The diesel was flat out, and the battery had too little charge."
+- A story says that the battery "ran empty" only if it gave something in that step, and otherwise that
+  it "was empty".
 - A story ends "A battery had just been sent back." if its step, or any of the four before, had fewer
   batteries than the step before that. That goes for any number and any cause, and changes no cause.
 - "Wasted" is what was spilled. What batteries lose is shown apart, as "lost".

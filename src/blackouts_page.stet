@@ -125,7 +125,8 @@ fn battery_text(record: Record) -> Text {
   }
 
   if battery.charge == 0 {
-    return "The battery ran empty, with the diesel reserve set to {record.policy.diesel_reserve}%."
+    state = if record.flows.discharged > 0 { "ran empty" } else { "was empty" }
+    return "The battery {state}, with the diesel reserve set to {record.policy.diesel_reserve}%."
   }
 
   "The battery kept {charge_text(battery)} for the first priority."

@@ -117,6 +117,8 @@ test "every story of a year has its own figures, cause and battery" {
         "There was no battery."
       } else if first.flows.discharged == 50_000 {
         "The battery was at its limit of 200 kW."
+      } else if first.battery.charge + first.flows.discharged == 0 {
+        "The battery was empty, with the diesel reserve set to {first.policy.diesel_reserve}%."
       } else if first.battery.charge == 0 {
         "The battery ran empty, with the diesel reserve set to {first.policy.diesel_reserve}%."
       } else {
