@@ -1,11 +1,5 @@
 # Notes
 
-## Open question
-- What should become of charge that no longer fits when a battery is sent back? The ticket says that
-  the store "just gets smaller", but by rule 1 no energy may vanish. For now `[` always works, the
-  store keeps all that fits, and the rest is counted as discharged and lost in the next step. The
-  other way is to refuse `[` until the charge fits, which a high reserve could put off all year.
-
 ## Rules that must always hold
 1. No energy appears or vanishes. In every step, what's generated and discharged equals what's used,
    stored, lost and spilled, in whole watt-hours.
@@ -44,9 +38,10 @@
 - The batteries are one store, and a hired one brings no charge. Reserves, causes and stories go by
   the batteries that each step had. A column of the battery graph is its steps' charge as a share of
   their capacity.
-- Charge that no longer fits leaves with the batteries that are sent back. The live page's balance
-  and the report count it as discharged and lost. It never reaches the grid, so it isn't on the
-  "Supply" graph, and isn't part of what the batteries gave in a cause or a story.
+- `[` is never refused because of the charge. The store keeps all that fits, and the rest leaves with
+  the batteries that are sent back. The next step's balance and the report count it as discharged and
+  lost. It never reaches the grid, so it isn't on the "Supply" graph, and isn't part of what the
+  batteries gave in a cause or a story.
 - A turbine gives nothing up to 3 m/s, 100 kW from 12 m/s, and nothing from 25 m/s. A solar field
   gives up to 50 kW. A battery holds 100 kWh, moves 100 kW, and loses a tenth of what goes in.
 - The diesel gives 60 to 240 kW, which is less than a cold evening needs. It burns 12 L an hour
