@@ -1,5 +1,9 @@
 # Notes
 
+## Open question
+- Should a story say "The battery kept 0% for the first priority" when it kept under half a percent?
+  For now it does, since that figure is rounded like any other. The other way is "less than 1%".
+
 ## Rules that must always hold
 1. No energy appears or vanishes. In every step, what's generated and discharged equals what's used,
    stored, lost and spilled, in whole watt-hours.

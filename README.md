@@ -114,13 +114,14 @@ the screen shows the recorded figures, is only tested.
   led to the cut: one that comes of sending a battery back can be blamed on the operator or the forecast.
 - A storm, the forecast and the operator are blamed only while the diesel is warming up, and the last
   reserve only if one was set.
-- If the diesel isn't running in a storm, it hasn't run in that storm, or in the step before it came.
+- If the diesel isn't running while a storm has the turbines stopped, it hasn't yet run in that storm,
+  and didn't in the step before it came.
 - The diesel is called too small only in a step that needed more than wind, sun, the diesel and
   charged batteries could give.
 - The forecast is blamed only if wind and sun gave less than it said, or customers needed more at the
-  real temperature than at the one it gave. It always had the temperature wrong, or else promised more
-  even when both are rounded to whole kW. The forecast that's judged is the one that was out an hour
-  before, or the first one in the year's first hour.
+  real temperature than at the one it gave. The error is never too small to show: either the two
+  temperatures differ, or it promised more wind and sun even in whole kW. The forecast that's judged is
+  the one that was out an hour before, or the first one in the year's first hour.
 
 **Costs**
 - A finished year's batteries cost $7,000 times their mean number over its steps, rounded once, halves
@@ -142,6 +143,9 @@ the screen shows the recorded figures, is only tested.
   lists with what was recorded, each beside its name. The report, the list of blackouts and its
   stories are tried on two years, which between them have all six causes. Other tests press keys, and
   look at what was run and at what `q` does.
+- **The stories' words.** In drawn Januaries whose batteries come and go, each sentence is checked
+  against what was recorded, and so is whether a story tells of a battery that was sent back. Other
+  tests check that an F's story shows a figure that was wrong, and that the longest story fits.
 - **The study's page.** Its means, Wins, Extra and bars are compared with known figures in the first
   island's study, and some of them in three more. Other tests check that it runs only while it's
   showing, and a script checks that keys are answered within a second.
