@@ -133,7 +133,7 @@ fn diesel_reason(gaps: [Int], present: Present, reserve: Wh) -> Reason {
     return if can_wait(gaps, battery, reserve, start_notice) { :enough } else { :short_soon }
   }
 
-  // A wind that's expected just under a storm's promises full power, so it's not to be counted on.
+  // A storm's end can't be counted on, since a small error turns no wind power into full power.
   must_stay_on = is_short_now or present.equipment.is_stopped_by_storm(present.sky)
   if not must_stay_on and can_wait(gaps, battery, reserve, stop_notice) { return :stopping }
   if diesel.is_ready() { :covering } else { :warming }
