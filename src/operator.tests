@@ -1,4 +1,3 @@
-import arrays
 import ./diesel { Diesel }
 import ./equipment { Equipment }
 import ./fixtures { calm, present_at, turning, windy }
@@ -93,12 +92,13 @@ test "a storm is like a calm, unless the diesel would be stopped on an island wi
   charge: Percent,
 ) {
   (now, turbines, diesel) = (Int(hour) % 24 * 4, each(0, 4), each(Diesel.cold(), Diesel.warm()))
-  [in_storm, in_calm] = arrays.map([storm, calm], sky => {
+  orders = [storm, calm].map(sky => {
     present = present_at(now, sky, charge * 8, diesel)
     equipment = Equipment { ..present.equipment, turbines }
     decide(Present { ..present, equipment }, turning(now, sky, 1, later), policy)
   })
 
+  (in_storm, in_calm) = (orders[0], orders[1])
   if turbines > 0 and in_calm.reason is :stopping {
     expect in_storm.reason is :covering
   } else {
