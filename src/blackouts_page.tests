@@ -1,10 +1,11 @@
 import random
 import ./demand
 import ./equipment { Equipment }
-import ./fixtures { calm, eventful_year, rows_of, turning, windy }
+import ./fixtures { calm, eventful_year, turning, windy }
 import ./forecast { Quality }
 import ./island { Island }
 import ./operator { Policy }
+import ./screens { rendered, rows_of }
 import ./sky { Sky }
 import ./weather { Weather }
 import ./year { Plan, Year }
@@ -34,11 +35,8 @@ test "a story says why the battery didn't help" {
     .ends_with("kept 96% for the first priority.")
 }
 
-fn Playback.screen(edit self, keys: Str, size: (Int, Int)) -> Text {
-  var session = ui.Session.new(size)
-  _ = session.render((edit provider) => with ui.View = edit provider { show(edit self) })
-  session.send_keys(keys)
-  session.render((edit provider) => with ui.View = edit provider { show(edit self) }).text()
+fn Playback.screen(self, keys: Str, size: (Int, Int)) -> Text {
+  rendered(:blackouts_page(self), size, keys).text()
 }
 
 fn cut_text(cut: Size) -> Text {
@@ -77,12 +75,8 @@ test "the story and the graphs are of the blackout that's selected" {
   selected = logbook.blackouts[3]
   expect list[20..].join(" ").trim() == story(selected, logbook)
 
-  var session = ui.Session.new((80, 21))
-  graphed = session.render((edit provider) => with ui.View = edit provider {
-    graphs.show(playback.year, selected.start, :quarter_hour)
-  })
-
-  expect playback.screen("\r", (80, 27)).contains(graphed.text())
+  graphed = rendered(:graphs(playback.year, selected.start, :quarter_hour), (80, 21))
+  expect playback.screen("{"\x1b[B".repeat(3)}\r", (80, 27)).contains(graphed.text())
 }
 
 test "every story of a year has its own figures, cause and battery" {
@@ -165,9 +159,7 @@ test "the longest kind of story fits its four rows, with the widest figures" {
     .replace(" 0 kW", " 500 kW")
     .replace("15°C", "-15°C")
     .replace("14°C", "-16°C")
-  var session = ui.Session.new((80, 4))
-  frame = session.render((edit provider) => with ui.View = edit provider { ui.text(widest) })
-  expect rows_of(frame.text()).join(" ") == widest
+  expect rows_of(rendered(:paragraph(widest), (80, 4)).text()).join(" ") == widest
 }
 
 // Returns the row and the story of a blackout on the first island, with no diesel reserve.

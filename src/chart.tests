@@ -1,4 +1,4 @@
-import ./fixtures { seen_in }
+import ./screens { seen_in }
 
 fn drawn(columns: [Column], least_top: Size) -> Frame {
   var frame = Frame.new((10, 2))

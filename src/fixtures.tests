@@ -1,5 +1,4 @@
-// Helpers that several modules' tests share.
-import extra/tui { Color, Frame, Style }
+// The islands, weather and years that several modules' tests share.
 import ./battery { Battery, intake_for }
 import ./calendar { Step, steps_per_year }
 import ./customers { Loads, Priorities }
@@ -84,21 +83,4 @@ pub fn outcome_with(liters: Size = 0, cut: Loads = Loads {}) -> Outcome {
     totals: Totals { flows, fuel_milliliters: liters * 1000 },
     blackouts: 0,
   }
-}
-
-// Returns a screen's rows, with one space between words.
-pub fn rows_of(screen: Str) -> List<Text> {
-  screen.lines().map(line => line.words().list().join(" "))
-}
-
-// Returns the color that's seen in each eighth of a cell, from the bottom of a column to its top.
-// A cell of dots is taken to be all background.
-pub fn seen_in(frame: Frame, column: Size) -> List<Color> {
-  bars = " ▁▂▃▄▅▆▇█".char_list()
-  frame.runs().reversed().flat_map(row => {
-    cells = row.flat_map(run => run.text.char_list().map(glyph => (glyph, run.style)))
-    (glyph, style) = cells.get(column) else (' ', Style {})
-    height = bars.find(glyph) else 0
-    List.filled_by(8, at => if at < height { style.color } else { style.background })
-  })
 }

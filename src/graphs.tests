@@ -1,6 +1,7 @@
 import ./equipment { Count, Equipment }
-import ./fixtures { eventful_year, full_island, seen_in, turning, windy }
+import ./fixtures { eventful_year, full_island, turning, windy }
 import ./operator { Policy }
+import ./screens { rendered, seen_in }
 import ./year { Plan }
 
 fn year_after(steps: Size) -> Year {
@@ -156,11 +157,7 @@ test "each graph shows what its legend says, at every zoom" {
     (Zoom.hour, 4, 12),
     (Zoom.six_hours, 24, 2),
   ] {
-    var session = ui.Session.new((scale_width + 60, 66))
-    frame = session.render((edit provider) => with ui.View = edit provider {
-      show(year, storm.start, zoom)
-    })
-
+    frame = rendered(:graphs(year, storm.start, zoom), (scale_width + 60, 66))
     (rows, lines) = (frame.runs(), frame.text())
     expect [0, 25, 42, 55].map(row => "{lines.lines()[row]}") == [
       "Supply, kW ■wind ■sun ■diesel ■battery ■cut ■wasted",

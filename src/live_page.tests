@@ -4,11 +4,12 @@ import ./battery { Battery }
 import ./customers { Loads }
 import ./demand
 import ./equipment { Equipment }
-import ./fixtures { calm, charged, eventful_year, rows_of, turning, windy }
+import ./fixtures { calm, charged, eventful_year, turning, windy }
 import ./grid { Request, Supply, settle }
 import ./island { Island }
 import ./operator { Policy }
 import ./playback { Playback }
+import ./screens { rendered, rows_of }
 
 fn balance_with(wind: Wh) -> Text {
   var battery = charged(Battery.new(1000, 100), 90)
@@ -89,13 +90,15 @@ fn rows_for(record: Record) -> List<Text> {
   ]
 }
 
+// This lets `rendered` draw the present by itself.
+pub fn show_present(record: Record) { present(record) }
+
 test "each figure of the present is beside its own name, in every blackout and in other steps" {
   set_time_limit(120s)
-  var session = ui.Session.new((dials.width, 7))
   for step, record in eventful_year().logbook.records {
     if record.flows.cut.total() == 0 and step % 101 != 0 { continue }
 
-    frame = session.render((edit provider) => with ui.View = edit provider { present(record) })
+    frame = rendered(:present(record), (dials.width, 7))
     expect rows_of(frame.text()) == rows_for(record)
   }
 }
@@ -104,16 +107,12 @@ test "the page shows the latest step, and the year's totals" {
   set_time_limit(120s)
   year = eventful_year()
   (latest, logbook) = (year.logbook.records[35_039], year.logbook)
-  var app = App { dial: :diesel_reserve, playback: Playback { year, zoom: :quarter_hour } }
-  var session = ui.Session.new((80, 22)), panel = Frame.new((80, 22))
-  frame = session.render((edit provider) => with ui.View = edit provider { show(edit app) })
-
-  var graphs_session = ui.Session.new((53, 20))
-  graphed = graphs_session.render((edit provider) => with ui.View = edit provider {
-    graphs.show(year, 35_039, :quarter_hour)
-  })
+  app = App { dial: :diesel_reserve, playback: Playback { year, zoom: :quarter_hour } }
+  frame = rendered(:live_page(app), (80, 22))
+  graphed = rendered(:graphs(year, 35_039, :quarter_hour), (53, 20))
 
   // Leave just the panel, by drawing blanks over the graphs.
+  var panel = Frame.new((80, 22))
   panel.put_frame(0, 0, frame)
   panel.put_frame(0, 0, Frame.new((53, 20)))
   totals = logbook.totals

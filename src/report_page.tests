@@ -1,11 +1,7 @@
 import ./calendar { date_text }
-import ./fixtures { eventful_year, rows_of }
+import ./fixtures { eventful_year }
 import ./island { Record }
-
-fn rendered(logbook: Logbook, size: (Int, Int)) -> Frame {
-  var session = ui.Session.new(size)
-  session.render((edit provider) => with ui.View = edit provider { show(logbook) })
-}
+import ./screens { rendered, rows_of }
 
 fn cause_row(logbook: Logbook, cause: Cause) -> Text {
   var count = 0, steps = 0, cut = 0
@@ -44,7 +40,7 @@ test "each figure in the report is beside its own name" {
   both_sides = (made + flows.discharged).with_commas()
 
   var figures = Frame.new((figures_width, 22))
-  figures.put_frame(0, 0, rendered(logbook, (80, 22)))
+  figures.put_frame(0, 0, rendered(:report_page(logbook), (80, 22)))
   expect rows_of(figures.text()) == [
     "Fuel used {fuel_text(totals.fuel_milliliters)} diesel on {duration_text(totals.diesel_steps)}",
     "Power wasted {energy_text(flows.spilled)} {percent(flows.spilled, made)}% of what was made",
@@ -94,7 +90,7 @@ fn graph_of(title: Str, logbook: Logbook, measure: fn(Record) -> Size) -> List<T
 test "each graph in the report has its own figure, month by month" {
   set_time_limit(120s)
   logbook = eventful_year().logbook
-  screen = rendered(logbook, (50 + 54, 60)).text()
+  screen = rendered(:report_page(logbook), (50 + 54, 60)).text()
   expect screen.lines().map(line => "{line.last_bytes(max(line.size - 50, 0))}")
     == graph_of("Fuel used, L", logbook, record => record.fuel_milliliters)
       + graph_of("Power wasted, kWh", logbook, record => record.flows.spilled)

@@ -6,9 +6,9 @@ import ./choices { Choices, Dial }
 import ./costs { Prices }
 import ./customers { Priorities }
 import ./equipment { Equipment }
-import ./fixtures { rows_of }
 import ./logbook { Logbook }
 import ./operator { Policy }
+import ./screens { rows_of }
 import ./year { Plan }
 
 const up = "\x1b[A"

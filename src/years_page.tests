@@ -1,28 +1,19 @@
 import ./customers { Loads, Priorities }
 import ./equipment { Equipment }
-import ./fixtures { eventful_year, outcome_with, rows_of }
+import ./fixtures { eventful_year, outcome_with }
 import ./logbook { Totals }
 import ./operator { Policy }
 import ./outcome { outcome_of }
+import ./screens { rendered, rows_of }
 import ./year { Plan, Year }
 
 // Returns the rows of page 4, on a screen that has room for two years.
-fn page_4(outcomes: [Outcome], prices: Prices, take selected: Size) -> List<Text> {
-  var session = ui.Session.new((80, 10))
-  frame = session.render((edit provider) => with ui.View = edit provider {
-    show(outcomes, prices, edit selected)
-  })
-
-  rows_of(frame.text())
+fn page_4(outcomes: [Outcome], prices: Prices, selected: Size) -> List<Text> {
+  rows_of(rendered(:years_page(outcomes, prices, selected), (80, 10)).text())
 }
 
 fn latest_two(outcomes: [Outcome]) -> List<Text> {
-  var session = ui.Session.new((80, 3))
-  frame = session.render((edit provider) => with ui.View = edit provider {
-    show_latest(outcomes, Prices {})
-  })
-
-  rows_of(frame.text())
+  rows_of(rendered(:latest_years(outcomes), (80, 3)).text())
 }
 
 test "each year's figures are under their own headings, the latest year first" {
