@@ -1,7 +1,9 @@
 import random
 import ./demand
 import ./equipment { Equipment }
-import ./fixtures { calm, eventful_year, turning, windy }
+import ./fixtures {
+  calm, eventful_year, step_at, turning, wind_turns_to, windy, windy_all_day, year_after,
+}
 import ./forecast { Quality }
 import ./island { Island }
 import ./operator { Policy }
@@ -10,29 +12,21 @@ import ./sky { Sky }
 import ./weather { Weather }
 import ./year { Plan, Year }
 
-// The wind drops after four hours, though it's forecast to last.
-fn first_story(equipment: Equipment, policy: Policy = Policy {}) -> Text {
-  var island = Island.new(equipment), logbook = Logbook.new(equipment)
-  for step in 0..24 {
-    logbook.add(
-      island.step(if step < 16 { windy } else { calm }, turning(0, windy, 0, windy), policy)
-    )
-  }
-
-  story(logbook.blackouts[0], logbook)
-}
+fn first_story(logbook: Logbook) -> Text { story(logbook.blackouts[0], logbook) }
 
 test "a story sets what came beside what was expected" {
-  expect first_story(Equipment { turbines: 3 })
+  expect first_story(wind_turns_to(calm, Equipment { turbines: 3 }))
     == "The island needed 115 kW. Wind and sun gave 0 kW, and an hour before, the operator had "
       + "expected 300 kW. The forecast had said 300 kW. The diesel wasn't warm yet. "
       + "There was no battery."
 }
 
 test "a story says why the battery didn't help" {
-  expect first_story(Equipment { turbines: 3, batteries: 1 }).ends_with("at its limit of 100 kW.")
-  expect first_story(Equipment { turbines: 6, batteries: 2 }, Policy { last_reserve: 100 })
-    .ends_with("kept 96% for the first priority.")
+  expect first_story(wind_turns_to(calm, Equipment { turbines: 3, batteries: 1 }))
+    .ends_with("at its limit of 100 kW.")
+  expect first_story(
+    wind_turns_to(calm, Equipment { turbines: 6, batteries: 2 }, Policy { last_reserve: 100 })
+  ).ends_with("kept 96% for the first priority.")
 }
 
 fn Playback.screen(self, keys: Str, size: (Int, Int)) -> Text {
@@ -147,7 +141,7 @@ test "the longest kind of story fits its four rows, with the widest figures" {
   }
 
   logbook.add(island.step(Sky { temperature: 14 }, forecast, Policy { diesel_reserve: 100 }))
-  told = story(logbook.blackouts[0], logbook)
+  told = first_story(logbook)
   expect told.ends_with(
     "but 15°C was forecast and 14°C came. The diesel wasn't warm yet. "
       + "The battery ran empty, with the diesel reserve set to 100%. A battery had just been sent back."
@@ -162,17 +156,16 @@ test "the longest kind of story fits its four rows, with the widest figures" {
   expect rows_of(rendered(:paragraph(widest), (80, 4)).text()).join(" ") == widest
 }
 
-// Returns the row and the story of a blackout on the first island, with no diesel reserve.
-fn with_no_reserve(start: Size) -> (Text, Text) {
-  var year = Year.new(Plan { equipment: Equipment { turbines: 3, solar_fields: 4, batteries: 2 } })
-  year.run(start + 8, Policy { diesel_reserve: 0 })
-  blackout = year.logbook.blackouts.first_where(blackout => blackout.start == start)
+// Returns the row and the story of the blackout that begins at this time.
+fn row_and_story(year: Year, began: Str) -> (Text, Text) {
+  blackout = year.logbook.blackouts.first_where(blackout => blackout.start == step_at(began))
     else panic("no blackout began then")
   ([0, 1, 2].map(column => cell_text(blackout, column)).join(", "), story(blackout, year.logbook))
 }
 
 test "the story of a misjudgment has what was forecast, what was expected and what came" {
-  (row, told) = with_no_reserve(54 * 96 + 5)
+  year = year_after(step_at("24 Feb 03:15"), policy: Policy { diesel_reserve: 0 })
+  (row, told) = row_and_story(year, "24 Feb 01:15")
   expect row == "24 Feb 01:15, 30 min, O Operator misjudged"
   expect told.contains(
     "Wind and sun gave 96 kW, and an hour before, the operator had expected 128 kW. "
@@ -181,7 +174,8 @@ test "the story of a misjudgment has what was forecast, what was expected and wh
 }
 
 test "the story of a forecast that had the wind and sun right gives the temperatures" {
-  (row, told) = with_no_reserve(87 * 96 + 3)
+  year = year_after(step_at("29 Mar 02:45"), policy: Policy { diesel_reserve: 0 })
+  (row, told) = row_and_story(year, "29 Mar 00:45")
   expect row == "29 Mar 00:45, 45 min, F Forecast was wrong"
   expect told.contains("Wind and sun gave 104 kW")
   expect told.contains("The forecast had said 104 kW, but 8°C was forecast and 7°C came.")
@@ -190,11 +184,9 @@ test "the story of a forecast that had the wind and sun right gives the temperat
 test "a story in the year's first hour has the first forecast, and no expectation" {
   equipment = Equipment { turbines: 3 }
   var island = Island.new(equipment), logbook = Logbook.new(equipment)
-  for sky in [windy, calm] {
-    logbook.add(island.step(sky, turning(0, windy, 0, windy), Policy {}))
-  }
+  for sky in [windy, calm] { logbook.add(island.step(sky, windy_all_day, Policy {})) }
 
-  expect story(logbook.blackouts[0], logbook)
+  expect first_story(logbook)
     == "The island needed 115 kW. Wind and sun gave 0 kW. The forecast had said 300 kW. "
       + "The diesel wasn't warm yet. There was no battery."
 }
@@ -202,13 +194,13 @@ test "a story in the year's first hour has the first forecast, and no expectatio
 type Few = Int where 0 <= it <= 5
 
 // A January in which batteries come and go every few steps, so that it has many blackouts.
-data Month { turbines: Few, solar_fields: Few, weather: u8, quality: Quality, policy: Policy }
+data BusyJanuary { turbines: Few, solar_fields: Few, weather: u8, quality: Quality, policy: Policy }
 
-fn Month.run(self) -> Year {
+fn BusyJanuary.run(self) -> Year {
   equipment = Equipment { turbines: @turbines, solar_fields: @solar_fields }
   var year = Year.new(Plan { equipment, weather: @weather, quality: @quality })
   var rng = random.new(@weather)
-  while year.now() < 31 * 96 {
+  while year.now() < step_at("1 Feb 00:00") {
     year.run(rng.between(1, 12), @policy)
     year.set_batteries(rng.below(4))
   }
@@ -216,9 +208,11 @@ fn Month.run(self) -> Year {
   year
 }
 
-test "a story ends by saying so just when batteries went in the hour up to it" (month: Month) {
+test "a story ends by saying so just when batteries went in the hour up to it" (
+  january: BusyJanuary,
+) {
   set_time_limit(120s)
-  logbook = month.run().logbook
+  logbook = january.run().logbook
   for blackout in logbook.blackouts {
     counts = logbook.records[..blackout.start + 1].last_items(6).map(record => record.batteries)
     expect story(blackout, logbook).ends_with(". A battery had just been sent back.")
@@ -226,9 +220,9 @@ test "a story ends by saying so just when batteries went in the hour up to it" (
   }
 }
 
-test "a month's longest story is whole at 80 by 24" (month: Month) {
+test "a month's longest story is whole at 80 by 24" (january: BusyJanuary) {
   set_time_limit(120s)
-  year = month.run()
+  year = january.run()
   stories = year.logbook.blackouts.map(blackout => story(blackout, year.logbook))
   if stories.find_max_by(told => told.size) is some(longest) {
     var playback = Playback { year, blackout: longest, is_graphing_blackout: true }
@@ -292,9 +286,9 @@ fn facts_of(step: Step, logbook: Logbook) -> List<Text> {
   candidates.filter(candidate => candidate.1).map(candidate => candidate.0)
 }
 
-test "each sentence of a story is true of what happened" (month: Month) {
+test "each sentence of a story is true of what happened" (january: BusyJanuary) {
   set_time_limit(120s)
-  logbook = month.run().logbook
+  logbook = january.run().logbook
   for blackout in logbook.blackouts {
     facts = facts_of(blackout.start, logbook)
     for sentence in story(blackout, logbook).trim_suffix(".").split_text(". ") {
@@ -318,7 +312,7 @@ test "an F's story shows a figure that the forecast had wrong" (
 
   // The diesel is stopped for a forecast of wind, and the next is too late for it to warm up.
   var island = Island.new(equipment), logbook = Logbook.new(equipment)
-  logbook.add(island.step(windy, turning(0, windy, 0, windy), Policy {}))
+  logbook.add(island.step(windy, windy_all_day, Policy {}))
   logbook.add(island.step(came, turning(0, said, 0, said), Policy {}))
 
   blackout = logbook.blackouts[0]

@@ -1,17 +1,14 @@
 import ./equipment { Count, Equipment }
-import ./fixtures { eventful_year, full_island, turning, windy }
+import ./fixtures { eventful_year, full_island, step_at, turning, windy, windy_all_day, year_after }
 import ./operator { Policy }
 import ./screens { rendered, seen_in }
 import ./year { Plan }
 
-fn year_after(steps: Size) -> Year {
-  var year = Year.new(Plan { equipment: Equipment { turbines: 6, solar_fields: 4, batteries: 1 } })
-  year.run(steps, Policy {})
-  year
-}
+// It has much wind to spill, and little room to store it.
+const windy_island = Plan { equipment: Equipment { turbines: 6, solar_fields: 4, batteries: 1 } }
 
 test "the layers of power add up to what was made, discharged and cut" {
-  for record in year_after(1000).logbook.records {
+  for record in year_after(1000, windy_island).logbook.records {
     flows = record.flows
     total = kilowatts(flows.supply.total() + flows.discharged + flows.cut.total())
     layers = power_column([record]).layers
@@ -23,7 +20,7 @@ test "the layers of power add up to what was made, discharged and cut" {
 }
 
 test "the future shows the forecast, and nothing of the real weather" {
-  year = year_after(8)
+  year = year_after(8, windy_island)
   window = Window { first: 0, zoom: :hour, columns: 20 }
   expect not weather_column(year, window, 1).layers.is_empty()
   expect weather_column(year, window, 2) is Column { layers: [], mark: some(_) }
@@ -31,12 +28,13 @@ test "the future shows the forecast, and nothing of the real weather" {
 }
 
 test "a diesel that's flat out burns 72 liters an hour" {
-  flat_out = year_after(1000).logbook.records.filter(record => record.flows.supply.diesel == 60_000)
+  flat_out = year_after(1000, windy_island).logbook.records
+    .filter(record => record.flows.supply.diesel == 60_000)
   expect fuel_column(flat_out).layers.map(layer => layer.value) == [0, 72]
 }
 
 test "a blackout is marked with its cause, in the column of its step" {
-  var year = year_after(1), frame = Frame.new((20, 1))
+  var year = year_after(1, windy_island), frame = Frame.new((20, 1))
   while year.logbook.blackouts.is_empty() { year.run(1, Policy {}) }
   blackout = year.logbook.blackouts[0]
   draw_blackouts(edit frame, year, Window {
@@ -49,8 +47,7 @@ test "a blackout is marked with its cause, in the column of its step" {
 }
 
 test "power that was cut isn't drawn as the diesel's" {
-  var year = Year.new(Plan { equipment: Equipment { turbines: 3, solar_fields: 4, batteries: 2 } })
-  year.run(13 * 96, Policy {})
+  year = year_after(step_at("14 Jan 00:00"))
 
   // On 13 January a peak drains the battery. An eighth of these four rows is 12.5 kW.
   short = year.logbook.records.filter(record => kilowatts(record.flows.cut.total()) >= 13)
@@ -186,7 +183,7 @@ test "no two things on the graphs have the same color" {
 }
 
 test "the line over the future is the latest forecast" {
-  year = year_after(130)
+  year = year_after(130, windy_island)
   window = Window { first: 130, zoom: :quarter_hour, columns: 48 }
   for step in 130..178 {
     mark = kilowatts(year.plan.equipment.renewables(year.forecast.at(step), step))
@@ -196,13 +193,13 @@ test "the line over the future is the latest forecast" {
 
 test "the time axis has each label in the column of its step" {
   var frame = Frame.new((scale_width + 36, 2))
-  draw_time_axis(edit frame, Window { first: 31 * 96 - 8, zoom: :hour, columns: 36 })
+  draw_time_axis(edit frame, Window { first: step_at("31 Jan 22:00"), zoom: :hour, columns: 36 })
   expect frame.text().lines()[1] == "        ╵1 Feb      ╵12:00      ╵2 Feb"
 }
 
 test "the battery's dotted line is at the two reserves together, up to 100%" {
   (diesel_reserve, last_reserve, level) = each((20, 0, 20), (20, 20, 40), (70, 50, 100))
-  var year = year_after(1)
+  var year = year_after(1, windy_island)
   year.run(1, Policy { diesel_reserve, last_reserve })
   expect battery_column(year.logbook.records).mark == level
 }
@@ -212,7 +209,7 @@ fn steps_with(counts: [Count]) -> List<Record> {
   var island = full_island(batteries: 4)
   counts.map(count => {
     island.set_batteries(count)
-    island.step(windy, turning(0, windy, 0, windy), Policy {})
+    island.step(windy, windy_all_day, Policy {})
   })
 }
 

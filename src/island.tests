@@ -1,38 +1,32 @@
 import ./customers { Loads, Priorities }
-import ./fixtures { calm, full_island, turning, windy }
+import ./fixtures { calm, full_island, turning, wind_turns_to, windy, windy_all_day }
 import ./forecast { forecast_steps, issue_interval }
 import ./units { from_kw }
 
-// Runs four windy hours and then two calm ones. The forecast has the lull `late_by` steps late.
-fn through_a_lull(equipment: Equipment, policy: Policy, late_by: Size) -> List<Record> {
-  var island = Island.new(equipment), records = List<Record>()
-  forecast = turning(0, windy, 16 + late_by, calm)
-  for step in 0..24 {
-    records.push(island.step(if step < 16 { windy } else { calm }, forecast, policy))
-  }
-
-  records
-}
+// The wind drops in step 16, but this has it drop ten hours later.
+const late_forecast = turning(0, windy, 56, calm)
 
 test "a lull that's forecast finds the diesel warm" {
-  records = through_a_lull(Equipment { turbines: 3 }, Policy {}, 0)
+  forecast = turning(0, windy, 16, calm)
+  records = wind_turns_to(calm, Equipment { turbines: 3 }, forecast: forecast).records
   expect records[11..17].map(record => record.diesel)
     == [:off, :warming, :warming, :warming, :warming, :running]
   expect records.all(record => record.flows.cut.total() == 0)
 }
 
 test "a lull that comes by surprise is a blackout until the diesel is warm" {
-  records = through_a_lull(Equipment { turbines: 3 }, Policy {}, 40)
+  records = wind_turns_to(calm, Equipment { turbines: 3 }, forecast: late_forecast).records
   expect records[15..21].map(record => record.flows.cut.total() > 0)
     == [false, true, true, true, true, false]
 }
 
 test "a battery rides out the surprise, or as much of it as the first priorities need" {
-  expect through_a_lull(Equipment { turbines: 3, batteries: 2 }, Policy {}, 40)
-    .all(record => record.flows.cut.total() == 0)
+  ridden = wind_turns_to(calm, Equipment { turbines: 3, batteries: 2 }, forecast: late_forecast)
+  expect ridden.records.all(record => record.flows.cut.total() == 0)
 
   policy = Policy { priorities: Priorities { first: :freezer, second: :homes, last: :dairy } }
-  records = through_a_lull(Equipment { turbines: 3, batteries: 1 }, policy, 40)
+  records =
+    wind_turns_to(calm, Equipment { turbines: 3, batteries: 1 }, policy, late_forecast).records
   expect records[16].flows.cut == Loads { dairy: from_kw(15) }
 }
 
@@ -77,7 +71,7 @@ test "a record has what was expected an hour later, and not what came" {
 test "a hired battery brings room and power, but no charge" {
   var island = full_island(batteries: 1)
   island.set_batteries(2)
-  record = island.step(calm, turning(0, windy, 0, windy), Policy {})
+  record = island.step(calm, windy_all_day, Policy {})
   expect record.battery.capacity == 200_000 and record.flows.discharged == from_kw(115)
   expect record.battery.charge == 100_000 - from_kw(115) and record.books() == record.flows
 }
@@ -85,7 +79,7 @@ test "a hired battery brings room and power, but no charge" {
 test "charge that no longer fits is in the books, but serves nobody" {
   var island = full_island(batteries: 3)
   island.set_batteries(1)
-  record = island.step(calm, turning(0, windy, 0, windy), Policy {})
+  record = island.step(calm, windy_all_day, Policy {})
   expect record.flows.discharged == from_kw(100) and record.flows.cut.total() == from_kw(15)
   expect record.battery.charge == 75_000
   expect (record.books().discharged, record.books().lost, record.books().spilled)

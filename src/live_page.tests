@@ -4,7 +4,7 @@ import ./battery { Battery }
 import ./customers { Loads }
 import ./demand
 import ./equipment { Equipment }
-import ./fixtures { calm, charged, eventful_year, turning, windy }
+import ./fixtures { calm, charged, eventful_year, turning, windy, windy_all_day }
 import ./grid { Request, Supply, settle }
 import ./island { Island }
 import ./operator { Policy }
@@ -48,7 +48,7 @@ test "a job is called delayed only while it could run and doesn't" {
 
 test "a job that runs early isn't called delayed" {
   var island = Island.new(Equipment { turbines: 9 })
-  record = island.step(windy, turning(0, windy, 0, windy), Policy {})
+  record = island.step(windy, windy_all_day, Policy {})
   expect record.flows.early_work == Loads { homes: 15_000, freezer: 12_500 }
   expect operator_text(record) == "Operator: All clear. Stopping the diesel."
 }

@@ -1,27 +1,16 @@
 import ./customers { Loads }
-import ./fixtures { calm, turning, windy }
+import ./fixtures { calm, turning, wind_turns_to, windy }
 import ./island { Island }
 import ./operator { Policy }
 import ./sky { Sky, Temperature }
 import ./units { from_kw }
-
-// Runs six hours that are all forecast to be windy, but whose last two are like `surprise`.
-fn surprised_by(surprise: Sky, equipment: Equipment, policy: Policy = Policy {}) -> Logbook {
-  var island = Island.new(equipment), logbook = Logbook.new(equipment)
-  forecast = turning(0, windy, 0, windy)
-  for step in 0..24 {
-    logbook.add(island.step(if step < 16 { windy } else { surprise }, forecast, policy))
-  }
-
-  logbook
-}
 
 fn outline(logbook: Logbook) -> List<(Step, Step, Cause)> {
   logbook.blackouts.map(blackout => (blackout.start, blackout.end, blackout.cause))
 }
 
 test "a lull that wasn't forecast is one blackout, with all that was cut" {
-  logbook = surprised_by(calm, Equipment { turbines: 3 })
+  logbook = wind_turns_to(calm, Equipment { turbines: 3 })
   cut = Loads { homes: 35_000, dairy: 15_000, freezer: 65_000 }
   expect logbook.blackouts == [Blackout { start: 16, end: 20, cause: :wrong_forecast, cut }]
   expect logbook.totals == totals_of(logbook.records)
@@ -29,13 +18,13 @@ test "a lull that wasn't forecast is one blackout, with all that was cut" {
 }
 
 test "a storm is named as the cause" {
-  expect outline(surprised_by(Sky { ..calm, wind: 250 }, Equipment { turbines: 3 }))
+  expect outline(wind_turns_to(Sky { ..calm, wind: 250 }, Equipment { turbines: 3 }))
     == [(16, 20, :storm)]
 }
 
 test "a new cause starts a new blackout" {
   frost = Sky { wind: 0, temperature: -30 }
-  logbook = surprised_by(frost, Equipment { turbines: 3 })
+  logbook = wind_turns_to(frost, Equipment { turbines: 3 })
   expect outline(logbook) == [(16, 20, :wrong_forecast), (20, 24, :overload)]
 
   // Heating and the morning's milking bring the need to 315 kW, and the diesel gives 240.
@@ -44,11 +33,11 @@ test "a new cause starts a new blackout" {
 
 test "the last reserve is blamed only if it could have prevented the cut" {
   policy = Policy { last_reserve: 100 }
-  expect outline(surprised_by(calm, Equipment { turbines: 6, batteries: 2 }, policy))
+  expect outline(wind_turns_to(calm, Equipment { turbines: 6, batteries: 2 }, policy))
     == [(16, 20, :kept_back)]
 
   // One battery can't give the 115 kW that's missing.
-  expect outline(surprised_by(calm, Equipment { turbines: 6, batteries: 1 }, policy))
+  expect outline(wind_turns_to(calm, Equipment { turbines: 6, batteries: 1 }, policy))
     == [(16, 20, :wrong_forecast)]
 }
 
@@ -96,7 +85,7 @@ test "a cut in the year's first hour is judged by the first forecast" {
 
 test "the forecast is blamed only if it made the step look at least 1 kW better" {
   equipment = Equipment { turbines: 3 }
-  record = surprised_by(calm, equipment).records[16]
+  record = wind_turns_to(calm, equipment).records[16]
   (said, cause) = each(
     (calm, Cause.misjudged),
     (Sky { ..calm, wind: 31 }, Cause.misjudged),
@@ -109,7 +98,7 @@ test "the forecast is blamed only if it made the step look at least 1 kW better"
   expect cause_of(record, said, equipment) == cause
 
   // It's wrong about the temperature alone, on either side.
-  other = surprised_by(Sky { ..calm, temperature: each(14, 16) }, equipment).records[16]
+  other = wind_turns_to(Sky { ..calm, temperature: each(14, 16) }, equipment).records[16]
   expect cause_of(other, calm, equipment) == :wrong_forecast
 }
 
@@ -121,6 +110,6 @@ test "a forecast that's out by 250 Wh is wrong, and one that's out by 249 isn't"
     // It promised 7,749 Wh more wind, and a need of 7,500 Wh more.
     (50, Sky { wind: 67, temperature: 0 }, Cause.misjudged),
   )
-  record = surprised_by(Sky { ..calm, wind }, equipment).records[16]
+  record = wind_turns_to(Sky { ..calm, wind }, equipment).records[16]
   expect cause_of(record, said, equipment) == cause
 }

@@ -1,11 +1,10 @@
 import ./diesel { Diesel }
 import ./equipment { Equipment }
-import ./fixtures { calm, present_at, turning, windy }
+import ./fixtures { calm, present_at, turning, windy, windy_all_day }
 import ./sky { Sky }
 import ./units { from_kw }
 
 const calm_all_day = turning(0, calm, 0, calm)
-const windy_all_day = turning(0, windy, 0, windy)
 
 test "the diesel starts just in time for a lull that's forecast" {
   present = present_at(0, windy, 0, Diesel.cold())

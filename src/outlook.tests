@@ -1,10 +1,10 @@
-import ./fixtures { calm, present_at, turning, windy }
+import ./fixtures { calm, present_at, turning, windy, windy_all_day }
 import ./units { from_kw }
 
 test "the forecast's error now fades out over four hours" {
   present = present_at(0, calm, 0, Diesel.cold())
-  forecast = turning(0, windy, 0, windy)
-  expect [0, 4, 8, 16].map(lead => present.expected_sky(forecast, lead).wind) == [0, 38, 75, 150]
+  expect [0, 4, 8, 16].map(lead => present.expected_sky(windy_all_day, lead).wind)
+    == [0, 38, 75, 150]
 }
 
 test "the gaps follow the forecast, and include the jobs that will be due" {

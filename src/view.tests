@@ -1,11 +1,11 @@
 // A Session runs the view with no terminal.
 import extra/tui { Frame }
 import ./amounts { energy_text, fuel_text }
-import ./blackouts { Cause }
 import ./choices { Choices, Dial }
 import ./costs { Prices }
 import ./customers { Priorities }
 import ./equipment { Equipment }
+import ./fixtures { step_at, tally }
 import ./logbook { Logbook }
 import ./operator { Policy }
 import ./screens { rows_of }
@@ -564,12 +564,6 @@ fn Player.finish(edit self) -> List<Text> {
   ["{words[1]} {words[5..7].join(" ")} {words[9..].join(" ")}", rows[18], rows[22]]
 }
 
-// Returns how many blackouts were F, O, S, D, P and L.
-fn Player.causes(self) -> List<Size> {
-  blackouts = @logbook().blackouts
-  Cause.all.map(cause => blackouts.count(blackout => blackout.cause == cause))
-}
-
 test "] hires a battery at once, and the next year starts from what was built" {
   set_time_limit(120s)
   var player = Player {}
@@ -595,7 +589,7 @@ test "[ sends a battery back from the report" {
     "Costs $131,220 equipment, $401,920 fuel, $9,400 cuts",
     "Batteries 1 to 2",
   ]
-  expect player.causes() == [24, 7, 5, 0, 2, 0]
+  expect tally(player.logbook()) == "F 24, O 7, P 2, S 5"
 }
 
 test "hired batteries give their power in the very next step" {
@@ -624,7 +618,7 @@ test "[ stops at no batteries, and an earlier blackout keeps its cause and its s
     "Costs $122,490 equipment, $422,728 fuel, $46,124 cuts",
     "Batteries 0 to 2",
   ]
-  expect player.causes() == [100, 22, 6, 94, 1, 0]
+  expect tally(player.logbook()) == "D 94, F 100, O 22, P 1, S 6"
   list = rows_of(player.press("3"))
   expect list[2].starts_with("13 Jan 18:30") and list[2].contains("P Peak drained battery")
   expect list[19..23].join(" ") == story
@@ -723,8 +717,7 @@ test "a diesel that's running when a storm comes stays on" {
   _ = player.press("{to_weather}{right.repeat(17)}\r ")
   summary = player.finish()[0]
 
-  // This is 25 October, from 13:00 to 13:45.
-  records = player.logbook().records[297 * 96 + 52..297 * 96 + 56]
+  records = player.logbook().records[step_at("25 Oct 13:00")..step_at("25 Oct 14:00")]
   expect records.map(record => record.sky.wind >= 250) == [false, true, true, true]
   expect records.all(record => record.diesel is :running and record.flows.cut.total() == 0)
   expect summary == "3/4/2 251,088 L 9 (3 h 30) $515,011"
@@ -771,13 +764,13 @@ test "a forecast that's out by under 1 kW isn't called wrong, and an F's story s
   _ = player.press("{down}{left.repeat(3)}{down}{left}{left}{down}{right.repeat(5)}{down}{right}\r")
   expect player.finish()[0].contains(" 240 (255 h) ")
 
-  // These are 29 January at 09:15, and 7 February at 07:15.
   blackouts = player.logbook().blackouts
   expect blackouts.any(blackout => {
-    (blackout.start, blackout.steps(), blackout.cause) == (28 * 96 + 37, 4, :misjudged)
+    (blackout.start, blackout.steps(), blackout.cause) == (step_at("29 Jan 09:15"), 4, :misjudged)
   })
 
-  at = blackouts.find_where(blackout => blackout.start == 37 * 96 + 29) else panic("none began")
+  at = blackouts.find_where(blackout => blackout.start == step_at("7 Feb 07:15"))
+    else panic("none began")
   expect blackouts[at].cause == :wrong_forecast
   expect player.story_after("3{down.repeat(at)}")
     .contains("The forecast had said 236 kW, but 5°C was forecast and 4°C came.")
