@@ -7,6 +7,7 @@ import ./fixtures {
 import ./forecast { Quality }
 import ./island { Island }
 import ./operator { Policy }
+import ./player { down, enter }
 import ./screens { rendered, rows_of }
 import ./sky { Sky }
 import ./weather { Weather }
@@ -64,13 +65,13 @@ test "every blackout of a year is listed, with each customer's cut under its own
 test "the story and the graphs are of the blackout that's selected" {
   set_time_limit(120s)
   var playback = Playback { year: eventful_year() }
-  list = rows_of(playback.screen("\x1b[B".repeat(3), (80, 24)))
+  list = rows_of(playback.screen(down.repeat(3), (80, 24)))
   logbook = playback.year.logbook
   selected = logbook.blackouts[3]
   expect list[20..].join(" ").trim() == story(selected, logbook)
 
   graphed = rendered(:graphs(playback.year, selected.start, :quarter_hour), (80, 21))
-  expect playback.screen("{"\x1b[B".repeat(3)}\r", (80, 27)).contains(graphed.text())
+  expect playback.screen("{down.repeat(3)}{enter}", (80, 27)).contains(graphed.text())
 }
 
 test "every story of a year has its own figures, cause and battery" {

@@ -62,3 +62,8 @@ pub fn seen_in(frame: Frame, column: Size) -> List<Color> {
     List.filled_by(8, at => if at < height { style.color } else { style.background })
   })
 }
+
+pub fn row_of(screen: Str, beginning: Str) -> Text {
+  screen.lines().first_where(line => line.starts_with(beginning))
+    else panic("no row begins with {beginning}")
+}

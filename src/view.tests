@@ -1,42 +1,21 @@
-// A Session runs the view with no terminal.
-import extra/tui { Frame }
 import ./amounts { energy_text, fuel_text }
 import ./choices { Choices, Dial }
 import ./costs { Prices }
-import ./customers { Priorities }
 import ./equipment { Equipment }
-import ./fixtures { step_at, tally }
-import ./logbook { Logbook }
+import ./fixtures { number_in, step_at, tally }
 import ./operator { Policy }
-import ./screens { rows_of }
+import ./player {
+  Details, DialRow, Player, Summary, details_in, down, enter, escape, foot_of, left, new_policy,
+  right, space, start, story_in, table_in, up,
+}
+import ./screens { row_of, rows_of }
 import ./year { Plan }
-
-const up = "\x1b[A"
-const down = "\x1b[B"
-const right = "\x1b[C"
-const left = "\x1b[D"
-
-type Player { app: App = App {}, session: ui.Session = ui.Session.new((80, 24)) }
-
-fn Player.frame(edit self) -> Frame {
-  edit app = @app
-  @session.render((edit provider) => with ui.View = edit provider { show(edit app) })
-}
-
-// Returns the text on the screen after these keys.
-fn Player.press(edit self, keys: Str) -> Text {
-  @session.send_keys(keys)
-  @frame().text()
-}
-
-fn row_of(screen: Str, beginning: Str) -> Text {
-  screen.lines().first_where(line => line.starts_with(beginning))
-    else panic("no row begins with {beginning}")
-}
 
 test "the arrows choose a dial and turn it" {
   var player = Player {}
-  screen = player.press("{right}{down}{left}{down}{right}{right}")
+  _ = player.press(right)
+  _ = player.press("{down}{left}")
+  screen = player.press("{down}{right}{right}")
   equipment = player.app.choices.plan.equipment
   expect (equipment.turbines, equipment.solar_fields, equipment.batteries) == (4, 3, 4)
   expect screen.contains("Batteries        ‹    4 ›") and screen.contains("Each holds 100 kWh")
@@ -46,7 +25,7 @@ test "the arrows choose a dial and turn it" {
 test "the build screen has each kind of equipment beside its own name" {
   equipment = Equipment { turbines: 1, solar_fields: 6, batteries: 5 }
   var player = Player { app: App { choices: Choices { plan: Plan { equipment, weather: 9 } } } }
-  screen = player.press("")
+  screen = player.screen()
   for beginning in [
     "Turbines ‹ 1 ›", "Solar fields 6", "Batteries 5", "Weather 9", "Forecast fair",
   ] {
@@ -58,72 +37,93 @@ test "the build screen has each kind of equipment beside its own name" {
   expect (screen.count("●"), screen.count("▞▞"), screen.count("▮")) == (1, 6, 5)
 }
 
+test "↓ goes through the dials in order, and → turns each by one notch" {
+  var player = Player {}
+  rows = Dial.all.map(_ => {
+    _ = player.press(right)
+    row = player.selected_dial()
+    _ = player.press(down)
+    "{row.title} {row.reading}"
+  })
+
+  expect rows == [
+    "Turbines 4",
+    "Solar fields 5",
+    "Batteries 3",
+    "Weather 2",
+    "Forecast good",
+    "Diesel reserve 25%",
+    "Job reserve 65%",
+    "Last reserve 5%",
+    "Homes priority 1st",
+    "Dairy priority 1st",
+    "Freezer priority 2nd",
+  ]
+}
+
 test "the selection goes round from the top to the bottom" {
   var player = Player {}
   expect player.press("{up}{right}").contains("Freezer priority ‹  2nd ›")
 }
 
-// Lets time pass, in beats of the quickest timer.
-fn Player.wait(edit self, time: Duration) {
-  for _ in 0..time.ms() / 125 {
-    @session.advance(125ms)
-    _ = @frame()
-  }
-}
-
-fn Player.now(self) -> Int {
-  @app.playback.map(playback => playback.year.now()) else panic("no year")
-}
-
 test "the year runs at the speed that's shown, and not while it's paused" {
   var player = Player {}
-  expect player.press("\r").contains("1 Jan 00:00  6 h/s")
+  expect player.press(enter).contains("1 Jan 00:00  6 h/s")
   player.wait(1s)
   expect player.press("+").contains("1 Jan 06:00  1 d/s")
   player.wait(1s)
-  expect player.press(" ").contains("2 Jan 06:00 paused")
+  expect player.press(space).contains("2 Jan 06:00 paused")
   player.wait(1s)
   expect player.press(".").contains("2 Jan 06:15 paused")
-  expect player.press(" ---").contains(" 1 h/s") and player.press("++++").contains(" 7 d/s")
+  expect player.press("{space}---").contains(" 1 h/s") and player.press("++++").contains(" 7 d/s")
 }
 
 test "each speed runs as much in a second as its name says" {
   (keys, title, hours) =
     each(("-", "1 h/s", 1), ("", "6 h/s", 6), ("+", "1 d/s", 24), ("==", "7 d/s", 168))
   var player = Player {}
-  expect player.press("\r{keys}").contains(title)
+  expect player.press("{enter}{keys}").contains(title)
   player.wait(1s)
   expect player.now() == 1 + hours * 4
 }
 
 test "z goes round the zooms" {
   var player = Player {}
-  hourly = player.press("\r ")
+  hourly = player.press(start)
   expect hourly.contains("╵12:00") and player.press("z").contains("╵4 Jan")
   expect player.press("z").contains("╵03:00") and player.press("z") == hourly
 }
 
 test "orders can change during the year, and turbines can't" {
   var player = Player {}
-  screen = player.press("\r{right}{up}{right}")
+  screen = player.press("{enter}{right}{up}{right}")
   expect player.app.choices.policy.diesel_reserve == 25
   expect screen.contains("Freezer priority ‹  2nd ›") and not screen.contains("Turbines")
 }
 
-// From the diesel reserve, these keys go down the dials and give each a new reading.
-const new_orders = "{right}{down}{left}{down}{right}{right}{down}{down}{down}{right}{right}"
-
-const new_policy = Policy {
-  diesel_reserve: 25,
-  job_reserve: 55,
-  last_reserve: 10,
-  priorities: Priorities { first: :freezer, second: :homes, last: :dairy },
+test "during a year, ↓ goes round the orders, from the diesel reserve" {
+  var player = Player {}
+  _ = player.press(enter)
+  for dial in [
+    Dial.diesel_reserve,
+    :job_reserve,
+    :last_reserve,
+    :homes,
+    :dairy,
+    :freezer,
+    :diesel_reserve,
+  ] {
+    expect player.selected_dial().title == dial.title
+    _ = player.press(down)
+  }
 }
 
 test "the orders on the dials are the ones that steps are run with, however time moves on" {
   set_time_limit(120s)
   var player = Player {}
-  screen = player.press("\r{new_orders}")
+  _ = player.press(enter)
+  player.set_new_policy()
+  screen = player.screen()
   for row in [
     "Diesel reserve      25%",
     "Job reserve         55%",
@@ -138,27 +138,32 @@ test "the orders on the dials are the ones that steps are run with, however time
   // With no key, it's the clock that moves the year on.
   _ = player.press(each("", ".", "b", "e"))
   player.wait(1s)
-  playback = player.app.playback else panic("there's no year")
-  records = playback.year.logbook.records[..]
+  records = player.logbook().records
   expect records.size > 1 and records[0].policy == Policy {}
   expect records[1..].all(record => record.policy == new_policy)
 }
 
 test "a year starts with what's on the build screen, and cuts the 3rd priority first" {
   var player = Player {}
-  _ = player.press("{left}{down}{right}{down}{left}{down}{right}{down}{left}{down}{new_orders}\rb")
-  playback = player.app.playback else panic("there's no year")
-  equipment = Equipment { turbines: 2, solar_fields: 5, batteries: 1 }
-  expect playback.year.plan == Plan { equipment, weather: 2, quality: :poor }
-  expect playback.year.logbook.records.all(record => record.policy == new_policy)
+  player.set(:turbines, "2")
+  player.set(:solar_fields, "5")
+  player.set(:batteries, "1")
+  player.set(:weather, "2")
+  player.set(:quality, "poor")
+  player.set_new_policy()
+  _ = player.press("{enter}b")
 
-  flows = playback.year.latest().flows
+  equipment = Equipment { turbines: 2, solar_fields: 5, batteries: 1 }
+  expect player.playback().year.plan == Plan { equipment, weather: 2, quality: :poor }
+  expect player.logbook().records.all(record => record.policy == new_policy)
+
+  flows = player.playback().year.latest().flows
   expect flows.cut.dairy > 0 and flows.cut.freezer == 0
 }
 
 test "b stops at the next blackout, and shows who was cut and why" {
   var player = Player {}
-  screen = player.press("\rb")
+  screen = player.press("{enter}b")
   expect screen.contains("CUT BY") and screen.contains("Blackouts     1 (15 min)")
   expect screen.contains("paused") and screen.contains("↳ ")
 }
@@ -166,21 +171,20 @@ test "b stops at the next blackout, and shows who was cut and why" {
 test "each b stops in the first step of one more blackout, and selects it" {
   set_time_limit(120s)
   var player = Player {}
-  _ = player.press("\r")
+  _ = player.press(enter)
   for at in 0..3 {
     _ = player.press("b")
-    playback = player.app.playback else panic("there's no year")
-    blackouts = playback.year.logbook.blackouts[..]
-    expect blackouts.size == at + 1 and playback.blackout == at
+    blackouts = player.logbook().blackouts
+    expect blackouts.size == at + 1 and player.playback().blackout == at
     expect blackouts[at].start == player.now() - 1
   }
 }
 
 test "a year that isn't over is abandoned only after y, and waits for the answer" {
   var player = Player {}
-  expect player.press("\rn").contains("Abandon this year?")
+  expect player.press("{enter}n").contains("Abandon this year?")
   player.wait(1s)
-  expect not player.press("\x1b").contains("Abandon") and player.now() == 1
+  expect not player.press(escape).contains("Abandon") and player.now() == 1
   expect player.press("ny").contains("start the year")
 }
 
@@ -188,25 +192,25 @@ const quit_question = "Quit and lose these years?"
 
 test "q quits at once if there's nothing to lose" {
   var player = Player {}
-  _ = player.press(each("q", "?q", "\rnyq", "sq"))
+  _ = player.press(each("q", "?q", "{enter}nyq", "sq"))
   expect player.session.has_quit()
 }
 
 test "q asks on every page of a year that's under way, and nothing happens until it's answered" {
   set_time_limit(120s)
   var player = Player {}
-  page = player.press("\rbbb {each("1", "2", "3", "3\r", "4", "?")}")
+  page = player.press("{enter}bbb{space}{each("1", "2", "3", "3{enter}", "4", "?")}")
   (now, choices) = (player.now(), player.app.choices)
   asking = player.press("q")
   expect asking.contains(quit_question)
 
   player.wait(1s)
-  for key in "e b . + - ] [ z n ? q 1 2 3 4 \t \r {up} {down} {left} {right}".split(' ').list()
-      + [" "] {
+  for key in "e b . + - ] [ z n ? q 1 2 3 4 \t".split(' ').list()
+      + [enter, space, up, down, left, right] {
     expect player.press(key) == asking
   }
 
-  expect player.press("\x1b") == page and not player.session.has_quit()
+  expect player.press(escape) == page and not player.session.has_quit()
   expect player.now() == now and player.app.choices == choices
 
   // The year goes on, unless it's waiting for the help.
@@ -219,10 +223,10 @@ test "q asks on every page of a year that's under way, and nothing happens until
 test "q asks once a year is finished, even on the build screen" {
   set_time_limit(120s)
   var player = Player {}
-  page = player.press(each("\re", "\ren", "\ren\rny"))
+  page = player.press(each("{enter}e", "{enter}en", "{enter}en{enter}ny"))
   asking = player.press("q")
-  expect asking.contains(quit_question) and player.press("{right}{down}\r") == asking
-  expect player.press("\x1b") == page and not player.session.has_quit()
+  expect asking.contains(quit_question) and player.press("{right}{down}{enter}") == asking
+  expect player.press(escape) == page and not player.session.has_quit()
   _ = player.press("qy")
   expect player.session.has_quit()
 }
@@ -230,15 +234,14 @@ test "q asks once a year is finished, even on the build screen" {
 test "the report comes up at the end of the year, with the logbook's figures" {
   set_time_limit(120s)
   var player = Player {}
-  screen = player.press("\re")
-  playback = player.app.playback else panic("there's no year")
-  totals = playback.year.logbook.totals
+  screen = player.press("{enter}e")
+  totals = player.logbook().totals
   expect screen.contains("The year is over") and not screen.contains("…")
   expect row_of(screen, "Fuel used").contains(fuel_text(totals.fuel_milliliters))
   expect row_of(screen, "Power wasted").contains(energy_text(totals.flows.spilled))
   expect row_of(screen, "  Dairy").contains(energy_text(totals.flows.cut.dairy))
 
-  storms = playback.year.logbook.blackouts.count(blackout => blackout.cause is :storm)
+  storms = player.logbook().blackouts.count(blackout => blackout.cause is :storm)
   expect row_of(screen, "S Storm stopped turbines").words().get(4) == "{storms}"
 
   books = row_of(screen, "Wh in").words().list()
@@ -249,25 +252,26 @@ test "the report comes up at the end of the year, with the logbook's figures" {
 
 test "each blackout is listed with its cause, and can be seen on the graphs" {
   var player = Player {}
-  expect player.press("\r3").contains("Nobody has been cut")
+  expect player.press("{enter}3").contains("Nobody has been cut")
   list = player.press("bbb")
-  playback = player.app.playback else panic("there's no year")
-  for blackout in playback.year.logbook.blackouts {
+  for blackout in player.logbook().blackouts {
     began = "{date_text(blackout.start)} {time_text(blackout.start)}"
     expect list.lines().any(line => line.contains(began) and line.contains(blackout.cause.title))
   }
 
-  expect player.press("\r").contains("Battery, %")
+  expect player.press(enter).contains("Battery, %")
   expect player.press("{up}{up}") != player.press(down)
 }
 
 test "finished years are compared, and an abandoned one isn't" {
   set_time_limit(120s)
   var player = Player {}
-  expect player.press("\rny").contains("Finished years will be compared here.")
+  expect player.press("{enter}ny").contains("Finished years will be compared here.")
 
   // The reserve is 20% for the first step only.
-  first = row_of(player.press("\r{right}{right}e4"), "  1")
+  _ = player.press(enter)
+  player.set(:diesel_reserve, "30%")
+  first = row_of(player.press("e4"), "  1")
   expect first.words().list()[..5] == ["1", "3/4/2", "1", "fair", "30%"]
 
   outcome = player.app.outcomes()[0]
@@ -281,19 +285,22 @@ test "finished years are compared, and an abandoned one isn't" {
 test "a year's cost includes its cuts" {
   set_time_limit(120s)
   var player = Player {}
-  expect rows_of(player.press("\re4"))[2].ends_with(" $541,900")
+  expect table_in(player.press("{enter}e4"))[0].ends_with(" $541,900")
 }
-
-// From the build screen's first dial, these keys choose the weather and the diesel reserve.
-const to_weather = down.repeat(3)
-const to_diesel_reserve = down.repeat(5)
 
 test "weathers 2 to 6 each have their own cost, with a diesel reserve of 30%" {
   set_time_limit(120s)
   var player = Player {}
-  _ = player.press("{to_diesel_reserve}{right}{right}{up.repeat(5)}")
-  for cost in ["$573,328", "$521,206", "$547,441", "$551,751", "$541,090"] {
-    expect rows_of(player.press("{to_weather}{right}\re4"))[2].ends_with(" {cost}")
+  player.set(:diesel_reserve, "30%")
+  for (weather, cost) in [
+    (2, "$573,328"),
+    (3, "$521,206"),
+    (4, "$547,441"),
+    (5, "$551,751"),
+    (6, "$541,090"),
+  ] {
+    player.set(:weather, "{weather}")
+    expect table_in(player.press("{enter}e4"))[0].ends_with(" {cost}")
     _ = player.press("n")
   }
 }
@@ -301,39 +308,47 @@ test "weathers 2 to 6 each have their own cost, with a diesel reserve of 30%" {
 test "page 4 has the latest year's costs and orders, and the arrows choose another's" {
   set_time_limit(120s)
   var player = Player {}
-  _ = player.press("\ren\r")
+  _ = player.press("{enter}en{enter}")
   player.wait(1s)
-  latest = rows_of(player.press("{down}{right.repeat(4)}{down.repeat(3)}{right}e4"))
+  player.set(:job_reserve, "80%")
+  player.set(:dairy, "1st")
+  latest = rows_of(player.press("e4"))
   expect latest.has("Year 2") and latest.has("Priorities changed")
   expect latest.has("Mean reserves job reserve 80%, last reserve 0%")
-  expect ui.highlighted_text(player.frame()).contains(row_of(player.press(""), "  2").trim())
+  expect ui.highlighted_text(player.frame()).contains(row_of(player.screen(), "  2").trim())
 
-  expect rows_of(player.press(down))[17..23] == [
-    "Year 1",
-    "Costs $136,000 equipment, $399,142 fuel, $6,758 cuts",
-    "Prices $20 homes, $15 dairy, $10 freezer, for each kWh that's cut",
-    "Mean reserves job reserve 60%, last reserve 0%",
-    "Priorities homes, dairy, freezer",
-    "Batteries 2",
-  ]
+  expect details_in(player.press(down)) == Details {
+    title: "Year 1",
+    costs: "Costs $136,000 equipment, $399,142 fuel, $6,758 cuts",
+    prices: "Prices $20 homes, $15 dairy, $10 freezer, for each kWh that's cut",
+    reserves: "Mean reserves job reserve 60%, last reserve 0%",
+    priorities: "Priorities homes, dairy, freezer",
+    batteries: "Batteries 2",
+  }
+
   expect rows_of(player.press(up)) == latest
 
   // The latest is chosen again when a year starts, and when it ends.
-  expect player.press("{down}n\r4").contains("Year 2") and player.press(down).contains("Year 1")
+  expect player.press("{down}n{enter}4").contains("Year 2")
+    and player.press(down).contains("Year 1")
   expect rows_of(player.press("e4")).has("Year 3")
-    and player.press("").contains("dairy, homes, freezer")
+    and player.screen().contains("dairy, homes, freezer")
 }
 
 test "priorities that were different for just one step have changed" {
   set_time_limit(120s)
   var player = Player {}
-  expect rows_of(player.press("\r{up}{right}.{left}e4")).has("Priorities changed")
+  _ = player.press(enter)
+  player.set(:freezer, "2nd")
+  _ = player.press(".")
+  player.set(:freezer, "3rd")
+  expect rows_of(player.press("e4")).has("Priorities changed")
 }
 
 test "the first lesson in README.md goes as it says" {
   set_time_limit(120s)
   var player = Player {}
-  report = rows_of(player.press("\re"))
+  report = rows_of(player.press("{enter}e"))
   for beginning in [
     "Blackouts 12 lasting",
     "D Diesel was too small 0 ",
@@ -343,8 +358,8 @@ test "the first lesson in README.md goes as it says" {
     expect report.any(row => row.starts_with(beginning))
   }
 
-  years = rows_of(player.press("n\r{right.repeat(10)}e4"))
-  expect years[2].starts_with("2 3/4/2 1 fair 70%") and years[3].starts_with("1 3/4/2 1 fair 20%")
+  years = table_in(player.press("n{enter}{right.repeat(10)}e4"))
+  expect years[0].starts_with("2 3/4/2 1 fair 70%") and years[1].starts_with("1 3/4/2 1 fair 20%")
 
   [first, safer] = player.app.outcomes() else panic("two years were run")
   expect safer.blackouts < first.blackouts
@@ -353,16 +368,18 @@ test "the first lesson in README.md goes as it says" {
 
 test "the year waits while the help is open" {
   var player = Player {}
-  screen = player.press("\r?")
+  screen = player.press("{enter}?")
   expect screen.contains("takes an hour to warm up") and screen.contains("build for a new year")
   player.wait(1s)
-  expect player.press("\x1b").contains("Orders for the operator") and player.now() == 1
+  expect player.press(escape).contains("Orders for the operator") and player.now() == 1
 }
 
 test "the help is whole at 80 by 24, and it and the hints say that the reserves add up" {
   var player = Player {}
-  expect player.press(down.repeat(5)).contains("added to the last reserve.")
-  expect player.press(down.repeat(2)).contains("The diesel reserve adds to it.")
+  player.select(:diesel_reserve)
+  expect player.screen().contains("added to the last reserve.")
+  player.select(:last_reserve)
+  expect player.screen().contains("The diesel reserve adds to it.")
 
   screen = player.press("?")
   expect screen.contains("the last reserve add up") and not screen.contains("…")
@@ -381,9 +398,9 @@ test "no text is cut off at 80 by 24, on the smallest island, the first or the l
 
   var player = Player { app: App { choices: Choices { plan: Plan { equipment } } } }
   for _ in Dial.all { expect not player.press(down).contains("…") }
-  expect not player.press("\r").contains("…")
+  expect not player.press(enter).contains("…")
   for _ in 0..200 { expect not player.press(".").contains("…") }
-  for keys in ["e", "1", "z", "z", "3", "\r", "4", "n"] {
+  for keys in ["e", "1", "z", "z", "3", enter, "4", "n"] {
     expect not player.press(keys).contains("…")
   }
 }
@@ -391,7 +408,7 @@ test "no text is cut off at 80 by 24, on the smallest island, the first or the l
 test "any keys can be pressed, on a screen of any size" (choices: List<u8>, columns: u8, rows: u8) {
   set_time_limit(120s)
   var player = Player { session: ui.Session.new((Int(columns), Int(rows))) }
-  _ = player.press(each("\rb", "s"))
+  _ = player.press(each("{enter}b", "s"))
   for choice in choices.first_items(30) {
     events = player.session.active_events()
     player.session.send_event(events[choice % events.size])
@@ -402,200 +419,228 @@ test "any keys can be pressed, on a screen of any size" (choices: List<u8>, colu
 
 test "the build screen keeps its keys in view on a short terminal" {
   var player = Player { session: ui.Session.new((80, 17)) }
-  expect player.press("").contains("start the year")
+  expect player.screen().contains("start the year")
 }
 
 fn Player.years_studied(self) -> Int {
   @app.study.map(study => study.outcomes.size) else panic("no study")
 }
 
-// Lets the study run until it has finished this many years, and returns the screen's rows.
-fn Player.study_until(edit self, years: Int) -> List<Text> {
+// Lets the study run until it has finished this many years, and returns the screen.
+fn Player.study_until(edit self, years: Int) -> Text {
   while @years_studied() < years { @wait(125ms) }
-  rows_of(@press(""))
+  @screen()
 }
 
-// The study's table is on these rows of the screen, from 0% to 100%.
-fn table_of(rows: [Text]) -> [Text] { rows[6..17] }
+// Under the title bar, four rows say what's studied. Then come the table's headings.
+fn subject_in(screen: Str) -> List<Text> { rows_of(screen)[1..5] }
+
+fn headings_in(screen: Str) -> Text { rows_of(screen)[5] }
+
+// Returns the table's rows, from 0% to 100%.
+fn reserves_in(screen: Str) -> List<Text> { rows_of(screen)[6..17] }
+
+fn reserve_row(screen: Str, percent: Int) -> Text { reserves_in(screen)[percent / 10] }
+
+fn wins_in(screen: Str) -> Text {
+  reserves_in(screen).map(row => row.words().get(8) else panic("{row} has no wins")).join(" ")
+}
+
+// The three dials are just above a row of advice and the line of keys.
+fn prices_in(screen: Str) -> List<Text> { rows_of(screen)[19..22] }
 
 test "s opens the study from the build screen, and from nowhere else" {
   var player = Player {}
-  before = player.press(each("?", "\r ", "\r 2", "\r 3", "\r 4", "\r n"))
+  before = player.press(each("?", start, "{start}2", "{start}3", "{start}4", "{start}n"))
   expect player.press("s") == before and player.app.study is none
 }
 
 test "the study names what's on the dials" {
   var player = Player {}
-  expect player.press("").contains("s study")
-  _ = player.press("{down}{right}{down}{left}{down}{right}{down}{left}{down}{new_orders}")
-  expect rows_of(player.press("s"))[1..6] == [
+  expect player.screen().contains("s study")
+  player.set(:solar_fields, "5")
+  player.set(:batteries, "1")
+  player.set(:weather, "2")
+  player.set(:quality, "poor")
+  player.set_new_policy()
+  screen = player.press("s")
+  expect subject_in(screen) == [
     "Study of the diesel reserve: 0 of 55 years run",
     "3 turbines, 5 solar fields and 1 battery",
     "Weathers 3 to 7, with a poor forecast",
     "Job reserve 55%, last reserve 10%, priorities freezer, homes, dairy",
-    "Reserve Mean fuel Mean cut Most cut Mean cost Wins Extra",
   ]
+  expect headings_in(screen) == "Reserve Mean fuel Mean cut Most cut Mean cost Wins Extra"
 }
 
 test "the study runs only while its page is showing and nothing is asked" {
   set_time_limit(120s)
-  (away, back) = each(("\x1b", "s"), ("?", "\x1b"), ("q", "\x1b"))
+  (away, back) = each((escape, "s"), ("?", escape), ("q", escape))
   var player = Player {}
-  _ = player.press("\rens")
+  _ = player.press("{enter}ens")
   page = player.study_until(1)
   _ = player.press(away)
   player.wait(5s)
-  expect rows_of(player.press(back)) == page and page[1].contains("1 of 55")
+  expect player.press(back) == page and subject_in(page)[0].contains("1 of 55")
   player.wait(5s)
   expect player.years_studied() > 1 and player.app.outcomes().size == 1
 }
 
 test "s starts afresh only if a dial other than the diesel reserve isn't as it was" {
   set_time_limit(120s)
-  (keys, years) = each(
-    ("{to_diesel_reserve}{right}", 1),
-    ("{right}{left}", 1),
-    ("\r{right}ny", 1),
-    ("{to_weather}{right}", 0),
-    ("\r{down}{right}ny", 0),
-  )
   var player = Player {}
   _ = player.press("s")
   _ = player.study_until(1)
-  _ = player.press("\x1b")
-  expect player.press("{keys}s").contains(": {years} of 55")
+  _ = player.press(escape)
+
+  // A dial is given each of its readings in turn, on the build screen or in a year that's
+  // abandoned.
+  (dial, readings, is_in_year, years_kept) = each(
+    (Dial.diesel_reserve, "25%", false, 1),
+    (Dial.turbines, "4 3", false, 1),
+    (Dial.diesel_reserve, "25%", true, 1),
+    (Dial.weather, "2", false, 0),
+    (Dial.job_reserve, "65%", true, 0),
+  )
+  if is_in_year { _ = player.press(enter) }
+  for reading in readings.words() { player.set(dial, reading) }
+  if is_in_year { _ = player.press("ny") }
+  expect player.press("s").contains(": {years_kept} of 55")
 }
 
 test "the first island's study can be left and taken up again, and advises 30%" {
   set_time_limit(300s)
   var player = Player {}
   _ = player.press("s")
-  expect table_of(player.study_until(4))[0] == "0%"
+  expect reserve_row(player.study_until(4), 0) == "0%"
 
   unfinished = player.study_until(14)
-  expect table_of(unfinished)[0] == "0% 269,257 L 2,572 kWh 2,932 kWh $568,675"
-  expect table_of(unfinished)[2..4] == ["20%", "30%"] and unfinished[1].contains("14 of 55")
-  expect rows_of(player.press("\r")) == unfinished
-  expect rows_of(player.press("\x1b")).any(row => row.starts_with("Diesel reserve 20%"))
-  expect rows_of(player.press("s")) == unfinished
-  expect not player.study_until(54).any(row => row.contains("best") or row.contains("█"))
+  expect reserve_row(unfinished, 0) == "0% 269,257 L 2,572 kWh 2,932 kWh $568,675"
+  expect reserve_row(unfinished, 20) == "20%" and reserve_row(unfinished, 30) == "30%"
+  expect subject_in(unfinished)[0].contains("14 of 55")
+  expect player.press(enter) == unfinished
+  expect rows_of(player.press(escape)).any(row => row.starts_with("Diesel reserve 20%"))
+  expect player.press("s") == unfinished
+  all_but_one = player.study_until(54)
+  expect not all_but_one.contains("best") and not all_but_one.contains("█")
 
   finished = player.study_until(55)
-  rows = table_of(finished)
-  expect finished[3] == "Weathers 2 to 6, with a fair forecast"
-  expect rows[0] == "0% 269,257 L 2,572 kWh 2,932 kWh $568,675 0 $21,712 ██████████▊"
-  expect rows[2] == "20% 271,072 L 376 kWh 448 kWh $547,658 0 $695 ▍"
-  expect rows[3] == "30% 271,820 L 238 kWh 294 kWh $546,963 5 $0 best"
-  expect rows[5] == "50% 273,403 L 145 kWh 179 kWh $548,069 0 $1,106 ▋"
-  expect rows[10] == "100% 288,504 L 56 kWh 115 kWh $569,373 0 $22,410 ███████████"
-  expect wins_of(finished) == "0 0 0 5 0 0 0 0 0 0 0" and player.press("").count("best") == 1
-  expect not player.press("").contains("…") and not player.app.has_years_to_lose()
+  expect subject_in(finished)[2] == "Weathers 2 to 6, with a fair forecast"
+  expect [0, 20, 30, 50, 100].map(percent => reserve_row(finished, percent)) == [
+    "0% 269,257 L 2,572 kWh 2,932 kWh $568,675 0 $21,712 ██████████▊",
+    "20% 271,072 L 376 kWh 448 kWh $547,658 0 $695 ▍",
+    "30% 271,820 L 238 kWh 294 kWh $546,963 5 $0 best",
+    "50% 273,403 L 145 kWh 179 kWh $548,069 0 $1,106 ▋",
+    "100% 288,504 L 56 kWh 115 kWh $569,373 0 $22,410 ███████████",
+  ]
+  expect wins_in(finished) == "0 0 0 5 0 0 0 0 0 0 0" and finished.count("best") == 1
+  expect not finished.contains("…") and not player.app.has_years_to_lose()
 
   // The advice is tried on the dial's own weather, and the study is kept meanwhile.
-  building = rows_of(player.press("\r"))
+  building = rows_of(player.press(enter))
   expect ["Diesel reserve 30%", "Weather 1"].all(dial => building.any(row => row.starts_with(dial)))
-  years = rows_of(player.press("\re4"))
-  expect years[2].starts_with("1 3/4/2 1 fair 30%") and years[2].ends_with(" $541,223")
-  expect years[3] == "" and years.has("Costs $136,000 equipment, $400,003 fuel, $5,220 cuts")
-  expect rows_of(player.press("ns")) == finished
+  page_4 = player.press("{enter}e4")
+  years = table_in(page_4)
+  expect years[0].starts_with("1 3/4/2 1 fair 30%") and years[0].ends_with(" $541,223")
+  expect years[1] == ""
+  expect details_in(page_4).costs == "Costs $136,000 equipment, $400,003 fuel, $5,220 cuts"
+  expect player.press("ns") == finished
 
-  // New prices need no time to pass.
-  dear = rows_of(player.press(right.repeat(16)))
-  expect table_of(dear)[6].ends_with(" $550,693 1 $0 best")
-    and wins_of(dear) == "0 0 0 1 1 1 1 0 1 0 0"
-  expect rows_of(player.press("\x1b"))
+  // New prices need no time to pass. First, a kWh that's cut from homes goes up to $100.
+  dear = player.press(right.repeat(16))
+  expect reserve_row(dear, 60).ends_with(" $550,693 1 $0 best")
+  expect wins_in(dear) == "0 0 0 1 1 1 1 0 1 0 0"
+  expect rows_of(player.press(escape))
     .any(row => row.starts_with("1 3/4/2") and row.ends_with(" $550,891"))
 
+  // Then each of the three prices goes down to $0.
   _ = player.press("s")
-  free = rows_of(player.press("{left.repeat(20)}{down}".repeat(3)))
-  expect table_of(free)[0].ends_with(" $539,885 5 $0 best")
-  for at, row in rows {
+  free = player.press("{left.repeat(20)}{down}".repeat(3))
+  expect reserve_row(free, 0).ends_with(" $539,885 5 $0 best")
+  for at, row in reserves_in(finished) {
     amounts = row.cut('$').0
-    expect table_of(dear)[at].starts_with(amounts) and table_of(free)[at].starts_with(amounts)
+    expect reserves_in(dear)[at].starts_with(amounts) and reserves_in(free)[at].starts_with(amounts)
   }
 
-  _ = player.press("\r")
+  _ = player.press(enter)
   expect player.app.choices.policy.diesel_reserve == 0
-}
-
-fn wins_of(rows: [Text]) -> Text {
-  table_of(rows).map(row => row.words().get(8) else panic("{row} has no wins")).join(" ")
 }
 
 test "each price has a dial of its own, which goes from $0 to $100 by $5" {
   var player = Player {}
-  expect rows_of(player.press("s"))[19..22] == ["Homes ‹ $20 ›", "Dairy $15", "Freezer $10"]
-  turned = player.press("{right.repeat(30)}{up}{left.repeat(30)}{up}{right}")
-  expect rows_of(turned)[19..22] == ["Homes $100", "Dairy ‹ $20 ›", "Freezer $0"]
+  expect prices_in(player.press("s")) == ["Homes ‹ $20 ›", "Dairy $15", "Freezer $10"]
+  _ = player.press(right.repeat(30))
+  _ = player.press("{up}{left.repeat(30)}")
+  turned = player.press("{up}{right}")
+  expect prices_in(turned) == ["Homes $100", "Dairy ‹ $20 ›", "Freezer $0"]
   expect player.app.prices == Prices { homes: 100, dairy: 20, freezer: 0 }
   expect player.app.choices == Choices {}
 
   // They outlast the study that they were set in.
-  _ = player.press("\x1b")
-  expect rows_of(player.press("{right}s"))[19..22] == rows_of(turned)[19..22]
+  _ = player.press(escape)
+  expect prices_in(player.press("{right}s")) == prices_in(turned)
 }
 
 test "a price changes the cost of a year, whenever it was run, and nothing else about it" {
   set_time_limit(120s)
   var player = Player {}
-  _ = player.press("\rens{right.repeat(16)}")
-  _ = player.press("\x1b")
-  years = rows_of(player.press("\re4"))
+  _ = player.press("{enter}ens{right.repeat(16)}")
+  _ = player.press(escape)
+  page_4 = player.press("{enter}e4")
+  years = table_in(page_4)
   [earlier, later] = player.app.outcomes() else panic("two years were run")
-  expect earlier == later and years[2][1..] == years[3][1..]
-  expect not years[3].ends_with("$541,900")
-    and years[19].starts_with("Prices $100 homes, $15 dairy")
-}
-
-fn Player.logbook(self) -> Logbook {
-  @app.playback.map(playback => playback.year.logbook) else panic("no year")
+  expect earlier == later and years[0].trim_prefix("2 ") == years[1].trim_prefix("1 ")
+  expect not years[1].ends_with("$541,900")
+  expect details_in(page_4).prices.starts_with("Prices $100 homes, $15 dairy")
 }
 
 // Returns the number of batteries on the live page after these keys.
 fn Player.batteries_after(edit self, keys: Str) -> Int {
   (_, some(rest)) = @press(keys).cut_text("Batteries        [") else panic("it isn't the live page")
-  rest.cut(']').0.trim().to_int() else panic("there's no number")
-}
-
-// Ends the year. Returns its row on page 4 without the power wasted, then its costs and batteries.
-fn Player.finish(edit self) -> List<Text> {
-  rows = rows_of(@press("e4"))
-  words = rows[2].words().list()
-  ["{words[1]} {words[5..7].join(" ")} {words[9..].join(" ")}", rows[18], rows[22]]
+  number_in(rest.cut(']').0)
 }
 
 test "] hires a battery at once, and the next year starts from what was built" {
   set_time_limit(120s)
   var player = Player {}
-  expect player.press("\rb").contains("13 Jan 18:30 paused") and player.now() == 1227
+  expect player.press("{enter}b").contains("13 Jan 18:30 paused")
+    and player.now() == step_at("13 Jan 18:45")
   expect player.batteries_after("") == 2 and player.batteries_after("]") == 3
-  expect not player.press("").contains("…")
-  expect player.finish() == [
-    "3/4/2 264,328 L 4 (4 h 30) $541,350",
-    "Costs $142,755 equipment, $396,492 fuel, $2,103 cuts",
-    "Batteries 2 to 3",
-  ]
+  expect not player.screen().contains("…")
+  expect player.finish() == Summary {
+    built: "3/4/2",
+    fuel: "264,328 L",
+    blackouts: "4 (4 h 30)",
+    cost: "$541,350",
+    costs: "$142,755 equipment, $396,492 fuel, $2,103 cuts",
+    batteries: "2 to 3",
+  }
+
   expect rows_of(player.press("n")).any(row => row.starts_with("Batteries 2"))
-  expect player.app.choices == Choices {} and player.batteries_after("\r") == 2
+  expect player.app.choices == Choices {} and player.batteries_after(enter) == 2
 }
 
 test "[ sends a battery back from the report" {
   set_time_limit(120s)
   var player = Player {}
-  expect player.press("\rbbbbbb").contains("26 Apr 17:45")
+  expect player.press("{enter}bbbbbb").contains("26 Apr 17:45")
   _ = player.press("2[")
-  expect player.finish() == [
-    "3/4/2 267,947 L 38 (17 h 45) $542,540",
-    "Costs $131,220 equipment, $401,920 fuel, $9,400 cuts",
-    "Batteries 1 to 2",
-  ]
+  expect player.finish() == Summary {
+    built: "3/4/2",
+    fuel: "267,947 L",
+    blackouts: "38 (17 h 45)",
+    cost: "$542,540",
+    costs: "$131,220 equipment, $401,920 fuel, $9,400 cuts",
+    batteries: "1 to 2",
+  }
+
   expect tally(player.logbook()) == "F 24, O 7, P 2, S 5"
 }
 
 test "hired batteries give their power in the very next step" {
   set_time_limit(120s)
   var player = Player {}
-  storm = player.press("\rbbbb")
+  storm = player.press("{enter}bbbb")
   expect storm.contains("27 Jan 05:30") and storm.contains("Freezer     CUT BY 11 kW")
   if each(true, false) {
     screen = player.press("]].")
@@ -610,40 +655,47 @@ test "hired batteries give their power in the very next step" {
 test "[ stops at no batteries, and an earlier blackout keeps its cause and its story" {
   set_time_limit(120s)
   var player = Player {}
-  story = rows_of(player.press("\rb3"))[19..23].join(" ")
+  story = story_in(player.press("{enter}b3"))
   expect story.contains("the battery had too little charge. The battery ran empty")
   expect player.batteries_after("[[[1") == 0
-  expect player.finish() == [
-    "3/4/2 281,818 L 223 (184 h 15) $591,342",
-    "Costs $122,490 equipment, $422,728 fuel, $46,124 cuts",
-    "Batteries 0 to 2",
-  ]
+  expect player.finish() == Summary {
+    built: "3/4/2",
+    fuel: "281,818 L",
+    blackouts: "223 (184 h 15)",
+    cost: "$591,342",
+    costs: "$122,490 equipment, $422,728 fuel, $46,124 cuts",
+    batteries: "0 to 2",
+  }
+
   expect tally(player.logbook()) == "D 94, F 100, O 22, P 1, S 6"
-  list = rows_of(player.press("3"))
-  expect list[2].starts_with("13 Jan 18:30") and list[2].contains("P Peak drained battery")
-  expect list[19..23].join(" ") == story
+  list = player.press("3")
+  expect table_in(list)[0].starts_with("13 Jan 18:30")
+  expect table_in(list)[0].contains("P Peak drained battery") and story_in(list) == story
 }
 
 test "a battery that's hired for some months is paid for in just those" {
   set_time_limit(120s)
   var player = Player {}
-  expect player.press("\rb]bbb").contains("10 Oct 08:00")
+  expect player.press("{enter}b]bbb").contains("10 Oct 08:00")
   _ = player.press("[")
-  expect player.finish() == [
-    "3/4/2 264,908 L 8 (5 h 45) $541,953",
-    "Costs $141,170 equipment, $397,363 fuel, $3,420 cuts",
-    "Batteries 2 to 3",
-  ]
+  expect player.finish() == Summary {
+    built: "3/4/2",
+    fuel: "264,908 L",
+    blackouts: "8 (5 h 45)",
+    cost: "$541,953",
+    costs: "$141,170 equipment, $397,363 fuel, $3,420 cuts",
+    batteries: "2 to 3",
+  }
 }
 
 test "presses that cancel out change nothing, and nor do those after the year's end" {
   set_time_limit(120s)
   var player = Player {}, untouched = Player {}
-  _ = player.press("\rb{each("][", "[]")}")
-  _ = untouched.press("\rb")
+  _ = player.press("{enter}b{each("][", "[]")}")
+  _ = untouched.press("{enter}b")
   finished = player.finish()
   expect finished == untouched.finish() and player.logbook() == untouched.logbook()
-  expect finished[0].ends_with(" $541,900") and finished[2] == "Batteries 2"
+  expect finished.cost == "$541,900" and finished.batteries == "2"
   expect player.batteries_after("]1") == 2 and player.batteries_after("[") == 2
   expect player.finish() == finished
 }
@@ -651,29 +703,34 @@ test "presses that cancel out change nothing, and nor do those after the year's 
 test "hiring the first batteries turns a diesel that's too small into a peak" {
   set_time_limit(120s)
   var player = Player {}
-  screen = player.press("{down}{down}{left}{left}\rb")
+  player.set(:batteries, "0")
+  screen = player.press("{enter}b")
   expect screen.contains("1 Jan 17:00") and screen.contains("↳ Diesel was too small")
   next = player.press("]]].")
   expect next.contains("1 Jan 17:15") and next.contains("↳ Peak drained battery")
   expect player.logbook().blackouts.last()?.start == player.now() - 1
-  expect player.finish() == [
-    "3/4/0 264,262 L 6 (5 h 45) $541,678",
-    "Costs $142,959 equipment, $396,393 fuel, $2,326 cuts",
-    "Batteries 0 to 3",
-  ]
+  expect player.finish() == Summary {
+    built: "3/4/0",
+    fuel: "264,262 L",
+    blackouts: "6 (5 h 45)",
+    cost: "$541,678",
+    costs: "$142,959 equipment, $396,393 fuel, $2,326 cuts",
+    batteries: "0 to 3",
+  }
 }
 
 test "] stops at 99 batteries, and [ does nothing under a question or the help" {
   var player = Player {}
-  expect player.batteries_after("{down}{down}{right.repeat(97)}\r ]") == 99
+  player.set(:batteries, "99")
+  expect player.batteries_after("{start}]") == 99
   _ = player.press("{each("q", "n", "?")}[")
-  expect player.batteries_after("\x1b") == 99 and player.batteries_after("[") == 98
+  expect player.batteries_after(escape) == 99 and player.batteries_after("[") == 98
 }
 
 test "the batteries that are chosen on any page are in every later step, however time moves on" {
   set_time_limit(120s)
   var player = Player {}
-  _ = player.press("\r{each("1", "2", "3", "4")}]]][{each("", ".", "b")}")
+  _ = player.press("{enter}{each("1", "2", "3", "4")}]]][{each("", ".", "b")}")
   player.wait(1s)
   records = player.logbook().records
   expect records.size > 1 and records[0].batteries == 2
@@ -682,22 +739,24 @@ test "the batteries that are chosen on any page are in every later step, however
 
 test "the charge of full batteries that are sent back is in the live page's books and the report's" {
   var player = Player {}
-  _ = player.press("{right.repeat(96)}\r ")
+  player.set(:turbines, "99")
+  _ = player.press(start)
   while player.logbook().totals.flows.stored < 200_000 { _ = player.press(".") }
   before = player.logbook().totals.flows
   expect before.discharged == 0
 
   balance = row_of(player.press("[[."), "Wh:")
   expect balance.contains("+ 200000 discharged =") and balance.contains("+ 200000 lost")
-  report = rows_of(player.press("2"))
-  expect report[20].contains("Stored 200,000") and report[22].starts_with("Battery 200,000 ")
-  expect report[21].contains("Lost {(before.lost + 200_000).with_commas()}")
+  [stored, lost, discharged] = foot_of(player.press("2"), 3) else panic("it has three rows")
+  expect stored.contains("Stored 200,000") and discharged.starts_with("Battery 200,000 ")
+  expect lost.contains("Lost {(before.lost + 200_000).with_commas()}")
 }
 
 test "the diesel stays on in a storm that the operator expects to drop" {
   set_time_limit(120s)
   var player = Player {}
-  _ = player.press("{to_weather}{right.repeat(37)}\r bbbb")
+  player.set(:weather, "38")
+  _ = player.press("{start}bbbb")
   storm = player.press(".".repeat(1486))
   expect storm.contains("27 Oct 09:30") and storm.contains("25.6 m/s")
   expect storm.contains("Operator: Running the diesel.")
@@ -706,35 +765,32 @@ test "the diesel stays on in a storm that the operator expects to drop" {
   later = player.press("....")
   expect later.contains("27 Oct 10:30") and not later.contains("CUT BY")
   expect rows_of(later).any(row => row.ends_with("Diesel 172 kW"))
-  expect player.finish()[0] == "3/4/2 283,342 L 5 (1 h 45) $562,519"
-  fifth = rows_of(player.press("3"))[6]
+  expect player.finish()
+    is Summary { built: "3/4/2", fuel: "283,342 L", blackouts: "5 (1 h 45)", cost: "$562,519", .. }
+  fifth = table_in(player.press("3"))[4]
   expect fifth.starts_with("27 Oct 19:00") and fifth.contains("S Storm stopped turbines")
 }
 
 test "a diesel that's running when a storm comes stays on" {
   set_time_limit(120s)
   var player = Player {}
-  _ = player.press("{to_weather}{right.repeat(17)}\r ")
-  summary = player.finish()[0]
+  player.set(:weather, "18")
+  _ = player.press(start)
+  expect player.finish()
+    is Summary { built: "3/4/2", fuel: "251,088 L", blackouts: "9 (3 h 30)", cost: "$515,011", .. }
 
   records = player.logbook().records[step_at("25 Oct 13:00")..step_at("25 Oct 14:00")]
   expect records.map(record => record.sky.wind >= 250) == [false, true, true, true]
   expect records.all(record => record.diesel is :running and record.flows.cut.total() == 0)
-  expect summary == "3/4/2 251,088 L 9 (3 h 30) $515,011"
-}
-
-// Returns the selected blackout's story, after keys that lead to the list of blackouts.
-fn Player.story_after(edit self, keys: Str) -> Text {
-  rows_of(@press(keys))[19..23].join(" ").trim()
 }
 
 test "the story of a cut that follows [ says so, and its cause is as it was" {
   var player = Player {}
-  expect player.press("\r {".".repeat(391)}").contains("5 Jan 01:45")
-  expect player.story_after("[[.3").ends_with(
+  expect player.press("{start}{".".repeat(391)}").contains("5 Jan 01:45")
+  expect story_in(player.press("[[.3")).ends_with(
     "The diesel wasn't warm yet. There was no battery. A battery had just been sent back."
   )
-  expect rows_of(player.press(""))[2].starts_with("5 Jan 02:00 15 min O Operator misjudged")
+  expect table_in(player.screen())[0].starts_with("5 Jan 02:00 15 min O Operator misjudged")
 }
 
 test "a story tells of a battery that went an hour before, but no earlier" {
@@ -743,26 +799,31 @@ test "a story tells of a battery that went an hour before, but no earlier" {
     (61, "There was no battery."),
   )
   var player = Player {}
-  expect player.story_after("{down}{down}{left}{left}\r {".".repeat(steps)}].[.b3")
-    .ends_with(ending)
-  expect rows_of(player.press(""))[2].starts_with("1 Jan 17:00 15 min D Diesel was too small")
+  player.set(:batteries, "0")
+  expect story_in(player.press("{start}{".".repeat(steps)}].[.b3")).ends_with(ending)
+  expect table_in(player.screen())[0].starts_with("1 Jan 17:00 15 min D Diesel was too small")
 }
 
 test "the story of a peak that drained a full battery doesn't say to charge it" {
   var player = Player {}
-  keys = "{down}{down}{left}{down.repeat(3)}{right.repeat(16)}\r b3"
-  expect player.story_after(keys).ends_with(
+  player.set(:batteries, "1")
+  player.set(:diesel_reserve, "100%")
+  expect story_in(player.press("{start}b3")).ends_with(
     "The diesel was flat out, and the battery had too little charge. "
       + "The battery ran empty, with the diesel reserve set to 100%."
   )
-  expect rows_of(player.press(""))[2].starts_with("13 Jan 18:15 15 min P Peak drained battery")
+  expect table_in(player.screen())[0].starts_with("13 Jan 18:15 15 min P Peak drained battery")
 }
 
 test "a forecast that's out by under 1 kW isn't called wrong, and an F's story shows the error" {
   set_time_limit(120s)
   var player = Player {}
-  _ = player.press("{down}{left.repeat(3)}{down}{left}{left}{down}{right.repeat(5)}{down}{right}\r")
-  expect player.finish()[0].contains(" 240 (255 h) ")
+  player.set(:solar_fields, "1")
+  player.set(:batteries, "0")
+  player.set(:weather, "6")
+  player.set(:quality, "good")
+  _ = player.press(enter)
+  expect player.finish().blackouts == "240 (255 h)"
 
   blackouts = player.logbook().blackouts
   expect blackouts.any(blackout => {
@@ -772,13 +833,14 @@ test "a forecast that's out by under 1 kW isn't called wrong, and an F's story s
   at = blackouts.find_where(blackout => blackout.start == step_at("7 Feb 07:15"))
     else panic("none began")
   expect blackouts[at].cause == :wrong_forecast
-  expect player.story_after("3{down.repeat(at)}")
+  expect story_in(player.press("3{down.repeat(at)}"))
     .contains("The forecast had said 236 kW, but 5°C was forecast and 4°C came.")
 }
 
 test "batteries that never had any charge didn't run empty" {
   var player = Player {}
-  expect player.story_after("{down}{down}{left}{left}\r b]]].3{down}")
+  player.set(:batteries, "0")
+  expect story_in(player.press("{start}b]]].3{down}"))
     .ends_with("The battery was empty, with the diesel reserve set to 20%.")
-  expect rows_of(player.press(""))[3].starts_with("1 Jan 17:15 15 min P Peak drained battery")
+  expect table_in(player.screen())[1].starts_with("1 Jan 17:15 15 min P Peak drained battery")
 }
