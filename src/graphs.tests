@@ -1,5 +1,5 @@
 import ./equipment { Count, Equipment }
-import ./fixtures { eventful_year, full_island, step_at, turning, windy, windy_all_day, year_after }
+import ./fixtures { eventful_year, full_island, step_at, windy, windy_all_day, year_after }
 import ./operator { Policy }
 import ./screens { rendered, seen_in }
 import ./year { Plan }

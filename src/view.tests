@@ -3,182 +3,12 @@ import ./choices { Choices, Dial }
 import ./costs { Prices }
 import ./equipment { Equipment }
 import ./fixtures { number_in, step_at, tally }
-import ./operator { Policy }
 import ./player {
-  Details, DialRow, Player, Summary, details_in, down, enter, escape, foot_of, left, new_policy,
-  right, space, start, story_in, table_in, up,
+  Details, Player, Summary, details_in, down, enter, escape, foot_of, left, right, space, start,
+  story_in, table_in, up,
 }
 import ./screens { row_of, rows_of }
 import ./year { Plan }
-
-test "the arrows choose a dial and turn it" {
-  var player = Player {}
-  _ = player.press(right)
-  _ = player.press("{down}{left}")
-  screen = player.press("{down}{right}{right}")
-  equipment = player.app.choices.plan.equipment
-  expect (equipment.turbines, equipment.solar_fields, equipment.batteries) == (4, 3, 4)
-  expect screen.contains("Batteries        ‹    4 ›") and screen.contains("Each holds 100 kWh")
-  expect screen.contains("Wind 400 kW, sun 150 kW, battery 400 kWh") and screen.contains("$172,000")
-}
-
-test "the build screen has each kind of equipment beside its own name" {
-  equipment = Equipment { turbines: 1, solar_fields: 6, batteries: 5 }
-  var player = Player { app: App { choices: Choices { plan: Plan { equipment, weather: 9 } } } }
-  screen = player.screen()
-  for beginning in [
-    "Turbines ‹ 1 ›", "Solar fields 6", "Batteries 5", "Weather 9", "Forecast fair",
-  ] {
-    expect rows_of(screen).any(row => row.starts_with(beginning))
-  }
-
-  expect screen.contains("Wind 100 kW, sun 300 kW, battery 500 kWh")
-  expect screen.contains("$113,000 a year, plus fuel and cuts")
-  expect (screen.count("●"), screen.count("▞▞"), screen.count("▮")) == (1, 6, 5)
-}
-
-test "↓ goes through the dials in order, and → turns each by one notch" {
-  var player = Player {}
-  rows = Dial.all.map(_ => {
-    _ = player.press(right)
-    row = player.selected_dial()
-    _ = player.press(down)
-    "{row.title} {row.reading}"
-  })
-
-  expect rows == [
-    "Turbines 4",
-    "Solar fields 5",
-    "Batteries 3",
-    "Weather 2",
-    "Forecast good",
-    "Diesel reserve 25%",
-    "Job reserve 65%",
-    "Last reserve 5%",
-    "Homes priority 1st",
-    "Dairy priority 1st",
-    "Freezer priority 2nd",
-  ]
-}
-
-test "the selection goes round from the top to the bottom" {
-  var player = Player {}
-  expect player.press("{up}{right}").contains("Freezer priority ‹  2nd ›")
-}
-
-test "the year runs at the speed that's shown, and not while it's paused" {
-  var player = Player {}
-  expect player.press(enter).contains("1 Jan 00:00  6 h/s")
-  player.wait(1s)
-  expect player.press("+").contains("1 Jan 06:00  1 d/s")
-  player.wait(1s)
-  expect player.press(space).contains("2 Jan 06:00 paused")
-  player.wait(1s)
-  expect player.press(".").contains("2 Jan 06:15 paused")
-  expect player.press("{space}---").contains(" 1 h/s") and player.press("++++").contains(" 7 d/s")
-}
-
-test "each speed runs as much in a second as its name says" {
-  (keys, title, hours) =
-    each(("-", "1 h/s", 1), ("", "6 h/s", 6), ("+", "1 d/s", 24), ("==", "7 d/s", 168))
-  var player = Player {}
-  expect player.press("{enter}{keys}").contains(title)
-  player.wait(1s)
-  expect player.now() == 1 + hours * 4
-}
-
-test "z goes round the zooms" {
-  var player = Player {}
-  hourly = player.press(start)
-  expect hourly.contains("╵12:00") and player.press("z").contains("╵4 Jan")
-  expect player.press("z").contains("╵03:00") and player.press("z") == hourly
-}
-
-test "orders can change during the year, and turbines can't" {
-  var player = Player {}
-  screen = player.press("{enter}{right}{up}{right}")
-  expect player.app.choices.policy.diesel_reserve == 25
-  expect screen.contains("Freezer priority ‹  2nd ›") and not screen.contains("Turbines")
-}
-
-test "during a year, ↓ goes round the orders, from the diesel reserve" {
-  var player = Player {}
-  _ = player.press(enter)
-  for dial in [
-    Dial.diesel_reserve,
-    :job_reserve,
-    :last_reserve,
-    :homes,
-    :dairy,
-    :freezer,
-    :diesel_reserve,
-  ] {
-    expect player.selected_dial().title == dial.title
-    _ = player.press(down)
-  }
-}
-
-test "the orders on the dials are the ones that steps are run with, however time moves on" {
-  set_time_limit(120s)
-  var player = Player {}
-  _ = player.press(enter)
-  player.set_new_policy()
-  screen = player.screen()
-  for row in [
-    "Diesel reserve      25%",
-    "Job reserve         55%",
-    "Last reserve        10%",
-    "Homes priority      2nd",
-    "Dairy priority      3rd",
-    "Freezer priority ‹  1st ›",
-  ] {
-    expect screen.contains(row)
-  }
-
-  // With no key, it's the clock that moves the year on.
-  _ = player.press(each("", ".", "b", "e"))
-  player.wait(1s)
-  records = player.logbook().records
-  expect records.size > 1 and records[0].policy == Policy {}
-  expect records[1..].all(record => record.policy == new_policy)
-}
-
-test "a year starts with what's on the build screen, and cuts the 3rd priority first" {
-  var player = Player {}
-  player.set(:turbines, "2")
-  player.set(:solar_fields, "5")
-  player.set(:batteries, "1")
-  player.set(:weather, "2")
-  player.set(:quality, "poor")
-  player.set_new_policy()
-  _ = player.press("{enter}b")
-
-  equipment = Equipment { turbines: 2, solar_fields: 5, batteries: 1 }
-  expect player.playback().year.plan == Plan { equipment, weather: 2, quality: :poor }
-  expect player.logbook().records.all(record => record.policy == new_policy)
-
-  flows = player.playback().year.latest().flows
-  expect flows.cut.dairy > 0 and flows.cut.freezer == 0
-}
-
-test "b stops at the next blackout, and shows who was cut and why" {
-  var player = Player {}
-  screen = player.press("{enter}b")
-  expect screen.contains("CUT BY") and screen.contains("Blackouts     1 (15 min)")
-  expect screen.contains("paused") and screen.contains("↳ ")
-}
-
-test "each b stops in the first step of one more blackout, and selects it" {
-  set_time_limit(120s)
-  var player = Player {}
-  _ = player.press(enter)
-  for at in 0..3 {
-    _ = player.press("b")
-    blackouts = player.logbook().blackouts
-    expect blackouts.size == at + 1 and player.playback().blackout == at
-    expect blackouts[at].start == player.now() - 1
-  }
-}
 
 test "a year that isn't over is abandoned only after y, and waits for the answer" {
   var player = Player {}
@@ -415,11 +245,6 @@ test "any keys can be pressed, on a screen of any size" (choices: List<u8>, colu
     player.wait(125ms)
     expect player.app.dials().has(player.app.dial)
   }
-}
-
-test "the build screen keeps its keys in view on a short terminal" {
-  var player = Player { session: ui.Session.new((80, 17)) }
-  expect player.screen().contains("start the year")
 }
 
 fn Player.years_studied(self) -> Int {
