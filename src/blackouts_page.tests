@@ -7,7 +7,7 @@ import ./fixtures {
 import ./forecast { Quality }
 import ./island { Island }
 import ./operator { Policy }
-import ./player { down, enter }
+import ./player { Player, down, enter, up }
 import ./screens { rendered, rows_of }
 import ./sky { Sky }
 import ./weather { Weather }
@@ -327,4 +327,17 @@ test "an F's story shows a figure that the forecast had wrong" (
 fn figure_after(told: Str, words: Str, unit: Str) -> Int {
   (_, some(rest)) = told.cut_text(words) else panic("'{words}' isn't in {told}")
   rest.cut_text(unit).0.to_int() else panic("no figure follows '{words}' in {told}")
+}
+
+test "each blackout is listed with its cause, and can be seen on the graphs" {
+  var player = Player {}
+  expect player.press("{enter}3").contains("Nobody has been cut")
+  list = player.press("bbb")
+  for blackout in player.logbook().blackouts {
+    began = "{date_text(blackout.start)} {time_text(blackout.start)}"
+    expect list.lines().any(line => line.contains(began) and line.contains(blackout.cause.title))
+  }
+
+  expect player.press(enter).contains("Battery, %")
+  expect player.press("{up}{up}") != player.press(down)
 }

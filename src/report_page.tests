@@ -1,7 +1,8 @@
 import ./calendar { date_text }
 import ./fixtures { eventful_year }
 import ./island { Record }
-import ./screens { rendered, rows_of }
+import ./player { Player, enter }
+import ./screens { rendered, row_of, rows_of }
 
 fn cause_row(logbook: Logbook, cause: Cause) -> Text {
   var count = 0, steps = 0, cut = 0
@@ -95,4 +96,23 @@ test "each graph in the report has its own figure, month by month" {
     == graph_of("Fuel used, L", logbook, record => record.fuel_milliliters)
       + graph_of("Power wasted, kWh", logbook, record => record.flows.spilled)
       + graph_of("Power cut, kWh", logbook, record => record.flows.cut.total())
+}
+
+test "the report comes up at the end of the year, with the logbook's figures" {
+  set_time_limit(120s)
+  var player = Player {}
+  screen = player.press("{enter}e")
+  totals = player.logbook().totals
+  expect screen.contains("The year is over") and not screen.contains("…")
+  expect row_of(screen, "Fuel used").contains(fuel_text(totals.fuel_milliliters))
+  expect row_of(screen, "Power wasted").contains(energy_text(totals.flows.spilled))
+  expect row_of(screen, "  Dairy").contains(energy_text(totals.flows.cut.dairy))
+
+  storms = player.logbook().blackouts.count(blackout => blackout.cause is :storm)
+  expect row_of(screen, "S Storm stopped turbines").words().get(4) == "{storms}"
+
+  books = row_of(screen, "Wh in").words().list()
+  expect books[2] == books[5]
+  expect books[2] == (totals.flows.supply.total() + totals.flows.discharged).with_commas()
+  expect player.press("1").contains("Orders for the operator")
 }

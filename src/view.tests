@@ -1,11 +1,10 @@
-import ./amounts { energy_text, fuel_text }
 import ./choices { Choices, Dial }
 import ./costs { Prices }
 import ./equipment { Equipment }
 import ./fixtures { number_in, step_at, tally }
 import ./player {
-  Details, Player, Summary, details_in, down, enter, escape, foot_of, left, right, space, start,
-  story_in, table_in, up,
+  Player, Summary, details_in, down, enter, escape, foot_of, left, right, space, start, story_in,
+  table_in, up,
 }
 import ./screens { row_of, rows_of }
 import ./year { Plan }
@@ -59,120 +58,6 @@ test "q asks once a year is finished, even on the build screen" {
   expect player.press(escape) == page and not player.session.has_quit()
   _ = player.press("qy")
   expect player.session.has_quit()
-}
-
-test "the report comes up at the end of the year, with the logbook's figures" {
-  set_time_limit(120s)
-  var player = Player {}
-  screen = player.press("{enter}e")
-  totals = player.logbook().totals
-  expect screen.contains("The year is over") and not screen.contains("…")
-  expect row_of(screen, "Fuel used").contains(fuel_text(totals.fuel_milliliters))
-  expect row_of(screen, "Power wasted").contains(energy_text(totals.flows.spilled))
-  expect row_of(screen, "  Dairy").contains(energy_text(totals.flows.cut.dairy))
-
-  storms = player.logbook().blackouts.count(blackout => blackout.cause is :storm)
-  expect row_of(screen, "S Storm stopped turbines").words().get(4) == "{storms}"
-
-  books = row_of(screen, "Wh in").words().list()
-  expect books[2] == books[5]
-  expect books[2] == (totals.flows.supply.total() + totals.flows.discharged).with_commas()
-  expect player.press("1").contains("Orders for the operator")
-}
-
-test "each blackout is listed with its cause, and can be seen on the graphs" {
-  var player = Player {}
-  expect player.press("{enter}3").contains("Nobody has been cut")
-  list = player.press("bbb")
-  for blackout in player.logbook().blackouts {
-    began = "{date_text(blackout.start)} {time_text(blackout.start)}"
-    expect list.lines().any(line => line.contains(began) and line.contains(blackout.cause.title))
-  }
-
-  expect player.press(enter).contains("Battery, %")
-  expect player.press("{up}{up}") != player.press(down)
-}
-
-test "finished years are compared, and an abandoned one isn't" {
-  set_time_limit(120s)
-  var player = Player {}
-  expect player.press("{enter}ny").contains("Finished years will be compared here.")
-
-  // The reserve is 20% for the first step only.
-  _ = player.press(enter)
-  player.set(:diesel_reserve, "30%")
-  first = row_of(player.press("e4"), "  1")
-  expect first.words().list()[..5] == ["1", "3/4/2", "1", "fair", "30%"]
-
-  outcome = player.app.outcomes()[0]
-  expect (
-    outcome.cost(Prices {}) - 136_000 - outcome.totals.fuel_milliliters * 3 / 2000 - 5220
-  ).abs() <= 1
-  expect first.trim().ends_with(outcome.cost(Prices {}).with_commas())
-  expect row_of(player.press("n"), "  1").trim() == first.trim() and player.app.outcomes().size == 1
-}
-
-test "a year's cost includes its cuts" {
-  set_time_limit(120s)
-  var player = Player {}
-  expect table_in(player.press("{enter}e4"))[0].ends_with(" $541,900")
-}
-
-test "weathers 2 to 6 each have their own cost, with a diesel reserve of 30%" {
-  set_time_limit(120s)
-  var player = Player {}
-  player.set(:diesel_reserve, "30%")
-  for (weather, cost) in [
-    (2, "$573,328"),
-    (3, "$521,206"),
-    (4, "$547,441"),
-    (5, "$551,751"),
-    (6, "$541,090"),
-  ] {
-    player.set(:weather, "{weather}")
-    expect table_in(player.press("{enter}e4"))[0].ends_with(" {cost}")
-    _ = player.press("n")
-  }
-}
-
-test "page 4 has the latest year's costs and orders, and the arrows choose another's" {
-  set_time_limit(120s)
-  var player = Player {}
-  _ = player.press("{enter}en{enter}")
-  player.wait(1s)
-  player.set(:job_reserve, "80%")
-  player.set(:dairy, "1st")
-  latest = rows_of(player.press("e4"))
-  expect latest.has("Year 2") and latest.has("Priorities changed")
-  expect latest.has("Mean reserves job reserve 80%, last reserve 0%")
-  expect ui.highlighted_text(player.frame()).contains(row_of(player.screen(), "  2").trim())
-
-  expect details_in(player.press(down)) == Details {
-    title: "Year 1",
-    costs: "Costs $136,000 equipment, $399,142 fuel, $6,758 cuts",
-    prices: "Prices $20 homes, $15 dairy, $10 freezer, for each kWh that's cut",
-    reserves: "Mean reserves job reserve 60%, last reserve 0%",
-    priorities: "Priorities homes, dairy, freezer",
-    batteries: "Batteries 2",
-  }
-
-  expect rows_of(player.press(up)) == latest
-
-  // The latest is chosen again when a year starts, and when it ends.
-  expect player.press("{down}n{enter}4").contains("Year 2")
-    and player.press(down).contains("Year 1")
-  expect rows_of(player.press("e4")).has("Year 3")
-    and player.screen().contains("dairy, homes, freezer")
-}
-
-test "priorities that were different for just one step have changed" {
-  set_time_limit(120s)
-  var player = Player {}
-  _ = player.press(enter)
-  player.set(:freezer, "2nd")
-  _ = player.press(".")
-  player.set(:freezer, "3rd")
-  expect rows_of(player.press("e4")).has("Priorities changed")
 }
 
 test "the first lesson in README.md goes as it says" {

@@ -4,7 +4,8 @@ import ./fixtures { eventful_year, outcome_with }
 import ./logbook { Totals }
 import ./operator { Policy }
 import ./outcome { outcome_of }
-import ./screens { rendered, rows_of }
+import ./player { Details, Player, details_in, down, enter, table_in, up }
+import ./screens { rendered, row_of, rows_of }
 import ./year { Plan, Year }
 
 // Returns the rows of page 4, on a screen that has room for two years.
@@ -94,4 +95,86 @@ test "batteries are paid for by the step, and even one step counts for the fewes
   page = page_4([outcome_of(year) else panic("the year is over")], Prices {}, 0)
   expect page[1].starts_with("1 0/0/2 ") and page[5].starts_with("Costs $21,019 equipment")
   expect page[9] == "Batteries 1 to 99"
+}
+
+test "finished years are compared, and an abandoned one isn't" {
+  set_time_limit(120s)
+  var player = Player {}
+  expect player.press("{enter}ny").contains("Finished years will be compared here.")
+
+  // The reserve is 20% for the first step only.
+  _ = player.press(enter)
+  player.set(:diesel_reserve, "30%")
+  first = row_of(player.press("e4"), "  1")
+  expect first.words().list()[..5] == ["1", "3/4/2", "1", "fair", "30%"]
+
+  outcome = player.app.outcomes()[0]
+  expect (
+    outcome.cost(Prices {}) - 136_000 - outcome.totals.fuel_milliliters * 3 / 2000 - 5220
+  ).abs() <= 1
+  expect first.trim().ends_with(outcome.cost(Prices {}).with_commas())
+  expect row_of(player.press("n"), "  1").trim() == first.trim() and player.app.outcomes().size == 1
+}
+
+test "a year's cost includes its cuts" {
+  set_time_limit(120s)
+  var player = Player {}
+  expect table_in(player.press("{enter}e4"))[0].ends_with(" $541,900")
+}
+
+test "weathers 2 to 6 each have their own cost, with a diesel reserve of 30%" {
+  set_time_limit(120s)
+  var player = Player {}
+  player.set(:diesel_reserve, "30%")
+  for (weather, cost) in [
+    (2, "$573,328"),
+    (3, "$521,206"),
+    (4, "$547,441"),
+    (5, "$551,751"),
+    (6, "$541,090"),
+  ] {
+    player.set(:weather, "{weather}")
+    expect table_in(player.press("{enter}e4"))[0].ends_with(" {cost}")
+    _ = player.press("n")
+  }
+}
+
+test "page 4 has the latest year's costs and orders, and the arrows choose another's" {
+  set_time_limit(120s)
+  var player = Player {}
+  _ = player.press("{enter}en{enter}")
+  player.wait(1s)
+  player.set(:job_reserve, "80%")
+  player.set(:dairy, "1st")
+  latest = rows_of(player.press("e4"))
+  expect latest.has("Year 2") and latest.has("Priorities changed")
+  expect latest.has("Mean reserves job reserve 80%, last reserve 0%")
+  expect ui.highlighted_text(player.frame()).contains(row_of(player.screen(), "  2").trim())
+
+  expect details_in(player.press(down)) == Details {
+    title: "Year 1",
+    costs: "Costs $136,000 equipment, $399,142 fuel, $6,758 cuts",
+    prices: "Prices $20 homes, $15 dairy, $10 freezer, for each kWh that's cut",
+    reserves: "Mean reserves job reserve 60%, last reserve 0%",
+    priorities: "Priorities homes, dairy, freezer",
+    batteries: "Batteries 2",
+  }
+
+  expect rows_of(player.press(up)) == latest
+
+  // The latest is chosen again when a year starts, and when it ends.
+  expect player.press("{down}n{enter}4").contains("Year 2")
+    and player.press(down).contains("Year 1")
+  expect rows_of(player.press("e4")).has("Year 3")
+    and player.screen().contains("dairy, homes, freezer")
+}
+
+test "priorities that were different for just one step have changed" {
+  set_time_limit(120s)
+  var player = Player {}
+  _ = player.press(enter)
+  player.set(:freezer, "2nd")
+  _ = player.press(".")
+  player.set(:freezer, "3rd")
+  expect rows_of(player.press("e4")).has("Priorities changed")
 }
