@@ -1,9 +1,7 @@
+// What's shared by every screen: the questions, the help, and fitting the terminal.
 import ./choices { Choices, Dial }
 import ./equipment { Equipment }
-import ./fixtures { step_at }
-import ./player {
-  Player, Summary, down, enter, escape, left, right, space, start, story_in, table_in, up,
-}
+import ./player { Player, down, enter, escape, left, right, space, table_in, up }
 import ./screens { rows_of }
 import ./year { Plan }
 
@@ -128,97 +126,4 @@ test "any keys can be pressed, on a screen of any size" (choices: List<u8>, colu
     player.wait(125ms)
     expect player.app.dials().has(player.app.dial)
   }
-}
-
-test "the diesel stays on in a storm that the operator expects to drop" {
-  set_time_limit(120s)
-  var player = Player {}
-  player.set(:weather, "38")
-  _ = player.press("{start}bbbb")
-  storm = player.press(".".repeat(1486))
-  expect storm.contains("27 Oct 09:30") and storm.contains("25.6 m/s")
-  expect storm.contains("Operator: Running the diesel.")
-  expect rows_of(storm).any(row => row.ends_with("Diesel 60 kW"))
-
-  later = player.press("....")
-  expect later.contains("27 Oct 10:30") and not later.contains("CUT BY")
-  expect rows_of(later).any(row => row.ends_with("Diesel 172 kW"))
-  expect player.finish()
-    is Summary { built: "3/4/2", fuel: "283,342 L", blackouts: "5 (1 h 45)", cost: "$562,519", .. }
-  fifth = table_in(player.press("3"))[4]
-  expect fifth.starts_with("27 Oct 19:00") and fifth.contains("S Storm stopped turbines")
-}
-
-test "a diesel that's running when a storm comes stays on" {
-  set_time_limit(120s)
-  var player = Player {}
-  player.set(:weather, "18")
-  _ = player.press(start)
-  expect player.finish()
-    is Summary { built: "3/4/2", fuel: "251,088 L", blackouts: "9 (3 h 30)", cost: "$515,011", .. }
-
-  records = player.logbook().records[step_at("25 Oct 13:00")..step_at("25 Oct 14:00")]
-  expect records.map(record => record.sky.wind >= 250) == [false, true, true, true]
-  expect records.all(record => record.diesel is :running and record.flows.cut.total() == 0)
-}
-
-test "the story of a cut that follows [ says so, and its cause is as it was" {
-  var player = Player {}
-  expect player.press("{start}{".".repeat(391)}").contains("5 Jan 01:45")
-  expect story_in(player.press("[[.3")).ends_with(
-    "The diesel wasn't warm yet. There was no battery. A battery had just been sent back."
-  )
-  expect table_in(player.screen())[0].starts_with("5 Jan 02:00 15 min O Operator misjudged")
-}
-
-test "a story tells of a battery that went an hour before, but no earlier" {
-  (steps, ending) = each(
-    (62, "There was no battery. A battery had just been sent back."),
-    (61, "There was no battery."),
-  )
-  var player = Player {}
-  player.set(:batteries, "0")
-  expect story_in(player.press("{start}{".".repeat(steps)}].[.b3")).ends_with(ending)
-  expect table_in(player.screen())[0].starts_with("1 Jan 17:00 15 min D Diesel was too small")
-}
-
-test "the story of a peak that drained a full battery doesn't say to charge it" {
-  var player = Player {}
-  player.set(:batteries, "1")
-  player.set(:diesel_reserve, "100%")
-  expect story_in(player.press("{start}b3")).ends_with(
-    "The diesel was flat out, and the battery had too little charge. "
-      + "The battery ran empty, with the diesel reserve set to 100%."
-  )
-  expect table_in(player.screen())[0].starts_with("13 Jan 18:15 15 min P Peak drained battery")
-}
-
-test "a forecast that's out by under 1 kW isn't called wrong, and an F's story shows the error" {
-  set_time_limit(120s)
-  var player = Player {}
-  player.set(:solar_fields, "1")
-  player.set(:batteries, "0")
-  player.set(:weather, "6")
-  player.set(:quality, "good")
-  _ = player.press(enter)
-  expect player.finish().blackouts == "240 (255 h)"
-
-  blackouts = player.logbook().blackouts
-  expect blackouts.any(blackout => {
-    (blackout.start, blackout.steps(), blackout.cause) == (step_at("29 Jan 09:15"), 4, :misjudged)
-  })
-
-  at = blackouts.find_where(blackout => blackout.start == step_at("7 Feb 07:15"))
-    else panic("none began")
-  expect blackouts[at].cause == :wrong_forecast
-  expect story_in(player.press("3{down.repeat(at)}"))
-    .contains("The forecast had said 236 kW, but 5°C was forecast and 4°C came.")
-}
-
-test "batteries that never had any charge didn't run empty" {
-  var player = Player {}
-  player.set(:batteries, "0")
-  expect story_in(player.press("{start}b]]].3{down}"))
-    .ends_with("The battery was empty, with the diesel reserve set to 20%.")
-  expect table_in(player.screen())[1].starts_with("1 Jan 17:15 15 min P Peak drained battery")
 }
