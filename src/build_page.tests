@@ -1,5 +1,5 @@
 import ./choices { Choices, Dial }
-import ./player { Player, down, enter, left, new_policy, right, up }
+import ./player { Player, Summary, down, enter, escape, left, new_policy, right, up }
 import ./screens { rows_of }
 import ./year { Plan }
 
@@ -79,4 +79,17 @@ test "a year starts with what's on the build screen, and cuts the 3rd priority f
 test "the build screen keeps its keys in view on a short terminal" {
   var player = Player { session: ui.Session.new((80, 17)) }
   expect player.screen().contains("start the year")
+}
+
+test "the weather stops at 0, which can be studied and run like any other" {
+  set_time_limit(120s)
+  var player = Player {}
+  player.select(:weather)
+  _ = player.press(left.repeat(2))
+  expect player.selected_dial().reading == "0" and player.press("s").contains("Weathers 1 to 5")
+
+  _ = player.press(escape)
+  _ = player.press(enter)
+  expect player.finish()
+    is Summary { fuel: "270,527 L", blackouts: "8 (2 h 45)", cost: "$544,797", .. }
 }

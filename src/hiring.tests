@@ -1,5 +1,5 @@
 // Hiring batteries with `]`, and sending them back with `[`, in the whole program.
-import ./choices { Choices }
+import ./choices { Choices, Dial }
 import ./fixtures { number_in, step_at, tally }
 import ./player { Player, Summary, enter, escape, foot_of, start, story_in, table_in }
 import ./screens { row_of, rows_of }
@@ -160,4 +160,13 @@ test "the charge of full batteries that are sent back is in the live page's book
   [stored, lost, discharged] = foot_of(player.press("2"), 3) else panic("it has three rows")
   expect stored.contains("Stored 200,000") and discharged.starts_with("Battery 200,000 ")
   expect lost.contains("Lost {(before.lost + 200_000).with_commas()}")
+}
+
+test "the balance does without its spaces only in the step that's too long for them" {
+  var player = Player {}
+  for dial in [Dial.turbines, :solar_fields, :batteries] { player.set(dial, "99") }
+  _ = player.press("{start}{".".repeat(20)}")
+  expect row_of(player.press("{"[".repeat(99)}."), "Wh:")
+    == "Wh: 274923 made+2194972 discharged = 72750 used+2194972 lost+202173 spilled"
+  expect row_of(player.press("."), "Wh:") == "Wh: 274923 made = 72250 used + 202673 spilled"
 }

@@ -1,6 +1,7 @@
 // The keys that move a year on, and the orders that its steps are run with.
 import ./choices { Dial }
-import ./player { Player, down, enter, new_policy, right, space, start, up }
+import ./player { Player, Summary, down, enter, new_policy, right, space, start, up }
+import ./screens { rows_of }
 
 test "the year runs at the speed that's shown, and not while it's paused" {
   var player = Player {}
@@ -47,6 +48,21 @@ test "each b stops in the first step of one more blackout, and selects it" {
     expect blackouts.size == at + 1 and player.playback().blackout == at
     expect blackouts[at].start == player.now() - 1
   }
+}
+
+test "b runs the year to its end if there's no blackout to stop at" {
+  set_time_limit(120s)
+  var player = Player {}
+  player.set(:batteries, "12")
+  report = rows_of(player.press("{start}b"))
+  for beginning in ["Fuel used 252,672 L ", "Blackouts 0 lasting"] {
+    expect report.any(row => row.starts_with(beginning))
+  }
+
+  expect player.screen().contains("The year is over")
+  expect player.press("3").contains("Nobody has been cut this year.")
+  expect player.finish()
+    is Summary { cost: "$585,008", costs: "$206,000 equipment, $379,008 fuel, $0 cuts", .. }
 }
 
 test "orders can change during the year, and turbines can't" {

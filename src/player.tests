@@ -78,6 +78,11 @@ pub fn Player.selected_dial(edit self) -> DialRow {
   DialRow { title: dial.title, reading: after.cut_text("›").0.trim() }
 }
 
+// Returns the row that's selected on page 3 or 4.
+pub fn Player.selected_row(edit self) -> Text {
+  rows_of(ui.highlighted_text(@frame())).last() else panic("nothing is selected")
+}
+
 // Each of these orders differs from a fresh program's.
 pub const new_policy = Policy {
   diesel_reserve: 25,

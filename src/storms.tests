@@ -34,3 +34,28 @@ test "a diesel that's running when a storm comes stays on" {
   expect records.map(record => record.sky.wind >= 250) == [false, true, true, true]
   expect records.all(record => record.diesel is :running and record.flows.cut.total() == 0)
 }
+
+test "a storm alone doesn't start a cold diesel" {
+  var player = Player {}
+  storm = player.press("{start}b{".".repeat(524)}")
+  expect storm.contains("19 Jan 05:30") and storm.contains("26.5 m/s")
+  expect ["Battery 76%", "Diesel off"].all(
+    figure => rows_of(storm).any(row => row.ends_with(figure))
+  )
+  expect storm.contains("Operator: No diesel is needed yet.")
+  expect player.press(".").contains("Operator: A gap is coming. Starting the diesel.")
+}
+
+test "the diesel can be stopped as soon as the wind dips under a storm's" {
+  set_time_limit(120s)
+  var player = Player {}
+  player.set(:quality, "poor")
+  player.set(:diesel_reserve, "0%")
+  player.set(:last_reserve, "10%")
+  storm = player.press("{start}{"b".repeat(185)}{".".repeat(8)}")
+  expect storm.contains("10 Oct 09:00") and storm.contains("25.3 m/s")
+  expect rows_of(storm).any(row => row.ends_with("Diesel 134 kW"))
+
+  dip = player.press(".")
+  expect dip.contains("24.9 m/s") and dip.contains("Operator: All clear. Stopping the diesel.")
+}

@@ -1,5 +1,5 @@
 import ./fixtures { step_at }
-import ./player { Player, down, enter, start, story_in, table_in }
+import ./player { Player, down, enter, start, story_in, table_in, up }
 
 test "the story of a cut that follows [ says so, and its cause is as it was" {
   var player = Player {}
@@ -60,4 +60,21 @@ test "batteries that never had any charge didn't run empty" {
   expect story_in(player.press("{start}b]]].3{down}"))
     .ends_with("The battery was empty, with the diesel reserve set to 20%.")
   expect table_in(player.screen())[1].starts_with("1 Jan 17:15 15 min P Peak drained battery")
+}
+
+test "what a battery kept is rounded like any other figure, even to 0%" {
+  var player = Player {}
+  player.set(:diesel_reserve, "0%")
+  player.set(:last_reserve, "5%")
+  expect story_in(player.press("{start}bbbbb3")).ends_with(
+    "The forecast had said 174 kW. The diesel wasn't warm yet. "
+      + "The battery kept 0% for the first priority."
+  )
+  expect player.selected_row().starts_with("10 Jan 08:15 15 min F ")
+
+  expect story_in(player.press(up.repeat(4))).ends_with(
+    "There was enough for everyone, with the last reserve. "
+      + "The battery kept 5% for the first priority."
+  )
+  expect player.selected_row().starts_with("1 Jan 18:45 ") and player.selected_row().contains(" L ")
 }

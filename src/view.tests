@@ -1,7 +1,7 @@
 // What's shared by every screen: the questions, the help, and fitting the terminal.
 import ./choices { Choices, Dial }
 import ./equipment { Equipment }
-import ./player { Player, down, enter, escape, left, right, space, table_in, up }
+import ./player { Player, down, enter, escape, left, right, space, start, table_in, up }
 import ./screens { rows_of }
 import ./year { Plan }
 
@@ -11,6 +11,15 @@ test "a year that isn't over is abandoned only after y, and waits for the answer
   player.wait(1s)
   expect not player.press(escape).contains("Abandon") and player.now() == 1
   expect player.press("ny").contains("start the year")
+}
+
+test "q does nothing while abandoning is asked about, and quits at once afterward" {
+  var player = Player {}
+  asking = player.press("{start}n")
+  expect asking.contains("Abandon this year?") and player.press("q") == asking
+  expect player.press("y").contains("start the year") and not player.session.has_quit()
+  _ = player.press("q")
+  expect player.session.has_quit()
 }
 
 const quit_question = "Quit and lose these years?"
