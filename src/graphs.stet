@@ -80,8 +80,7 @@ fn graph(window: Window, share: u16, least_top: Size, column_at: fn(Size) -> Col
 }
 
 // What's cut is at the bottom, where even a thin layer can be drawn. What's spilled is on top, and
-// taken off the wind first, then the sun, then the diesel. Charge that was sent back with a battery
-// supplied nothing, and is left out.
+// taken off the wind first, then the sun, then the diesel.
 fn power_column(records: [Record]) -> Column {
   if records.is_empty() { return Column {} }
 
@@ -95,7 +94,7 @@ fn power_column(records: [Record]) -> Column {
     (useful - diesel - sun, look.wind),
     (sun, look.sun),
     (diesel, look.diesel),
-    (records.sum(record => record.flows.discharged), look.battery),
+    (flows.discharged, look.battery),
     (flows.spilled, look.wasted),
   ]
 

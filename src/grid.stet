@@ -17,7 +17,8 @@ pub data Request {
   kept: Wh = 0,
 }
 
-// Where the energy came from and went, in one step or in several.
+// What went through the grid, in one step or in several. Charge that was sent back with a battery
+// didn't, so it's only in `Books`.
 pub type Flows {
   pub readonly supply: Supply = Supply {},
   pub readonly discharged: Wh = 0,
@@ -36,9 +37,6 @@ pub type Flows {
 pub spec fn exact_total(loads: Loads) -> Int { loads.homes + loads.dairy + loads.freezer }
 
 pub fn Flows.zero() -> Flows { Flows {} }
-
-// This energy leaves the battery without reaching the grid.
-pub fn Flows.lost_from_battery(charge: Wh) -> Flows { Flows { discharged: charge, lost: charge } }
 
 pub fn Flows.used(self) -> Wh {
   claim result == exact_total(@served) + exact_total(@early_work)

@@ -1,6 +1,7 @@
 // The island's machines, and one step of running them. It's given the weather a step at a time, so
 // nothing here can know what's coming.
 import ./battery { Battery }
+import ./books { Books, accounts_for }
 import ./calendar { Step, steps_per_day }
 import ./customers { Customer }
 import ./demand
@@ -36,7 +37,6 @@ pub type Record {
   pub readonly batteries: Count,
   // The charge that no longer fitted when the step began, since batteries had been sent back.
   pub readonly charge_sent_back: Wh,
-  // What went through the grid. `books` adds the charge that was sent back.
   pub readonly flows: Flows,
   pub readonly diesel: Activity,
   pub readonly fuel_milliliters: Size,
@@ -84,9 +84,11 @@ pub type Record {
   claim (@diesel is :running) == (@flows.supply.diesel > 0)
   claim @fuel_milliliters == if @diesel is :off { 0 } else { 3000 + @flows.supply.diesel / 4 }
 
-// Returns all the energy that moved in the step. Charge that was sent back mustn't just vanish, so
-// it counts as discharged and lost.
-pub fn Record.books(self) -> Flows { @flows.plus(Flows.lost_from_battery(@charge_sent_back)) }
+pub fn Record.books(self) -> Books {
+  claim accounts_for(result, @flows, @charge_sent_back)
+
+  Books.new(@flows, @charge_sent_back)
+}
 
 // The island has run on diesel until now, and its new batteries are empty.
 pub fn Island.new(equipment: Equipment) -> Island {

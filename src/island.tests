@@ -46,10 +46,11 @@ test "a day's books agree with the battery and the jobs" (
     skies = List.filled_by(forecast_steps, lead => sky_at(predicted, issued_at + lead))
     sky = sky_at(real, now)
     if now % 11 == 0 and changes[now / 11] is some(count) { island.set_batteries(count) }
-    flows = island.step(sky, Forecast { issued_at, skies }, policies[now / 10 % 2]).books()
-    generated += flows.supply.total()
-    gone += flows.used() + flows.lost + flows.spilled
-    work += flows.used() + flows.cut.total() - demand.needs(now, sky).total()
+    record = island.step(sky, Forecast { issued_at, skies }, policies[now / 10 % 2])
+    books = record.books()
+    generated += books.supply.total()
+    gone += books.used + books.lost + books.spilled
+    work += books.used + record.flows.cut.total() - demand.needs(now, sky).total()
     expect generated == gone + island.battery.charge
   }
 
@@ -73,7 +74,8 @@ test "a hired battery brings room and power, but no charge" {
   island.set_batteries(2)
   record = island.step(calm, windy_all_day, Policy {})
   expect record.battery.capacity == 200_000 and record.flows.discharged == from_kw(115)
-  expect record.battery.charge == 100_000 - from_kw(115) and record.books() == record.flows
+  expect record.battery.charge == 100_000 - from_kw(115)
+  expect record.books() == Books.new(record.flows, charge_sent_back: 0)
 }
 
 test "charge that no longer fits is in the books, but serves nobody" {

@@ -3,11 +3,11 @@ import extra/term_ui as ui
 import extra/tui { Style }
 import ./amounts { charge_text, energy_text, fuel_text, kilowatts }
 import ./app { App }
+import ./books { Books }
 import ./calendar { duration_text }
 import ./customers { Customer }
 import ./dials
 import ./graphs
-import ./grid { Flows }
 import ./island { Record }
 import ./jobs { job_of }
 import ./logbook { Logbook }
@@ -95,13 +95,13 @@ fn operator_text(record: Record) -> Text {
   "{said} Delaying {waiting.map(customer => job_of(customer).title).join(", ")}."
 }
 
-fn balance_text(flows: Flows) -> Text {
-  sources = sum_text([(flows.supply.total(), "made"), (flows.discharged, "discharged")])
+fn balance_text(books: Books) -> Text {
+  sources = sum_text([(books.supply.total(), "made"), (books.discharged, "discharged")])
   sinks = sum_text([
-    (flows.used(), "used"),
-    (flows.stored, "stored"),
-    (flows.lost, "lost"),
-    (flows.spilled, "spilled"),
+    (books.used, "used"),
+    (books.stored, "stored"),
+    (books.lost, "lost"),
+    (books.spilled, "spilled"),
   ])
   balance = "Wh: {sources} = {sinks}"
 

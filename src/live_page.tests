@@ -13,7 +13,8 @@ import ./screens { rendered, rows_of }
 
 fn balance_with(wind: Wh) -> Text {
   var battery = charged(Battery.new(1000, 100), 90)
-  balance_text(settle(Supply { wind }, Request { needs: Loads { homes: 50 } }, edit battery))
+  flows = settle(Supply { wind }, Request { needs: Loads { homes: 50 } }, edit battery)
+  balance_text(Books.new(flows, charge_sent_back: 0))
 }
 
 test balance_with {
@@ -26,7 +27,7 @@ test "the balance fits on a row even when 99 full batteries are sent back from t
   var battery = Battery.new(0, 0)
   flows =
     settle(Supply { wind: 3_712_500 }, Request { needs: Loads { homes: 100_000 } }, edit battery)
-  balance = balance_text(flows.plus(Flows.lost_from_battery(9_900_000)))
+  balance = balance_text(Books.new(flows, charge_sent_back: 9_900_000))
   expect balance == "Wh: 3712500 made+9900000 discharged = 100000 used+9900000 lost+3612500 spilled"
   expect balance.size <= 80
 }
@@ -124,7 +125,7 @@ test "the page shows the latest step, and the year's totals" {
       "Blackouts {logbook.blackouts.size} ({duration_text(totals.dark_steps)})",
       "↳ {logbook.blackouts[logbook.blackouts.size - 1].cause.title}",
       operator_text(latest),
-      balance_text(latest.flows),
+      balance_text(Books.new(latest.flows, charge_sent_back: 0)),
     ]
 
   panel.put_frame(0, 0, graphed)

@@ -1,13 +1,16 @@
 // The record of a year so far: every step, the totals and the blackouts.
 import ./blackouts { Blackout, Cause, cause_of, foretold, is_cause }
+import ./books { Books, accounts_for }
 import ./calendar { Step }
 import ./customers { Customer }
 import ./equipment { Equipment }
 import ./grid { Flows, exact_total }
 import ./island { Record }
+import ./units { Wh }
 
 pub data Totals {
   flows: Flows = Flows.zero(),
+  charge_sent_back: Wh = 0,
   fuel_milliliters: Size = 0,
   // The steps in which the diesel was on, and those in which somebody was cut.
   diesel_steps: Size = 0,
@@ -16,17 +19,17 @@ pub data Totals {
   battery_steps: Size = 0,
 }
 
-// Every total is the sum of the same figure in each step. Charge that was sent back with a battery
-// is both discharged and lost.
+// Every total is the sum of the same figure in each step.
 pub spec fn adds_up(totals: Totals, records: [Record]) -> Bool {
   flows = totals.flows
   flows.supply.wind == records.sum(record => record.flows.supply.wind)
     and flows.supply.sun == records.sum(record => record.flows.supply.sun)
     and flows.supply.diesel == records.sum(record => record.flows.supply.diesel)
-    and flows.discharged == records.sum(record => record.flows.discharged + record.charge_sent_back)
+    and flows.discharged == records.sum(record => record.flows.discharged)
     and flows.stored == records.sum(record => record.flows.stored)
-    and flows.lost == records.sum(record => record.flows.lost + record.charge_sent_back)
+    and flows.lost == records.sum(record => record.flows.lost)
     and flows.spilled == records.sum(record => record.flows.spilled)
+    and totals.charge_sent_back == records.sum(record => record.charge_sent_back)
     and totals.fuel_milliliters == records.sum(record => record.fuel_milliliters)
     and totals.diesel_steps == records.count(record => record.diesel is not :off)
     and totals.dark_steps == records.count(record => exact_total(record.flows.cut) > 0)
@@ -44,11 +47,18 @@ spec fn adds_up_for(customer: Customer, flows: Flows, records: [Record]) -> Bool
 }
 
 fn Totals.add(edit self, record: Record) {
-  @flows = @flows.plus(record.books())
+  @flows = @flows.plus(record.flows)
+  @charge_sent_back += record.charge_sent_back
   @fuel_milliliters += record.fuel_milliliters
   if record.diesel is not :off { @diesel_steps += 1 }
   if record.flows.cut.total() > 0 { @dark_steps += 1 }
   @battery_steps += record.batteries
+}
+
+pub fn Totals.books(self) -> Books {
+  claim accounts_for(result, @flows, @charge_sent_back)
+
+  Books.new(@flows, @charge_sent_back)
 }
 
 pub fn totals_of(records: [Record]) -> Totals {

@@ -3,10 +3,10 @@ import extra/term_ui as ui
 import extra/tui { Color, Frame, Style }
 import ./amounts { energy_text, fuel_text, nearest, percent }
 import ./blackouts { Blackout, Cause }
+import ./books { Books }
 import ./calendar { Month, duration_text, steps_per_day }
 import ./chart { Column, Layer, scale_width }
 import ./customers { Customer }
-import ./grid { Flows }
 import ./logbook { Logbook, totals_of }
 import ./look
 import ./units { Wh }
@@ -19,7 +19,7 @@ pub fn show(logbook: Logbook) {
       ui.column(() => headlines(logbook))
       ui.column(() => causes(logbook.blackouts))
       ui.column(() => customers(logbook))
-      ui.column(() => books(logbook.totals.flows))
+      ui.column(() => balance(logbook.totals.books()))
     })
 
     ui.column(width: :fill, () => months(logbook))
@@ -83,27 +83,27 @@ fn customers(logbook: Logbook) {
 }
 
 // Each side is added up by itself, so that students can see them agree.
-fn books(flows: Flows) {
+fn balance(books: Books) {
   sources = [
-    ("Wind", flows.supply.wind),
-    ("Sun", flows.supply.sun),
-    ("Diesel", flows.supply.diesel),
-    ("Battery", flows.discharged),
+    ("Wind", books.supply.wind),
+    ("Sun", books.supply.sun),
+    ("Diesel", books.supply.diesel),
+    ("Battery", books.discharged),
   ]
   sinks = [
-    ("Used", flows.used()),
-    ("Stored", flows.stored),
-    ("Lost", flows.lost),
-    ("Spilled", flows.spilled),
+    ("Used", books.used),
+    ("Stored", books.stored),
+    ("Lost", books.lost),
+    ("Spilled", books.spilled),
   ]
   ui.label(
-    books_row(("Wh in", sources.sum(entry => entry.1)), ("Wh out", sinks.sum(entry => entry.1))),
+    balance_row(("Wh in", sources.sum(entry => entry.1)), ("Wh out", sinks.sum(entry => entry.1))),
     style: look.strong,
   )
-  for at, source in sources { ui.label(books_row(source, sinks[at])) }
+  for at, source in sources { ui.label(balance_row(source, sinks[at])) }
 }
 
-fn books_row(source: (Str, Wh), sink: (Str, Wh)) -> Text {
+fn balance_row(source: (Str, Wh), sink: (Str, Wh)) -> Text {
   [source, sink]
     .map(((name, energy)) => "{name.pad_end(8)}{energy.with_commas().pad_start(15)}")
     .join("   ")

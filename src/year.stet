@@ -43,8 +43,11 @@ pub type Year {
     record.forecast == latest.at(step) and record.forecast_later == latest.at(step + 4)
   }
 
-  // All that was stored and not discharged is still in the battery.
-  claim @island.battery.charge == @logbook.totals.flows.stored - @logbook.totals.flows.discharged
+  // All that was stored and neither discharged nor sent back is still in the battery.
+  claim @island.battery.charge
+    == @logbook.totals.flows.stored
+      - @logbook.totals.flows.discharged
+      - @logbook.totals.charge_sent_back
 
   // The diesel gives nothing unless it burned fuel in the four steps before. It starts the year
   // warm.

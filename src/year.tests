@@ -14,9 +14,9 @@ test "a whole year ends on time, and its books balance" {
   year.run(1000, Policy {})
   expect year.is_over() and year.logbook.records.size == 35_040
 
-  flows = year.logbook.totals.flows
-  expect flows.supply.total()
-    == flows.used() + flows.lost + flows.spilled + year.island.battery.charge
+  books = year.logbook.totals.books()
+  expect books.supply.total()
+    == books.used + books.lost + books.spilled + year.island.battery.charge
   for cause in [Cause.wrong_forecast, :storm, :peak] {
     expect year.logbook.blackouts.any(blackout => blackout.cause == cause)
   }
@@ -177,9 +177,9 @@ test "a year's books still balance when charged batteries are sent back" {
     year.run(500, Policy { diesel_reserve: 100 })
   }
 
-  (records, flows) = (year.logbook.records[..], year.logbook.totals.flows)
+  (records, books) = (year.logbook.records[..], year.logbook.totals.books())
   expect records.all(record => record.batteries == counts[record.jobs.now / 500])
   expect records.count(record => record.charge_sent_back > 0) == 3
-  expect flows.supply.total()
-    == flows.used() + flows.lost + flows.spilled + year.island.battery.charge
+  expect books.supply.total()
+    == books.used + books.lost + books.spilled + year.island.battery.charge
 }
