@@ -9,13 +9,13 @@ pub type Battery { pub readonly capacity: Wh, pub readonly rate: Wh, pub readonl
 
 pub fn Battery.new(capacity: Wh, rate: Wh) -> Battery { Battery { capacity, rate } }
 
-// Takes on the capacity and rate of `size`, and keeps all the charge that fits. Returns the rest.
-pub fn Battery.resize(edit self, size: Battery) -> Wh {
-  claim @capacity == size.capacity and @rate == size.rate
+// Keeps all the charge that fits in the new capacity, and returns the rest.
+pub fn Battery.resize(edit self, capacity: Wh, rate: Wh) -> Wh {
+  claim @capacity == capacity and @rate == rate
   claim @charge + result == old @charge and (result == 0 or @charge == @capacity)
 
-  left_over = max(@charge - size.capacity, 0)
-  self = Battery { ..size, charge: @charge - left_over }
+  left_over = max(@charge - capacity, 0)
+  self = Battery { capacity, rate, charge: @charge - left_over }
   left_over
 }
 

@@ -23,7 +23,7 @@ test "it fills to the last watt-hour" (capacity: u16) {
 fn resized_to(capacity: Wh) -> (Wh, Wh) {
   var battery = Battery.new(1000, 500)
   battery.take_in(500)
-  left_over = battery.resize(Battery.new(capacity, capacity / 2))
+  left_over = battery.resize(capacity, capacity / 2)
   (battery.charge, left_over)
 }
 

@@ -4,7 +4,7 @@ import ./calendar { Step }
 import ./customers { Loads }
 import ./demand
 import ./diesel { max_output, warm_up_steps }
-import ./equipment { Equipment }
+import ./equipment { Renewables }
 import ./grid { exact_total }
 import ./island { Record }
 import ./sky { Sky }
@@ -32,15 +32,15 @@ pub fn foretold(records: [Record], step: Step) -> Sky {
 }
 
 // Somebody was cut in this step, and `cause` is the first that fits.
-pub spec fn is_cause(cause: Cause, record: Record, said: Sky, equipment: Equipment) -> Bool {
+pub spec fn is_cause(cause: Cause, record: Record, said: Sky, renewables: Renewables) -> Bool {
   (cut, battery) = (exact_total(record.flows.cut), record.battery)
   was_too_much = record.flows.discharged + cut > battery.rate
   could_cover = cut <= battery.charge and not was_too_much
   was_flat_out = record.flows.supply.diesel == 60_000
-  was_storm = equipment.turbines > 0 and record.sky.wind >= 250
+  was_storm = renewables.turbines > 0 and record.sky.wind >= 250
   (came, now) = (record.sky, record.jobs.now)
-  looked_better = equipment.renewables(said, now) - exact_total(demand.needs(now, said))
-    >= equipment.renewables(came, now) - exact_total(demand.needs(now, came)) + 250
+  looked_better = renewables.energy(said, now) - exact_total(demand.needs(now, said))
+    >= renewables.energy(came, now) - exact_total(demand.needs(now, came)) + 250
   cut > 0 and match cause {
     :kept_back => could_cover
     :overload => was_flat_out and was_too_much
@@ -52,9 +52,9 @@ pub spec fn is_cause(cause: Cause, record: Record, said: Sky, equipment: Equipme
 }
 
 // Returns why somebody was cut in this step, or none if nobody was. `said` is what was foretold.
-pub fn cause_of(record: Record, said: Sky, equipment: Equipment) -> Cause? {
+pub fn cause_of(record: Record, said: Sky, renewables: Renewables) -> Cause? {
   claim (result is none) == (exact_total(record.flows.cut) == 0)
-  claim if result is some(cause) { is_cause(cause, record, said, equipment) }
+  claim if result is some(cause) { is_cause(cause, record, said, renewables) }
 
   // Students aren't blamed for a reserve that they didn't set, or for a cut of the first priority.
   claim if result == :kept_back {
@@ -70,14 +70,14 @@ pub fn cause_of(record: Record, said: Sky, equipment: Equipment) -> Cause? {
   // The forecast is never blamed for a step that was at least as good as it said.
   claim if result == :wrong_forecast {
     (came, now) = (record.sky, record.jobs.now)
-    equipment.renewables(came, now) < equipment.renewables(said, now)
+    renewables.energy(came, now) < renewables.energy(said, now)
       or exact_total(demand.needs(now, came)) > exact_total(demand.needs(now, said))
   }
 
   // Nor is it blamed for an error that students can't see, in whole kW or whole degrees.
   claim if result == :wrong_forecast {
     (came, now) = (record.sky, record.jobs.now)
-    kilowatts(equipment.renewables(came, now)) < kilowatts(equipment.renewables(said, now))
+    kilowatts(renewables.energy(came, now)) < kilowatts(renewables.energy(said, now))
       or came.temperature != said.temperature
   }
 
@@ -93,17 +93,17 @@ pub fn cause_of(record: Record, said: Sky, equipment: Equipment) -> Cause? {
     return if cut > unused_power { :overload } else { :peak }
   }
 
-  if equipment.is_stopped_by_storm(record.sky) { return :storm }
+  if renewables.is_stopped_by_storm(record.sky) { return :storm }
 
   step = record.jobs.now
-  error = surplus(said, step, equipment) - surplus(record.sky, step, equipment)
+  error = surplus(said, step, renewables) - surplus(record.sky, step, renewables)
   if error >= least_error { :wrong_forecast } else { :misjudged }
 }
 
 // Returns wind and sun, less what customers need. Jobs are left out, since weather doesn't change
 // them.
-fn surplus(sky: Sky, step: Step, equipment: Equipment) -> Int {
-  equipment.renewables(sky, step) - demand.needs(step, sky).total()
+fn surplus(sky: Sky, step: Step, renewables: Renewables) -> Int {
+  renewables.energy(sky, step) - demand.needs(step, sky).total()
 }
 
 // An unbroken run of steps with the same cause, from `start` until just before `end`.

@@ -100,10 +100,10 @@ fn was_battery_just_sent_back(records: [Record], step: Step) -> Bool {
 
 // A forecast that was wrong, but isn't seen to overstate wind and sun, had the temperature wrong.
 fn forecast_text(blackout: Blackout, logbook: Logbook) -> Text {
-  (step, equipment) = (blackout.start, logbook.equipment)
+  (step, renewables) = (blackout.start, logbook.renewables)
   (said, came) = (foretold(logbook.records, step), logbook.records[step].sky)
-  promised = kilowatts(equipment.renewables(said, step))
-  given = kilowatts(equipment.renewables(came, step))
+  promised = kilowatts(renewables.energy(said, step))
+  given = kilowatts(renewables.energy(came, step))
   text = "The forecast had said {promised} kW"
   if blackout.cause is :misjudged or promised > given { return text }
   "{text}, but {said.temperature}°C was forecast and {came.temperature}°C came"

@@ -81,9 +81,9 @@ test "every story of a year has its own figures, cause and battery" {
   for blackout in logbook.blackouts {
     (first, hour_before) = (logbook.records[blackout.start], logbook.records[blackout.start - 4])
     needs = demand.needs(blackout.start, first.sky).plus(first.jobs.due_at(blackout.start))
-    given = logbook.equipment.renewables(first.sky, blackout.start)
+    given = logbook.renewables.energy(first.sky, blackout.start)
     said = weather.forecast((blackout.start - 4) / 24 * 24, year.plan.quality).at(blackout.start)
-    promised = logbook.equipment.renewables(said, blackout.start)
+    promised = logbook.renewables.energy(said, blackout.start)
     forecast = "The forecast had said {kilowatts(promised)} kW"
     told = story(blackout, logbook)
     expect told.starts_with(
@@ -102,7 +102,7 @@ test "every story of a year has its own figures, cause and battery" {
     )
 
     expect told.ends_with(
-      if logbook.equipment.batteries == 0 {
+      if year.plan.equipment.batteries == 0 {
         "There was no battery."
       } else if first.flows.discharged == 50_000 {
         "The battery was at its limit of 200 kW."
@@ -134,7 +134,7 @@ test "every story of a year is whole at 80 by 24, under the list or the graphs" 
 test "the longest kind of story fits its four rows, with the widest figures" {
   // All the batteries go, and then a new one has one step in which to charge.
   equipment = Equipment { turbines: 9, batteries: 8 }
-  var island = Island.new(equipment), logbook = Logbook.new(equipment)
+  var island = Island.new(equipment), logbook = Logbook.new(island.renewables)
   forecast = turning(0, windy, 16, calm)
   for step in 0..16 {
     if step >= 14 { island.set_batteries(step - 14) }
@@ -184,7 +184,7 @@ test "the story of a forecast that had the wind and sun right gives the temperat
 
 test "a story in the year's first hour has the first forecast, and no expectation" {
   equipment = Equipment { turbines: 3 }
-  var island = Island.new(equipment), logbook = Logbook.new(equipment)
+  var island = Island.new(equipment), logbook = Logbook.new(island.renewables)
   for sky in [windy, calm] { logbook.add(island.step(sky, windy_all_day, Policy {})) }
 
   expect first_story(logbook)
@@ -235,9 +235,9 @@ test "a month's longest story is whole at 80 by 24" (january: BusyJanuary) {
 // another year isn't among it.
 fn facts_of(step: Step, logbook: Logbook) -> List<Text> {
   (records, record) = (logbook.records[..=step], logbook.records[step])
-  (flows, battery, equipment) = (record.flows, record.battery, logbook.equipment)
+  (flows, battery, renewables) = (record.flows, record.battery, logbook.renewables)
   needs = demand.needs(step, record.sky).plus(record.jobs.due_at(step)).total()
-  given = equipment.renewables(record.sky, step)
+  given = renewables.energy(record.sky, step)
   (missing, had) = (needs - given - flows.supply.diesel, battery.charge + flows.discharged)
   was_flat_out = flows.supply.diesel == 60_000
   before_storm = records.find_last_where(earlier => earlier.sky.wind < 250) else 0
@@ -245,7 +245,7 @@ fn facts_of(step: Step, logbook: Logbook) -> List<Text> {
   gave = "Wind and sun gave {kilowatts(given)} kW"
   expected = kilowatts(records[max(step - 4, 0)].expected_later)
   said = foretold(records, step)
-  forecast = "The forecast had said {kilowatts(equipment.renewables(said, step))} kW"
+  forecast = "The forecast had said {kilowatts(renewables.energy(said, step))} kW"
   reserve = "with the diesel reserve set to {record.policy.diesel_reserve}%"
   candidates: List<(Text, Bool)> = [
     ("The island needed {kilowatts(needs)} kW", true),
@@ -312,7 +312,7 @@ test "an F's story shows a figure that the forecast had wrong" (
   said = Sky { wind: wind + wind_slip, temperature: came.temperature + degrees_slip }
 
   // The diesel is stopped for a forecast of wind, and the next is too late for it to warm up.
-  var island = Island.new(equipment), logbook = Logbook.new(equipment)
+  var island = Island.new(equipment), logbook = Logbook.new(island.renewables)
   logbook.add(island.step(windy, windy_all_day, Policy {}))
   logbook.add(island.step(came, turning(0, said, 0, said), Policy {}))
 

@@ -1,7 +1,7 @@
 // The screen on which students equip the island before a year starts.
 import extra/term_ui as ui
 import ./app { App }
-import ./costs { cost_text, equipment_cost }
+import ./costs { cost_text, cost_as_built }
 import ./diesel
 import ./dials
 import ./equipment { Equipment, battery_kwh, solar_kw, turbine_kw }
@@ -39,6 +39,6 @@ fn island_so_far(equipment: Equipment) {
   sun = equipment.solar_fields * solar_kw
   ui.label("Wind {wind} kW, sun {sun} kW, battery {equipment.batteries * battery_kwh} kWh")
   ui.label(
-    "Diesel {diesel.max_kw} kW. {cost_text(equipment_cost(equipment))} a year, plus fuel and cuts"
+    "Diesel {diesel.max_kw} kW. {cost_text(cost_as_built(equipment))} a year, plus fuel and cuts"
   )
 }

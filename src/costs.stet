@@ -4,7 +4,7 @@ import ./amounts { nearest }
 import ./calendar { steps_per_year }
 import ./choices { Turn }
 import ./customers { Customer, Loads }
-import ./equipment { Equipment }
+import ./equipment { Equipment, Renewables }
 
 // These are for one year, with the purchase spread over the equipment's life.
 const turbine_cost = 30_000
@@ -39,11 +39,13 @@ pub fn Prices.turn(edit self, customer: Customer, turn: Turn) {
   }
 }
 
-// This is for equipment that's kept all year.
-pub fn equipment_cost(equipment: Equipment) -> Size {
-  equipment.turbines * turbine_cost
-    + equipment.solar_fields * solar_field_cost
-    + equipment.batteries * battery_cost
+pub fn renewables_cost(renewables: Renewables) -> Size {
+  renewables.turbines * turbine_cost + renewables.solar_fields * solar_field_cost
+}
+
+// Returns what equipment would cost if no battery were hired or sent back all year.
+pub fn cost_as_built(equipment: Equipment) -> Size {
+  renewables_cost(equipment.renewables()) + equipment.batteries * battery_cost
 }
 
 // `battery_steps` is the sum of the number of batteries in each of a year's steps.
@@ -67,7 +69,7 @@ pub fn cuts_cost(cut: Loads, prices: Prices) -> Size {
 
 pub fn cost_text(dollars: Size) -> Text { "${dollars.with_commas()}" }
 
-expect equipment_cost(Equipment { turbines: 3, solar_fields: 4, batteries: 2 }) == 136_000
+expect cost_as_built(Equipment { turbines: 3, solar_fields: 4, batteries: 2 }) == 136_000
 expect cost_text(fuel_cost(1_000_000)) == "$1,500"
 
 test batteries_cost {

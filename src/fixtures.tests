@@ -3,7 +3,7 @@ import ./battery { Battery, intake_for }
 import ./calendar { Month, Step, steps_per_year }
 import ./customers { Loads, Priorities }
 import ./diesel { Diesel }
-import ./equipment { Count, Equipment }
+import ./equipment { Count, Equipment, Renewables, empty_store }
 import ./forecast { Forecast, forecast_steps }
 import ./grid { Request, Supply }
 import ./island { Island }
@@ -46,7 +46,7 @@ pub fn wind_turns_to(
   policy: Policy = Policy {},
   forecast: Forecast = windy_all_day,
 ) -> Logbook {
-  var island = Island.new(equipment), logbook = Logbook.new(equipment)
+  var island = Island.new(equipment), logbook = Logbook.new(island.renewables)
   for step in 0..24 {
     logbook.add(island.step(if step < 16 { windy } else { sky }, forecast, policy))
   }
@@ -56,11 +56,10 @@ pub fn wind_turns_to(
 
 // Returns an island with four turbines and 800 kWh of batteries, and with no job done early so far.
 pub fn present_at(now: Step, sky: Sky, charge_kwh: Size, diesel: Diesel) -> Present {
-  equipment = Equipment { turbines: 4, batteries: 8 }
   var jobs = Jobs.new()
   for _ in 0..now { jobs.advance(Loads {}) }
-  battery = charged(equipment.empty_battery(), charge_kwh * 1000)
-  Present { sky, equipment, battery, diesel, jobs }
+  battery = charged(empty_store(batteries: 8), charge_kwh * 1000)
+  Present { sky, renewables: Renewables { turbines: 4 }, battery, diesel, jobs }
 }
 
 // Returns an island at 04:00, whose nine turbines have filled its batteries. Its diesel is cold.

@@ -52,7 +52,7 @@ pub fn show(year: Year, focus: Step, zoom: Zoom) {
     graph(
       window,
       4,
-      max(year.plan.equipment.turbines, 1) * turbine_kw,
+      max(year.island.renewables.turbines, 1) * turbine_kw,
       column => weather_column(year, window, column),
     )
     legend("Battery, %", [("charge", look.battery)], line: "reserves")
@@ -113,7 +113,7 @@ fn weather_column(year: Year, window: Window, column: Size) -> Column {
 
   var forecast: Wh = 0
   for step in start..end {
-    forecast += year.plan.equipment.renewables(year.forecast_for(step), step)
+    forecast += year.island.renewables.energy(year.forecast_for(step), step)
   }
 
   mark = kilowatts(forecast, end - start)

@@ -1,4 +1,4 @@
-import ./equipment { Count, Equipment }
+import ./equipment { Count, Equipment, Renewables }
 import ./fixtures { eventful_year, full_island, step_at, windy, windy_all_day, year_after }
 import ./operator { Policy }
 import ./screens { rendered, seen_in }
@@ -108,9 +108,9 @@ fn supply_model(legend: [Run], records: [Record]) -> Column {
   }
 }
 
-fn available_model(legend: [Run], records: [Record], equipment: Equipment) -> Column {
+fn available_model(legend: [Run], records: [Record], renewables: Renewables) -> Column {
   supply = totals_of(records).flows.supply
-  forecast = records.sum(record => equipment.renewables(record.forecast, record.jobs.now))
+  forecast = records.sum(record => renewables.energy(record.forecast, record.jobs.now))
   Column {
     layers: [
       layer(legend, "wind", kilowatts(supply.wind, records.size)),
@@ -165,10 +165,10 @@ test "each graph shows what its legend says, at every zoom" {
 
     first = storm.start / steps + ahead - 59
     parts = List.filled_by(60, at => copy records[(first + at) * steps..(first + at + 1) * steps])
-    equipment = year.plan.equipment
+    renewables = year.plan.equipment.renewables()
     expect rows[1..25] == drawn_graph(24, 400, parts.map(part => supply_model(rows[0], part)))
     expect rows[26..42]
-      == drawn_graph(16, 300, parts.map(part => available_model(rows[25], part, equipment)))
+      == drawn_graph(16, 300, parts.map(part => available_model(rows[25], part, renewables)))
     expect rows[43..55] == drawn_graph(12, 100, parts.map(part => battery_model(rows[42], part)))
     expect rows[56..64] == drawn_graph(8, 80, parts.map(part => fuel_model(rows[55], part)))
 
@@ -186,7 +186,7 @@ test "the line over the future is the latest forecast" {
   year = year_after(130, windy_island)
   window = Window { first: 130, zoom: :quarter_hour, columns: 48 }
   for step in 130..178 {
-    mark = kilowatts(year.plan.equipment.renewables(year.forecast.at(step), step))
+    mark = kilowatts(year.plan.equipment.renewables().energy(year.forecast.at(step), step))
     expect weather_column(year, window, step - 130) == Column { mark }
   }
 }

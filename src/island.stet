@@ -6,7 +6,7 @@ import ./calendar { Step, steps_per_day }
 import ./customers { Customer }
 import ./demand
 import ./diesel { Activity, Diesel, max_output, warm_up_steps }
-import ./equipment { Count, Equipment }
+import ./equipment { Count, Equipment, Renewables, capacity_of, empty_store, rate_of }
 import ./forecast { Forecast }
 import ./grid { Flows, Request, Supply, cuts_lowest_first, cuts_only_as_needed, exact_total }
 import ./jobs { Jobs }
@@ -16,8 +16,9 @@ import ./sky { Sky }
 import ./units { Wh }
 
 pub type Island {
-  // What the next step will have. Until then, `battery` keeps the size that it had in the last.
-  pub readonly equipment: Equipment,
+  pub readonly renewables: Renewables,
+  // `battery` is as the latest step left it, and only takes on this number when the next begins.
+  pub readonly next_batteries: Count,
   pub readonly battery: Battery,
   pub readonly diesel: Diesel,
   pub readonly jobs: Jobs,
@@ -92,19 +93,25 @@ pub fn Record.books(self) -> Books {
 
 // The island has run on diesel until now, and its new batteries are empty.
 pub fn Island.new(equipment: Equipment) -> Island {
-  Island { equipment, battery: equipment.empty_battery(), diesel: Diesel.warm(), jobs: Jobs.new() }
+  Island {
+    renewables: equipment.renewables(),
+    next_batteries: equipment.batteries,
+    battery: empty_store(equipment.batteries),
+    diesel: Diesel.warm(),
+    jobs: Jobs.new(),
+  }
 }
 
 pub fn Island.now(self) -> Step { @jobs.now }
 
-pub fn Island.set_batteries(edit self, count: Count) { @equipment.batteries = count }
+pub fn Island.set_batteries(edit self, count: Count) { @next_batteries = count }
 
 pub fn Island.step(edit self, sky: Sky, forecast: Forecast, policy: Policy) -> Record uses nothing {
   claim @now() == (old self).now() + 1 and result.battery == @battery
   claim @battery.charge == old @battery.charge + result.books().stored - result.books().discharged
-  claim result.batteries == old @equipment.batteries
-  claim result.flows.supply.wind == @equipment.wind_energy(sky) and @equipment == old @equipment
-  claim result.flows.supply.sun == @equipment.sun_energy(sky, old @jobs.now)
+  claim result.batteries == @next_batteries == old @next_batteries
+  claim result.flows.supply.wind == @renewables.wind_energy(sky) and @renewables == old @renewables
+  claim result.flows.supply.sun == @renewables.sun_energy(sky, old @jobs.now)
 
   // A hired battery brings no charge, and those that are sent back take only what no longer fits.
   claim result.charge_sent_back == max(old @battery.charge - @battery.capacity, 0)
@@ -119,9 +126,9 @@ pub fn Island.step(edit self, sky: Sky, forecast: Forecast, policy: Policy) -> R
     present.sky == sky
       and told == forecast
       and orders == policy
-      and present.equipment == old @equipment
-      and present.battery.capacity == 100_000 * old @equipment.batteries
-      and present.battery.rate == 25_000 * old @equipment.batteries
+      and present.renewables == old @renewables
+      and present.battery.capacity == 100_000 * old @next_batteries
+      and present.battery.rate == 25_000 * old @next_batteries
       and present.battery.charge == min(old @battery.charge, present.battery.capacity)
       and present.diesel == old @diesel
       and present.jobs == old @jobs
@@ -133,7 +140,7 @@ pub fn Island.step(edit self, sky: Sky, forecast: Forecast, policy: Policy) -> R
     and (result.diesel is :off) == (orders.diesel is :stop)
 
   // It's never stopped while a storm has the turbines stopped.
-  claim if @equipment.turbines > 0 and sky.wind >= 250 and old @diesel.warmed > 0 {
+  claim if @renewables.turbines > 0 and sky.wind >= 250 and old @diesel.warmed > 0 {
     result.diesel is not :off
   }
 
@@ -159,13 +166,20 @@ pub fn Island.step(edit self, sky: Sky, forecast: Forecast, policy: Policy) -> R
     == if result.fuel_milliliters > 0 { min(old @diesel.warmed + 1, 4) } else { 0 }
 
   now = @now()
-  charge_sent_back = @battery.resize(@equipment.empty_battery())
-  present = Present { sky, equipment: @equipment, battery: @battery, diesel: @diesel, jobs: @jobs }
+  charge_sent_back = @battery.resize(capacity_of(@next_batteries), rate_of(@next_batteries))
+  present = Present {
+    sky,
+    renewables: @renewables,
+    battery: @battery,
+    diesel: @diesel,
+    jobs: @jobs,
+  }
+
   orders = operator.decide(present, forecast, policy)
   burn = @diesel.step(orders.diesel)
   supply = Supply {
-    wind: @equipment.wind_energy(sky),
-    sun: @equipment.sun_energy(sky, now),
+    wind: @renewables.wind_energy(sky),
+    sun: @renewables.sun_energy(sky, now),
     diesel: burn.energy,
   }
 
@@ -186,13 +200,13 @@ pub fn Island.step(edit self, sky: Sky, forecast: Forecast, policy: Policy) -> R
     forecast_later: forecast.at(now + warm_up_steps),
     policy,
     jobs: present.jobs,
-    batteries: @equipment.batteries,
+    batteries: @next_batteries,
     charge_sent_back,
     flows,
     diesel: burn.activity,
     fuel_milliliters: burn.milliliters,
     reason: orders.reason,
     battery: @battery,
-    expected_later: @equipment.renewables(later_sky, now + warm_up_steps),
+    expected_later: @renewables.energy(later_sky, now + warm_up_steps),
   }
 }

@@ -66,7 +66,7 @@ test "a record has what was expected an hour later, and not what came" {
 
   // The wind is forecast to come at 10:00, when the sun will be higher too.
   record = island.step(calm, turning(9 * 4, calm, 4, windy), Policy {})
-  expect record.expected_later == from_kw(300) + equipment.sun_energy(windy, 10 * 4)
+  expect record.expected_later == from_kw(300) + island.renewables.sun_energy(windy, 10 * 4)
 }
 
 test "a hired battery brings room and power, but no charge" {

@@ -24,7 +24,7 @@ pub fn show(edit app: App) {
     ui.column(width: :fixed(dials.width), () => {
       dials.show(edit app)
       if app.playback is some(playback) {
-        dials.show_batteries(playback.year.batteries())
+        dials.show_batteries(playback.year.next_batteries())
         present(playback.year.latest())
         year_so_far(playback.year.logbook)
       }

@@ -3,7 +3,7 @@ import ./blackouts { Blackout, Cause, cause_of, foretold, is_cause }
 import ./books { Books, accounts_for }
 import ./calendar { Step }
 import ./customers { Customer }
-import ./equipment { Equipment }
+import ./equipment { Renewables }
 import ./grid { Flows, exact_total }
 import ./island { Record }
 import ./units { Wh }
@@ -75,7 +75,7 @@ pub fn totals_of(records: [Record]) -> Totals {
 }
 
 // A blackout has the cause of each of its steps, and just what each customer lost in them.
-spec fn is_true_to(blackout: Blackout, records: [Record], equipment: Equipment) -> Bool {
+spec fn is_true_to(blackout: Blackout, records: [Record], renewables: Renewables) -> Bool {
   if not (blackout.start < blackout.end <= records.size) { return false }
 
   during = records[blackout.start..blackout.end]
@@ -83,13 +83,12 @@ spec fn is_true_to(blackout: Blackout, records: [Record], equipment: Equipment) 
     and blackout.cut.dairy == during.sum(record => record.flows.cut.dairy)
     and blackout.cut.freezer == during.sum(record => record.flows.cut.freezer)
     and every step in blackout.start..blackout.end {
-      is_cause(blackout.cause, records[step], foretold(records, step), equipment)
+      is_cause(blackout.cause, records[step], foretold(records, step), renewables)
     }
 }
 
 pub type Logbook {
-  // What was built. Each record has its own number of batteries.
-  pub readonly equipment: Equipment,
+  pub readonly renewables: Renewables,
   // A step's record is at that index.
   pub readonly records: List<Record> = [],
   pub readonly totals: Totals = Totals {},
@@ -99,7 +98,7 @@ pub type Logbook {
   claim adds_up(@totals, @records)
   claim exact_total(@totals.flows.cut) == @records.sum(record => exact_total(record.flows.cut))
 
-  claim every blackout in @blackouts { is_true_to(blackout, @records, @equipment) }
+  claim every blackout in @blackouts { is_true_to(blackout, @records, @renewables) }
 
   // No step with a cut is left out of the blackouts.
   claim every step, record in @records {
@@ -119,22 +118,22 @@ pub type Logbook {
   claim @blackouts.sum(blackout => blackout.end - blackout.start)
     == @records.count(record => exact_total(record.flows.cut) > 0)
 
-pub fn Logbook.new(equipment: Equipment) -> Logbook { Logbook { equipment } }
+pub fn Logbook.new(renewables: Renewables) -> Logbook { Logbook { renewables } }
 
 pub fn Logbook.add(edit self, record: Record) {
-  claim @records == old @records + [record] and @equipment == old @equipment
+  claim @records == old @records + [record] and @renewables == old @renewables
 
   // A step with a cut ends up in a blackout that has its cause.
   claim if exact_total(record.flows.cut) > 0 {
     @blackouts.last() is some(latest)
       and latest.end == @records.size
-      and is_cause(latest.cause, record, foretold(@records, @records.size - 1), @equipment)
+      and is_cause(latest.cause, record, foretold(@records, @records.size - 1), @renewables)
   }
 
   step = @records.size
   @totals.add(record)
   @records.push(record)
-  if cause_of(record, foretold(@records, step), @equipment) is some(cause) {
+  if cause_of(record, foretold(@records, step), @renewables) is some(cause) {
     add_dark_step(edit @blackouts, step, cause, record)
   }
 }

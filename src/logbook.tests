@@ -1,4 +1,5 @@
 import ./customers { Loads }
+import ./equipment { Equipment }
 import ./fixtures { calm, turning, wind_turns_to, windy }
 import ./island { Island }
 import ./operator { Policy }
@@ -44,7 +45,7 @@ test "the last reserve is blamed only if it could have prevented the cut" {
 // Runs until 06:15 with no wind and one battery, which the diesel is too busy to charge.
 fn frozen_at(temperature: Temperature) -> Logbook {
   (equipment, frost) = (Equipment { batteries: 1 }, Sky { temperature })
-  var island = Island.new(equipment), logbook = Logbook.new(equipment)
+  var island = Island.new(equipment), logbook = Logbook.new(island.renewables)
   for _ in 0..25 {
     logbook.add(island.step(frost, turning(0, frost, 0, frost), Policy {}))
   }
@@ -63,7 +64,7 @@ test "the diesel is too small only for a cut that's beyond the batteries' power"
 // `corrected_at` say that it will stay windy, and later ones have the lull.
 fn cause_of_lull(lull: Step, corrected_at: Step) -> Cause? {
   equipment = Equipment { turbines: 3 }
-  var island = Island.new(equipment), logbook = Logbook.new(equipment)
+  var island = Island.new(equipment), logbook = Logbook.new(island.renewables)
   for step in 0..=lull {
     forecast = turning(0, windy, lull, if step < corrected_at { windy } else { calm })
     logbook.add(island.step(if step < lull { windy } else { calm }, forecast, Policy {}))
@@ -95,11 +96,11 @@ test "the forecast is blamed only if it made the step look at least 1 kW better"
     // The island needs least at 15 °C, and the 2 kW more at 14 °C outweigh this wind.
     (Sky { wind: 31, temperature: 14 }, Cause.misjudged),
   )
-  expect cause_of(record, said, equipment) == cause
+  expect cause_of(record, said, equipment.renewables()) == cause
 
   // It's wrong about the temperature alone, on either side.
   other = wind_turns_to(Sky { ..calm, temperature: each(14, 16) }, equipment).records[16]
-  expect cause_of(other, calm, equipment) == :wrong_forecast
+  expect cause_of(other, calm, equipment.renewables()) == :wrong_forecast
 }
 
 test "a forecast that's out by 250 Wh is wrong, and one that's out by 249 isn't" {
@@ -111,5 +112,5 @@ test "a forecast that's out by 250 Wh is wrong, and one that's out by 249 isn't"
     (50, Sky { wind: 67, temperature: 0 }, Cause.misjudged),
   )
   record = wind_turns_to(Sky { ..calm, wind }, equipment).records[16]
-  expect cause_of(record, said, equipment) == cause
+  expect cause_of(record, said, equipment.renewables()) == cause
 }

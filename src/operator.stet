@@ -42,7 +42,7 @@ pub fn decide(present: Present, forecast: Forecast, policy: Policy) -> Orders us
   claim (result.diesel is :stop) == (result.reason is :enough or result.reason is :stopping)
 
   // A diesel that's on stays on while a storm has the turbines stopped, whatever is forecast.
-  claim if present.equipment.turbines > 0
+  claim if present.renewables.turbines > 0
       and present.sky.wind >= 250
       and present.diesel.warmed > 0 {
     result.diesel is :run(_)
@@ -134,7 +134,7 @@ fn diesel_reason(gaps: [Int], present: Present, reserve: Wh) -> Reason {
   }
 
   // A storm's end can't be counted on, since a small error turns no wind power into full power.
-  must_stay_on = is_short_now or present.equipment.is_stopped_by_storm(present.sky)
+  must_stay_on = is_short_now or present.renewables.is_stopped_by_storm(present.sky)
   if not must_stay_on and can_wait(gaps, battery, reserve, stop_notice) { return :stopping }
   if diesel.is_ready() { :covering } else { :warming }
 }

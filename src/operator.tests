@@ -1,5 +1,5 @@
 import ./diesel { Diesel }
-import ./equipment { Equipment }
+import ./equipment { Renewables }
 import ./fixtures { calm, present_at, turning, windy, windy_all_day }
 import ./sky { Sky }
 import ./units { from_kw }
@@ -93,8 +93,8 @@ test "a storm is like a calm, unless the diesel would be stopped on an island wi
   (now, turbines, diesel) = (Int(hour) % 24 * 4, each(0, 4), each(Diesel.cold(), Diesel.warm()))
   orders = [storm, calm].map(sky => {
     present = present_at(now, sky, charge * 8, diesel)
-    equipment = Equipment { ..present.equipment, turbines }
-    decide(Present { ..present, equipment }, turning(now, sky, 1, later), policy)
+    renewables = Renewables { turbines }
+    decide(Present { ..present, renewables }, turning(now, sky, 1, later), policy)
   })
 
   (in_storm, in_calm) = (orders[0], orders[1])

@@ -1,8 +1,8 @@
 // What's remembered of a finished year, to compare it with others.
 import ./amounts { nearest }
-import ./costs { Prices, batteries_cost, cuts_cost, equipment_cost, fuel_cost }
+import ./costs { Prices, batteries_cost, cost_as_built, cuts_cost, fuel_cost, renewables_cost }
 import ./customers { Priorities }
-import ./equipment { Count, Equipment }
+import ./equipment { Count }
 import ./logbook { Totals }
 import ./year { Plan, Year }
 
@@ -33,7 +33,7 @@ pub fn outcome_of(year: Year) -> Outcome? {
   // A year that keeps what was built costs just what the build screen said.
   claim if result is some(outcome)
       and year.logbook.records.all(record => record.batteries == year.plan.equipment.batteries) {
-    outcome.equipment_cost() == equipment_cost(year.plan.equipment)
+    outcome.equipment_cost() == cost_as_built(year.plan.equipment)
   }
 
   if not year.is_over() { return none }
@@ -66,8 +66,7 @@ pub fn outcome_of(year: Year) -> Outcome? {
 }
 
 pub fn Outcome.equipment_cost(self) -> Size {
-  equipment_cost(Equipment { ..@plan.equipment, batteries: 0 })
-    + batteries_cost(@totals.battery_steps)
+  renewables_cost(@plan.equipment.renewables()) + batteries_cost(@totals.battery_steps)
 }
 
 pub fn Outcome.cost(self, prices: Prices) -> Size {

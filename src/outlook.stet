@@ -4,7 +4,7 @@ import ./calendar { Step }
 import ./customers { Loads }
 import ./demand
 import ./diesel { Diesel }
-import ./equipment { Equipment }
+import ./equipment { Renewables }
 import ./forecast { Forecast }
 import ./jobs { Jobs }
 import ./sky { Sky }
@@ -16,7 +16,7 @@ pub const horizon = 12 * steps_per_hour
 const error_fades_in = 4 * steps_per_hour
 
 // All that the operator knows, apart from the forecast.
-pub data Present { sky: Sky, equipment: Equipment, battery: Battery, diesel: Diesel, jobs: Jobs }
+pub data Present { sky: Sky, renewables: Renewables, battery: Battery, diesel: Diesel, jobs: Jobs }
 
 pub fn Present.now(self) -> Step { @jobs.now }
 
@@ -27,7 +27,7 @@ pub fn Present.needs(self, step: Step, sky: Sky) -> Loads {
 
 // A gap is what's needed beyond wind and sun. It's negative when they give more than that.
 pub fn Present.gap(self, step: Step, sky: Sky) -> Int {
-  @needs(step, sky).total() - @equipment.renewables(sky, step)
+  @needs(step, sky).total() - @renewables.energy(sky, step)
 }
 
 // Returns the weather that's expected `lead` steps from now.

@@ -40,7 +40,7 @@ pub spec fn Playback.records(self) -> [Record] { @year.logbook.records }
 pub fn Playback.new(plan: Plan, policy: Policy) -> Playback {
   claim result.year.plan == plan
   claim result.records().size == 1 and result.records()[0].policy == policy
-  claim result.records()[0].batteries == result.year.batteries() == plan.equipment.batteries
+  claim result.records()[0].batteries == result.year.next_batteries() == plan.equipment.batteries
 
   var year = Year.new(plan)
   year.run(1, policy)
@@ -66,12 +66,12 @@ pub fn Playback.hire_batteries(edit self, more: Int) {
   claim if (old @year).is_over() {
     identical(self, old self)
   } else {
-    @year.batteries() == min(max((old @year).batteries() + more, 0), 99)
+    @year.next_batteries() == min(max((old @year).next_batteries() + more, 0), 99)
   }
 
   if @year.is_over() { return }
 
-  @year.set_batteries((@year.batteries() + more).clamp(0, max_count))
+  @year.set_batteries((@year.next_batteries() + more).clamp(0, max_count))
 }
 
 pub fn Playback.change_speed(edit self, notches: Int) {

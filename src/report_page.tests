@@ -14,7 +14,7 @@ fn cause_row(logbook: Logbook, cause: Cause) -> Text {
     cut += blackout.cut.homes + blackout.cut.dairy + blackout.cut.freezer
   }
 
-  has_batteries = logbook.equipment.batteries > 0
+  has_batteries = logbook.totals.battery_steps > 0
   expect (count > 0) == match cause {
     :overload => not has_batteries
     :peak | :kept_back => has_batteries

@@ -41,7 +41,7 @@ spec fn is_plan_for(plan: Plan, choices: Choices, at: Int) -> Bool {
 spec fn is_year_for(year: Year, choices: Choices, at: Int) -> Bool {
   built = choices.plan.equipment.batteries
   is_plan_for(year.plan, choices, at)
-    and year.batteries() == built
+    and year.next_batteries() == built
     and every record in year.logbook.records {
       record.batteries == built
         and record.policy.diesel_reserve == at / 5 * 10

@@ -21,10 +21,9 @@ pub type Year {
   pub readonly forecast: Forecast,
   weather: Weather,
 }
-  // Apart from its batteries, the island and its weather are the ones that were planned, and no
-  // step is left out of the logbook.
-  claim @island.equipment == Equipment { ..@plan.equipment, batteries: @island.equipment.batteries }
-  claim @logbook.equipment == @plan.equipment
+  // The turbines, the solar fields and the weather are the ones that were planned, and no step is
+  // left out of the logbook.
+  claim @island.renewables == @logbook.renewables == @plan.equipment.renewables()
   claim @weather == Weather.invent(@plan.weather)
   claim @logbook.records.size == @island.jobs.now <= steps_per_year
 
@@ -108,26 +107,26 @@ spec fn has_burned(records: [Record], until: Int, steps: Int) -> Bool {
 // batteries that had been chosen. That choice still stands.
 pub spec fn goes_on_with(policy: Policy, year: Year, earlier: Year) -> Bool {
   (records, so_far) = (year.logbook.records, earlier.logbook.records)
-  year.batteries() == earlier.batteries()
+  year.next_batteries() == earlier.next_batteries()
     and records.size >= so_far.size
     and every step, record in records {
       if step < so_far.size {
         record == so_far[step]
       } else {
-        record.policy == policy and record.batteries == earlier.batteries()
+        record.policy == policy and record.batteries == earlier.next_batteries()
       }
     }
 }
 
 pub fn Year.new(plan: Plan) -> Year {
   claim result.plan == plan and result.logbook.records.is_empty()
-  claim result.batteries() == plan.equipment.batteries
+  claim result.next_batteries() == plan.equipment.batteries
 
   weather = Weather.invent(plan.weather)
   Year {
     plan,
     island: Island.new(plan.equipment),
-    logbook: Logbook.new(plan.equipment),
+    logbook: Logbook.new(plan.equipment.renewables()),
     forecast: weather.forecast(0, plan.quality),
     weather,
   }
@@ -146,12 +145,11 @@ pub fn Year.forecast_for(self, step: Step) -> Sky {
 
 pub fn Year.is_over(self) -> Bool { @now() >= steps_per_year }
 
-// Returns how many batteries the next step will have.
-pub fn Year.batteries(self) -> Count { @island.equipment.batteries }
+pub fn Year.next_batteries(self) -> Count { @island.next_batteries }
 
 pub fn Year.set_batteries(edit self, count: Count) {
   // What was built stays as it was, and so do the charge and every step so far.
-  claim @batteries() == count
+  claim @next_batteries() == count
   claim @plan == old @plan and @logbook == old @logbook and @island.battery == old @island.battery
 
   @island.set_batteries(count)

@@ -80,7 +80,7 @@ test "an exact forecast is never blamed for a blackout, even with no reserve" {
   set_time_limit(120s)
   equipment = Equipment { turbines: 5, solar_fields: 6, batteries: each(0, 1, 4) }
   weather = Weather.invent(1)
-  var island = Island.new(equipment), logbook = Logbook.new(equipment)
+  var island = Island.new(equipment), logbook = Logbook.new(island.renewables)
   for now in 0..two_months {
     skies = List.filled_by(forecast_steps, lead => weather.at(now + lead))
     policy = Policy { diesel_reserve: 0, job_reserve: 0 }
@@ -148,7 +148,7 @@ test "the forecast isn't blamed for a lull that it foretold" {
   lull = step_at("24 Feb 01:15")
   logbook = year_after(lull + 1, policy: Policy { diesel_reserve: 0 }).logbook
   record = logbook.records[lull]
-  expect first_island.equipment.renewables(record.forecast, lull) < record.flows.supply.wind
+  expect logbook.renewables.energy(record.forecast, lull) < record.flows.supply.wind
   expect logbook.blackouts.last() is some(latest) and latest.start == lull
   expect logbook.blackouts.last()?.cause == :misjudged
 }
