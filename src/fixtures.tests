@@ -1,10 +1,11 @@
 // The islands, weather and years that several modules' tests share.
+import random
 import ./battery { Battery, intake_for }
 import ./calendar { Month, Step, steps_per_year }
 import ./customers { Loads, Priorities }
 import ./diesel { Diesel }
 import ./equipment { Count, Equipment, Renewables, empty_store }
-import ./forecast { Forecast, forecast_steps }
+import ./forecast { Forecast, Quality, forecast_steps }
 import ./grid { Request, Supply }
 import ./island { Island }
 import ./jobs { Jobs }
@@ -132,4 +133,27 @@ pub fn outcome_with(liters: Size = 0, cut: Loads = Loads {}) -> Outcome {
     totals: Totals { flows, fuel_milliliters: liters * 1000 },
     blackouts: 0,
   }
+}
+
+pub type Few = Int where 0 <= it <= 5
+
+// A January in which batteries come and go every few steps, so that it has many blackouts.
+pub data BusyJanuary {
+  turbines: Few,
+  solar_fields: Few,
+  weather: u8,
+  quality: Quality,
+  policy: Policy,
+}
+
+pub fn BusyJanuary.run(self) -> Year {
+  equipment = Equipment { turbines: @turbines, solar_fields: @solar_fields }
+  var year = Year.new(Plan { equipment, weather: @weather, quality: @quality })
+  var rng = random.new(@weather)
+  while year.now() < step_at("1 Feb 00:00") {
+    year.run(rng.between(1, 12), @policy)
+    year.set_batteries(rng.below(4))
+  }
+
+  year
 }
