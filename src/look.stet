@@ -32,6 +32,12 @@ pub fn entry(name: Str, text: Str) {
   })
 }
 
+// Returns a row of a table, with each cell at the right of its column. Later columns may be left
+// out.
+pub fn row_text(cells: [Text], widths: [Int]) -> Text {
+  List.filled_by(cells.size, at => cells[at].pad_start(widths[at])).join("")
+}
+
 // Shows each key with what it does, on one row.
 pub fn key_line(keys: [(Str, Str)]) {
   var runs = List<Run>()

@@ -63,20 +63,22 @@ fn subject(study: Study) {
   )
 }
 
-const headings = ["Reserve", "Mean fuel", "Mean cut", "Most cut", "Mean cost", "Wins", "Extra"]
+const headings: List<Text> = [
+  "Reserve", "Mean fuel", "Mean cut", "Most cut", "Mean cost", "Wins", "Extra",
+]
+
 const widths = [7, 11, 11, 11, 12, 5, 11]
 
 // The bars have what's left of 80 columns.
 const bar_width = 80 - widths.sum() - 1
 
-fn row_text(cells: [Text]) -> Text {
-  List.filled_by(cells.size, at => cells[at].pad_start(widths[at])).join("")
-}
-
 fn reserves(outcomes: [Outcome], prices: Prices) {
-  ui.label(row_text(headings.map(heading => "{heading}")), style: look.strong)
+  ui.label(look.row_text(headings, widths), style: look.strong)
   best = findings.best(outcomes, prices) else {
-    for row in 0..reserve_count { ui.label(row_text(figures(outcomes, row, prices))) }
+    for row in 0..reserve_count {
+      ui.label(look.row_text(figures(outcomes, row, prices), widths))
+    }
+
     return
   }
 
@@ -86,7 +88,7 @@ fn reserves(outcomes: [Outcome], prices: Prices) {
     standing = ["{findings.wins(outcomes, row, prices)}", cost_text(extras[row])]
     mark = if row == best { "best" } else { bar(extras[row], largest) }
     ui.label(
-      "{row_text(figures(outcomes, row, prices) + standing)} {mark}",
+      "{look.row_text(figures(outcomes, row, prices) + standing, widths)} {mark}",
       style: if row == best { Style { bold: true, color: :green } } else { Style {} },
     )
   }

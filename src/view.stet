@@ -1,7 +1,7 @@
 // The frame around every page, and the keys that work on more than one.
 import extra/term_ui as ui
 import extra/tui { Style }
-import ./app { App }
+import ./app { App, Question }
 import ./blackouts_page
 import ./build_page
 import ./calendar { date_text, time_text }
@@ -32,7 +32,7 @@ pub fn show(edit app: App) {
     if app.has_years_to_lose() { app.question = :quit } else { ui.quit() }
   }
 
-  if app.question == :quit { quit_dialog(edit app) }
+  if app.question is some(question) { ask(question, edit app) }
 }
 
 fn title_bar(app: App) {
@@ -62,7 +62,6 @@ fn year_pages(edit app: App) {
   time_keys(edit app)
   if edit app.playback is some(playback) { battery_keys(edit playback) }
   if ui.is_pressed(:char('n')) { app.ask_for_new_year() }
-  if app.question == :abandon { abandon_dialog(edit app) }
 }
 
 fn current_page(edit app: App) {
@@ -128,18 +127,24 @@ fn battery_keys(edit playback: Playback) {
   if ui.is_pressed(:char('[')) { playback.hire_batteries(-1) }
 }
 
-fn abandon_dialog(edit app: App) {
-  ui.dialog("abandon", "Abandon this year?", () => {
-    look.key_line([("y", "abandon it"), ("Esc", "carry on")])
-    if ui.is_pressed(:char('y')) { app.back_to_building() }
-    if ui.is_pressed(:escape) { app.question = none }
-  })
+// Returns a question's title, and what `y` does.
+table wording_of(question: Question) -> (Str, Str) {
+  :abandon => ("Abandon this year?", "abandon it")
+  :quit    => ("Quit and lose these years?", "quit")
 }
 
-fn quit_dialog(edit app: App) {
-  ui.dialog("quit", "Quit and lose these years?", () => {
-    look.key_line([("y", "quit"), ("Esc", "carry on")])
-    if ui.is_pressed(:char('y')) { ui.quit() }
+// No other key works until the question is answered.
+fn ask(question: Question, edit app: App) {
+  (title, action) = wording_of(question)
+  ui.dialog(question.name, title, () => {
+    look.key_line([("y", action), ("Esc", "carry on")])
+    if ui.is_pressed(:char('y')) {
+      match question {
+        :abandon => app.back_to_building()
+        :quit => ui.quit()
+      }
+    }
+
     if ui.is_pressed(:escape) { app.question = none }
   })
 }

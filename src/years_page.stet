@@ -7,11 +7,11 @@ import ./customers { priorities_text }
 import ./look
 import ./outcome { Outcome }
 
-const widths = [3, 9, 9, 8, 10, 11, 17, 12]
+const titles: List<Text> = [
+  "#", "Built", "Weather", "Reserve", "Fuel", "Wasted", "Blackouts", "Cost",
+]
 
-fn row_text(cells: [Text; 8]) -> Text {
-  List.filled_by(8, at => cells[at].pad_start(widths[at])).join("")
-}
+const widths = [3, 9, 9, 8, 10, 11, 17, 12]
 
 // Page 4, where the arrow keys select a row, and there's more about that year under the table.
 pub fn show(outcomes: [Outcome], prices: Prices, edit selected: Size) {
@@ -40,17 +40,12 @@ fn no_years() {
   ui.spacer()
 }
 
-fn headings() {
-  ui.label(
-    row_text(["#", "Built", "Weather", "Reserve", "Fuel", "Wasted", "Blackouts", "Cost"]),
-    style: look.strong,
-  )
-}
+fn headings() { ui.label(look.row_text(titles, widths), style: look.strong) }
 
 fn year_row(outcomes: [Outcome], at: Size, prices: Prices) {
   outcome = outcomes[at]
   (plan, totals) = (outcome.plan, outcome.totals)
-  ui.label(row_text([
+  cells: List<Text> = [
     "{at + 1}",
     "{plan.equipment.turbines}/{plan.equipment.solar_fields}/{plan.equipment.batteries}",
     "{plan.weather} {plan.quality.name}",
@@ -59,7 +54,9 @@ fn year_row(outcomes: [Outcome], at: Size, prices: Prices) {
     energy_text(totals.flows.spilled),
     "{outcome.blackouts} ({duration_text(totals.dark_steps)})",
     cost_text(outcome.cost(prices)),
-  ]))
+  ]
+
+  ui.label(look.row_text(cells, widths))
 }
 
 fn details(outcomes: [Outcome], at: Size, prices: Prices) {
