@@ -1,10 +1,10 @@
 // The state of the interface, and what students can do to it. There's nothing about the screen
 // here.
-import ./choices { Choices, Dial, Turn, policy_dials }
+import ./choices { Choices, Dial, Turn }
 import ./costs { Prices }
 import ./customers { Customer }
 import ./findings
-import ./outcome { Outcome, outcome_of }
+import ./outcome { Outcome }
 import ./playback { Playback }
 import ./study { Study, reserve_of }
 import ./year { Year }
@@ -12,32 +12,23 @@ import ./year { Year }
 // What students can be asked to confirm.
 pub type Question = abandon | quit
 
+// The help, or a question, can be shown over any of these.
+pub type Screen = building | study | year(Playback)
+
 pub data App {
+  screen: Screen = :building,
   choices: Choices = Choices {},
+  // The dial that's selected on the build screen.
   dial: Dial = :turbines,
   prices: Prices = Prices {},
   // The customer whose price is selected on the study's page.
   price_dial: Customer = :homes,
-  // This is none while the island is being built.
-  playback: Playback? = none,
   earlier_years: List<Outcome> = [],
-  // The latest study, which is kept while its page isn't showing.
-  study: Study? = none,
-  is_showing_study: Bool = false,
+  // The latest study, which is kept while its page isn't showing. At first it has run nothing.
+  study: Study = Study.new(Choices {}),
   // The year or the study waits until this is answered.
   question: Question? = none,
   is_showing_help: Bool = false,
-}
-
-pub fn App.dials(self) -> List<Dial> {
-  if @playback is none { copy Dial.all } else { copy policy_dials }
-}
-
-// Selects the dial that's this many rows further down, going round at the ends.
-pub fn App.move_selection(edit self, rows: Int) {
-  dials = @dials()
-  at = dials.find(@dial) else panic("the selected dial is on the screen")
-  @dial = dials[(at + rows).floor_mod(dials.size)]
 }
 
 pub fn App.move_price_selection(edit self, rows: Int) {
@@ -52,34 +43,32 @@ pub fn App.turn_price(edit self, turn: Turn) {
 }
 
 pub fn App.start_year(edit self) {
-  claim @playback is some(playback) and playback.year.plan == old @choices.plan
+  claim @screen is :year(playback) and playback.year.plan == old @choices.plan
   claim before Year.run(_, _, policy) { policy == old @choices.policy }
   claim @choices == old @choices
 
-  @playback = Playback.new(@choices.plan, @choices.policy)
-  @dial = :diesel_reserve
+  @screen = :year(Playback.new(@choices.plan, @choices.policy))
 }
 
 pub fn App.open_study(edit self) {
   // The study that's shown is never one of other dials, and one of these dials is never lost.
-  claim @study is some(study) and study.is_for(@choices)
-  claim if old @study is some(kept) and kept.is_for(old @choices) { @study == old @study }
+  claim @study.is_for(@choices)
+  claim if (old @study).is_for(old @choices) { @study == old @study }
   claim @choices == old @choices
 
-  if not (@study is some(kept) and kept.is_for(@choices)) { @study = Study.new(@choices) }
-  @is_showing_study = true
+  if not @study.is_for(@choices) { @study = Study.new(@choices) }
+  @screen = :study
 }
 
 // This does nothing until the study is finished.
 pub fn App.use_best_reserve(edit self) {
-  study = @study else return
-  best = findings.best(study.outcomes, @prices) else return
+  best = findings.best(@study.outcomes, @prices) else return
   @choices.policy.diesel_reserve = reserve_of(best)
-  @is_showing_study = false
+  @screen = :building
 }
 
 pub fn App.ask_for_new_year(edit self) {
-  if @playback is some(playback) and not playback.year.is_over() {
+  if @screen is :year(playback) and not playback.year.is_over() {
     @question = :abandon
   } else {
     @back_to_building()
@@ -88,20 +77,14 @@ pub fn App.ask_for_new_year(edit self) {
 
 // Returns every year that has been run to its end, including the one on the screen.
 pub fn App.outcomes(self) -> List<Outcome> {
-  if @playback is some(playback) and outcome_of(playback.year) is some(latest) {
-    return @earlier_years + [latest]
-  }
-
-  @earlier_years
+  if @screen is :year(playback) { playback.outcomes_after(@earlier_years) } else { @earlier_years }
 }
 
-pub fn App.has_years_to_lose(self) -> Bool {
-  @playback is not none or not @earlier_years.is_empty()
-}
+pub fn App.has_years_to_lose(self) -> Bool { @screen is :year(_) or not @earlier_years.is_empty() }
 
 pub fn App.back_to_building(edit self) {
   @earlier_years = @outcomes()
-  @playback = none
+  @screen = :building
   @question = none
   @dial = :turbines
 }

@@ -1,9 +1,10 @@
 // The screen on which students equip the island before a year starts.
 import extra/term_ui as ui
 import ./app { App }
-import ./costs { cost_text, cost_as_built }
-import ./diesel
+import ./choices { Dial }
+import ./costs { cost_as_built, cost_text }
 import ./dials
+import ./diesel
 import ./equipment { Equipment, battery_kwh, solar_kw, turbine_kw }
 import ./look
 import ./picture
@@ -13,7 +14,10 @@ pub fn show(edit app: App) {
   // Unlike a column, this takes only the rows that the hint and the keys leave.
   ui.with_size((_, _) => {
     ui.row(height: :fixed(16), gap: 2, padding: (0, 1), () => {
-      ui.column(width: :fixed(dials.width), () => dials.show(edit app))
+      ui.column(
+        width: :fixed(dials.width),
+        () => dials.show(Dial.all, edit app.dial, edit app.choices),
+      )
       ui.column(width: :fill, () => island_so_far(app.choices.plan.equipment))
     })
 

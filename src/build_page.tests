@@ -1,4 +1,4 @@
-import ./choices { Choices, Dial }
+import ./choices { Choices }
 import ./player { Player, Summary, down, enter, escape, left, new_policy, right, up }
 import ./screens { rows_of }
 import ./year { Plan }

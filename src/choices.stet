@@ -1,4 +1,5 @@
-// All that students can choose, as a list of dials that each turn up or down.
+// A year's plan and the operator's orders, as a list of dials that each turn up or down. The prices
+// of cuts are in costs.stet, and batteries are hired in playback.stet.
 import ./battery { Percent }
 import ./customers { Customer, Priorities }
 import ./equipment { Equipment, battery_kw, battery_kwh, max_count, solar_kw, turbine_kw }

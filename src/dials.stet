@@ -2,7 +2,7 @@
 import extra/term_ui as ui
 import extra/tui { Style }
 import ./app { App }
-import ./choices { Dial }
+import ./choices { Choices, Dial }
 import ./costs { cost_text }
 import ./customers { Customer }
 import ./equipment { Count }
@@ -17,17 +17,23 @@ table heading_above(dial: Dial) -> Str? {
   else            => none
 }
 
-pub fn show(edit app: App) {
-  for dial in app.dials() {
+pub fn show(dials: [Dial], edit selected: Dial, edit choices: Choices) {
+  for dial in dials {
     if heading_above(dial) is some(title) { look.heading(title) }
 
-    dial_row(dial.title, app.choices.reading(dial), is_selected: dial == app.dial)
+    dial_row(dial.title, choices.reading(dial), is_selected: dial == selected)
   }
 
-  if ui.is_pressed(:up) { app.move_selection(-1) }
-  if ui.is_pressed(:down) { app.move_selection(1) }
-  if ui.is_pressed(:left) { app.choices.turn(app.dial, :down) }
-  if ui.is_pressed(:right) { app.choices.turn(app.dial, :up) }
+  if ui.is_pressed(:up) { selected = dial_below(selected, dials, rows: -1) }
+  if ui.is_pressed(:down) { selected = dial_below(selected, dials, rows: 1) }
+  if ui.is_pressed(:left) { choices.turn(selected, :down) }
+  if ui.is_pressed(:right) { choices.turn(selected, :up) }
+}
+
+// Returns the dial that's this many rows further down, going round at the ends.
+fn dial_below(dial: Dial, dials: [Dial], rows: Int) -> Dial {
+  at = dials.find(dial) else panic("the selected dial is on the screen")
+  dials[(at + rows).floor_mod(dials.size)]
 }
 
 // During a year, this has keys of its own, which are shown where a dial has its arrows.

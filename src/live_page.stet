@@ -2,9 +2,9 @@
 import extra/term_ui as ui
 import extra/tui { Style }
 import ./amounts { charge_text, energy_text, fuel_text, kilowatts }
-import ./app { App }
 import ./books { Books }
 import ./calendar { duration_text }
+import ./choices { Choices, policy_dials }
 import ./customers { Customer }
 import ./dials
 import ./graphs
@@ -13,28 +13,22 @@ import ./jobs { job_of }
 import ./logbook { Logbook }
 import ./look
 import ./operator { Reason }
+import ./playback { Playback }
 import ./units { Wh }
 
-pub fn show(edit app: App) {
+pub fn show(edit playback: Playback, edit choices: Choices) {
   ui.row(height: :fill, gap: 1, () => {
-    if app.playback is some(playback) {
-      graphs.show(playback.year, playback.year.now() - 1, playback.zoom)
-    }
-
+    graphs.show(playback.year, playback.year.now() - 1, playback.zoom)
     ui.column(width: :fixed(dials.width), () => {
-      dials.show(edit app)
-      if app.playback is some(playback) {
-        dials.show_batteries(playback.year.next_batteries())
-        present(playback.year.latest())
-        year_so_far(playback.year.logbook)
-      }
+      dials.show(policy_dials, edit playback.dial, edit choices)
+      dials.show_batteries(playback.year.next_batteries())
+      present(playback.year.latest())
+      year_so_far(playback.year.logbook)
     })
   })
 
-  if app.playback is some(playback) {
-    ui.label(operator_text(playback.year.latest()))
-    ui.label(balance_text(playback.year.latest().books()), style: look.muted)
-  }
+  ui.label(operator_text(playback.year.latest()))
+  ui.label(balance_text(playback.year.latest().books()), style: look.muted)
 }
 
 fn present(record: Record) {

@@ -8,7 +8,6 @@ import ./fixtures { calm, charged, eventful_year, turning, windy, windy_all_day 
 import ./grid { Request, Supply, settle }
 import ./island { Island }
 import ./operator { Policy }
-import ./playback { Playback }
 import ./screens { rendered, rows_of }
 
 fn balance_with(wind: Wh) -> Text {
@@ -108,8 +107,8 @@ test "the page shows the latest step, and the year's totals" {
   set_time_limit(120s)
   year = eventful_year()
   (latest, logbook) = (year.logbook.records[35_039], year.logbook)
-  app = App { dial: :diesel_reserve, playback: Playback { year, zoom: :quarter_hour } }
-  frame = rendered(:live_page(app), (80, 22))
+  playback = Playback { year, zoom: :quarter_hour }
+  frame = rendered(:live_page(playback, Choices {}), (80, 22))
   graphed = rendered(:graphs(year, 35_039, :quarter_hour), (53, 20))
 
   // Leave just the panel, by drawing blanks over the graphs.

@@ -19,6 +19,7 @@ claim never uses operator.decide except [Island.step]
 
 // Nor is there another way to run a year than these three, which claim to use the students' orders.
 claim never uses Year.run except [App.start_year, view.time_keys, Study.run]
+claim never uses view.time_keys except [view.current_screen]
 
 // Only `]` and `[` change the number of batteries.
 claim never uses Island.set_batteries except [view.battery_keys]

@@ -1,9 +1,11 @@
 // A year on the screen, and how fast it's going.
 import ./calendar { steps_per_year }
+import ./choices { Dial }
 import ./equipment { max_count }
 import ./graphs { Zoom }
 import ./island { Record }
 import ./operator { Policy }
+import ./outcome { Outcome, outcome_of }
 import ./year { Plan, Year, goes_on_with }
 
 // A year moves on by `steps` at each `beat`.
@@ -27,6 +29,8 @@ pub data Playback {
   speed: Speed = :slow,
   is_paused: Bool = false,
   zoom: Zoom = :hour,
+  // The dial that's selected on the live page.
+  dial: Dial = :diesel_reserve,
   // The row that's selected in the list of blackouts.
   blackout: Size = 0,
   is_graphing_blackout: Bool = false,
@@ -48,6 +52,11 @@ pub fn Playback.new(plan: Plan, policy: Policy) -> Playback {
 }
 
 pub fn Playback.is_moving(self) -> Bool { not @is_paused and not @year.is_over() }
+
+// Returns the years that were finished before this one, and then this one if it's over.
+pub fn Playback.outcomes_after(self, earlier: [Outcome]) -> List<Outcome> {
+  if outcome_of(@year) is some(latest) { earlier + [latest] } else { earlier }
+}
 
 // When the year ends, the report comes up by itself, and the table of years selects it.
 pub fn Playback.run(edit self, steps: Size, policy: Policy) {

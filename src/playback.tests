@@ -1,5 +1,4 @@
 // The keys that move a year on, and the orders that its steps are run with.
-import ./choices { Dial }
 import ./player { Player, Summary, down, enter, new_policy, right, space, start, up }
 import ./screens { rows_of }
 

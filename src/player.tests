@@ -98,7 +98,10 @@ pub fn Player.set_new_policy(edit self) {
   @set(:freezer, "1st")
 }
 
-pub fn Player.playback(self) -> read Playback { @app.playback else panic("there's no year") }
+pub fn Player.playback(self) -> read Playback {
+  :year(playback) = @app.screen else panic("there's no year")
+  playback
+}
 
 pub fn Player.logbook(self) -> read Logbook { @playback().year.logbook }
 

@@ -1,9 +1,9 @@
 // Draws a part of the screen with no terminal, and reads what was drawn.
 import extra/term_ui as ui
 import extra/tui { Color, Frame, Style }
-import ./app { App }
 import ./blackouts_page
 import ./calendar { Step }
+import ./choices { Choices }
 import ./costs { Prices }
 import ./graphs { Zoom }
 import ./island { Record }
@@ -17,7 +17,7 @@ import ./years_page
 
 // What a test can draw. A closure wouldn't do, since it couldn't use the session's `ui.View`.
 pub type Part =
-  | live_page(App)
+  | live_page(Playback, Choices)
   | present(Record)
   | graphs(year: Year, focus: Step, zoom: Zoom)
   | report_page(Logbook)
@@ -28,7 +28,7 @@ pub type Part =
 
 fn Part.show(edit self) {
   match edit self {
-    :live_page(app) => live_page.show(edit app)
+    :live_page(playback, choices) => live_page.show(edit playback, edit choices)
     :present(record) => live_page.show_present(record)
     :graphs(year, focus, zoom) => graphs.show(year, focus, zoom)
     :report_page(logbook) => report_page.show(logbook)

@@ -17,17 +17,16 @@ const beat = 1ms
 const steps_per_beat = 30 * steps_per_day
 
 pub fn show(edit app: App) {
-  keep_time(edit app)
-  study = app.study else panic("the page is only opened with a study")
+  keep_time(edit app.study, is_waiting: app.question is not none)
   ui.column(height: :fill, () => {
-    subject(study)
-    reserves(study.outcomes, app.prices)
+    subject(app.study)
+    reserves(app.study.outcomes, app.prices)
   })
 
-  (is_finished, unseen) = (study.is_finished(), study.choices.plan.weather)
   ui.column(width: :fixed(dials.width), () => dials.show_prices(edit app))
   var keys: List<(Str, Str)> = [("↑↓←→", "prices")]
-  if is_finished {
+  if app.study.is_finished() {
+    unseen = app.study.choices.plan.weather
     ui.label("The study hasn't seen weather {unseen}, so test its advice there.")
     keys.push(("Enter", "use the advice"))
   } else {
@@ -36,12 +35,11 @@ pub fn show(edit app: App) {
 
   look.key_line(keys + [("Esc", "leave the study"), ("?", "help"), ("q", "quit")])
   if ui.is_pressed(:enter) { app.use_best_reserve() }
-  if ui.is_pressed(:escape) { app.is_showing_study = false }
+  if ui.is_pressed(:escape) { app.screen = :building }
 }
 
-fn keep_time(edit app: App) {
-  edit study = app.study else return
-  if not study.is_finished() and app.question is none and ui.every("study", beat) {
+fn keep_time(edit study: Study, is_waiting: Bool) {
+  if not study.is_finished() and not is_waiting and ui.every("study", beat) {
     study.run(steps_per_beat)
   }
 }

@@ -2,9 +2,7 @@ import ./choices { Choices, Dial }
 import ./player { Player, details_in, down, enter, escape, left, right, start, table_in, up }
 import ./screens { rows_of }
 
-fn Player.years_studied(self) -> Int {
-  @app.study.map(study => study.outcomes.size) else panic("no study")
-}
+fn Player.years_studied(self) -> Int { @app.study.outcomes.size }
 
 // Lets the study run until it has finished this many years, and returns the screen.
 fn Player.study_until(edit self, years: Int) -> Text {
@@ -32,7 +30,8 @@ fn prices_in(screen: Str) -> List<Text> { rows_of(screen)[19..22] }
 test "s opens the study from the build screen, and from nowhere else" {
   var player = Player {}
   before = player.press(each("?", start, "{start}2", "{start}3", "{start}4", "{start}n"))
-  expect player.press("s") == before and player.app.study is none
+  expect player.press("s") == before
+  expect player.app.screen is not :study and player.app.study == App {}.study
 }
 
 test "the study names what's on the dials" {

@@ -5,9 +5,13 @@ import ./app { App, Question }
 import ./blackouts_page
 import ./build_page
 import ./calendar { date_text, time_text }
+import ./choices { Choices }
+import ./costs { Prices }
 import ./help
 import ./live_page
 import ./look
+import ./operator { Policy }
+import ./outcome { Outcome }
 import ./playback { Page, Playback }
 import ./report_page
 import ./study_page
@@ -19,12 +23,8 @@ pub fn show(edit app: App) {
   if app.is_showing_help {
     help.show()
     if ui.is_pressed(:escape) { app.is_showing_help = false }
-  } else if app.is_showing_study {
-    study_page.show(edit app)
-  } else if app.playback is none {
-    build_page.show(edit app)
   } else {
-    year_pages(edit app)
+    current_screen(edit app)
   }
 
   if ui.is_pressed(:char('?')) { app.is_showing_help = not app.is_showing_help }
@@ -38,7 +38,7 @@ pub fn show(edit app: App) {
 fn title_bar(app: App) {
   ui.row(padding: (1, 0), style: Style { reverse: true }, () => {
     ui.label("Wind and Sun Island", style: look.strong)
-    playback = app.playback else return
+    :year(playback) = app.screen else return
     for page in Page.all {
       ui.label(" {page.key} {page.title} ", style: Style { reverse: page == playback.page })
     }
@@ -56,32 +56,40 @@ fn clock_text(playback: Playback) -> Text {
   "{date_text(shown)} {time_text(shown)} {pace.pad_start(6)}"
 }
 
-fn year_pages(edit app: App) {
-  current_page(edit app)
-  if app.playback is some(playback) { key_help(playback) }
-  time_keys(edit app)
-  if edit app.playback is some(playback) { battery_keys(edit playback) }
-  if ui.is_pressed(:char('n')) { app.ask_for_new_year() }
+fn current_screen(edit app: App) {
+  // The orders that time is moved on with are the ones on the dials.
+  claim every time_keys(_, policy, _) returned _ { policy == app.choices.policy }
+
+  match edit app.screen {
+    :building => build_page.show(edit app)
+    :study => study_page.show(edit app)
+    :year(playback) => {
+      current_page(edit playback, edit app.choices, app.earlier_years, app.prices)
+      key_help(playback)
+      time_keys(edit playback, app.choices.policy, is_waiting: app.question is not none)
+      battery_keys(edit playback)
+      if ui.is_pressed(:char('n')) { app.ask_for_new_year() }
+    }
+  }
 }
 
-fn current_page(edit app: App) {
-  edit playback = app.playback else return
+fn current_page(
+  edit playback: Playback,
+  edit choices: Choices,
+  earlier_years: [Outcome],
+  prices: Prices,
+) {
   for page in Page.all {
     if ui.is_pressed(:char(page.key)) { playback.page = page }
   }
 
   match playback.page {
-    :live => live_page.show(edit app)
+    :live => live_page.show(edit playback, edit choices)
     :report => report_page.show(playback.year.logbook)
     :blackouts => blackouts_page.show(edit playback)
-    :years => finished_years(edit app)
+    :years =>
+      years_page.show(playback.outcomes_after(earlier_years), prices, edit playback.year_row)
   }
-}
-
-fn finished_years(edit app: App) {
-  outcomes = app.outcomes()
-  edit playback = app.playback else return
-  years_page.show(outcomes, app.prices, edit playback.year_row)
 }
 
 fn key_help(playback: Playback) {
@@ -102,14 +110,11 @@ fn key_help(playback: Playback) {
   look.key_line(keys + [("n", "new"), ("?", "help"), ("q", "quit")])
 }
 
-fn time_keys(edit app: App) {
-  // However time is moved on, the steps are run with the orders that are on the dials.
-  claim before Year.run(_, _, policy) { policy == old app.choices.policy }
-  claim app.choices == old app.choices
+fn time_keys(edit playback: Playback, policy: Policy, is_waiting: Bool) {
+  // However time is moved on, the steps are run with these orders.
+  claim before Year.run(_, _, orders) { orders == policy }
 
-  edit playback = app.playback else return
-  policy = app.choices.policy
-  if playback.is_moving() and app.question is none and ui.every("beat", playback.speed.beat) {
+  if playback.is_moving() and not is_waiting and ui.every("beat", playback.speed.beat) {
     playback.run(playback.speed.steps, policy)
   }
 

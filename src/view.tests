@@ -1,5 +1,5 @@
 // What's shared by every screen: the questions, the help, and fitting the terminal.
-import ./choices { Choices, Dial }
+import ./choices { Dial, policy_dials }
 import ./equipment { Equipment }
 import ./player { Player, down, enter, escape, left, right, space, start, table_in, up }
 import ./screens { rows_of }
@@ -133,6 +133,6 @@ test "any keys can be pressed, on a screen of any size" (choices: List<u8>, colu
     events = player.session.active_events()
     player.session.send_event(events[choice % events.size])
     player.wait(125ms)
-    expect player.app.dials().has(player.app.dial)
+    if player.app.screen is :year(playback) { expect policy_dials.has(playback.dial) }
   }
 }
