@@ -26,6 +26,8 @@ pub fn Policy.reserves(self) -> Percent { min(@diesel_reserve + @last_reserve, 1
 
 pub type Reason = enough | short_now | short_soon | warming | covering | stopping
 
+fn Reason.has_diesel_on(self) -> Bool { self is not (:enough | :stopping) }
+
 pub data Orders { diesel: Command, reason: Reason, early_work: Loads }
 
 // If the diesel isn't started now, it can't help for this many steps.
@@ -75,54 +77,22 @@ pub fn decide(present: Present, forecast: Forecast, policy: Policy) -> Orders us
     }
   }
 
-  battery = present.battery
   gaps = present.gaps(forecast)
-  reserve = battery.level(policy.reserves())
+  reserve = present.battery.level(policy.reserves())
+
+  // First comes whether the diesel is on, and then the charge to end this step with.
   reason = diesel_reason(gaps, present, reserve)
-  is_on = reason is not :enough and reason is not :stopping
+  target = target_charge(gaps, present, reserve, reason)
 
-  // The charge to end this step with. While the diesel is off, no job may bring its start closer.
-  wait = if is_on { max(warm_up_steps - present.diesel.warmed - 1, 0) } else { stop_notice }
-  target = max(charge_needed(gaps[1..], battery, reserve, wait) else battery.capacity, reserve)
-  from_diesel = max(-spare_power(gaps[0], battery, target), 0)
+  // The customers and that charge come before any job that could wait.
+  sources = sources_for_jobs(gaps[0], present.battery, target, policy.job_reserve)
+  limits = job_limits(sources, gaps[0], present.battery, reason)
+  early_work = choose_early_work(present.jobs, gaps, policy.priorities, limits)
 
-  spare = max(spare_power(gaps[0], battery, max(target, battery.level(policy.job_reserve))), 0)
-  free = min(spare, max(-gaps[0], 0))
-  most = if reason is :covering { free + max(max_output - from_diesel, 0) } else { spare }
-
-  // A running diesel can't give less than its least, and what the battery can't take is spilled.
-  unwanted = (if reason is :covering { min_output } else { 0 }) - gaps[0] - battery.can_take()
-  early_work = choose_early_work(present.jobs, gaps, policy.priorities, max(free, unwanted), most)
-
-  output = from_diesel + max(early_work.total() - free, 0)
-  Orders { diesel: if is_on { :run(output) } else { :stop }, reason, early_work }
-}
-
-// Every job takes power that's `free`. Only one that can't count on more of that before its
-// deadline goes on to the battery or to more fuel, which bring the total up to `most`.
-fn choose_early_work(jobs: Jobs, gaps: [Int], priorities: Priorities, free: Wh, most: Wh) -> Loads {
-  claim exact_total(result) <= max(free, most)
-  claim every customer: Customer { result.get(customer) <= jobs.could_do_early(customer) }
-  claim every customer: Customer {
-    result.get(customer) == jobs.could_do_early(customer) or exact_total(result) >= min(free, most)
-  }
-
-  var work = Loads {}
-  for customer in priorities.in_order() {
-    limit = if is_worth_delaying(jobs, customer, gaps) { free } else { most }
-    work.set(customer, min(jobs.could_do_early(customer), max(limit - work.total(), 0)))
-  }
-
-  work
-}
-
-// Returns whether a surplus could still do the job: either one is forecast, or the deadline is
-// further off than the operator looks.
-fn is_worth_delaying(jobs: Jobs, customer: Customer, gaps: [Int]) -> Bool {
-  job = job_of(customer)
-  steps_left = job.steps_left(jobs.now)
-  steps_left > gaps.size
-    or gaps[..steps_left].sum(gap => (-gap).clamp(0, job.rate)) >= jobs.remaining.get(customer)
+  // The diesel gives what wind, sun and the battery don't.
+  output =
+    shortfall(gaps[0], present.battery, target) + max(early_work.total() - sources.surplus, 0)
+  Orders { diesel: if reason.has_diesel_on() { :run(output) } else { :stop }, reason, early_work }
 }
 
 fn diesel_reason(gaps: [Int], present: Present, reserve: Wh) -> Reason {
@@ -142,6 +112,87 @@ fn diesel_reason(gaps: [Int], present: Present, reserve: Wh) -> Reason {
 // Returns whether the battery can keep its reserve if the diesel gives nothing for `wait` steps.
 fn can_wait(gaps: [Int], battery: Battery, reserve: Wh, wait: Size) -> Bool {
   charge_needed(gaps, battery, reserve, wait) is some(needed) and needed <= battery.charge
+}
+
+// Returns the charge to end this step with, which has to last until the diesel can help.
+fn target_charge(gaps: [Int], present: Present, reserve: Wh, reason: Reason) -> Wh {
+  // While the diesel is off, no job may bring its start closer.
+  wait = if reason.has_diesel_on() {
+    max(warm_up_steps - present.diesel.warmed - 1, 0)
+  } else {
+    stop_notice
+  }
+
+  needed = charge_needed(gaps[1..], present.battery, reserve, wait) else present.battery.capacity
+  max(needed, reserve)
+}
+
+// Returns what the diesel would have to give to fill the gap and move the battery toward `target`.
+fn shortfall(gap: Int, battery: Battery, target: Wh) -> Wh {
+  max(-left_over(gap, battery, target), 0)
+}
+
+// What could go to early work in this step.
+data Sources {
+  // The wind and sun that are left once the battery is on its way to its target and the job
+  // reserve.
+  surplus: Wh,
+  // That, and what the battery can give from above both of those.
+  with_battery: Wh,
+  // The surplus, and what a running diesel could give on top of its shortfall.
+  with_diesel: Wh,
+}
+
+fn sources_for_jobs(gap: Int, battery: Battery, target: Wh, job_reserve: Percent) -> Sources {
+  floor = max(target, battery.level(job_reserve))
+  with_battery = max(left_over(gap, battery, floor), 0)
+  surplus = min(with_battery, max(-gap, 0))
+  with_diesel = surplus + max(max_output - shortfall(gap, battery, target), 0)
+  Sources { surplus, with_battery, with_diesel }
+}
+
+// How far a job may bring the step's total of early work, by whether it's worth delaying.
+data JobLimits { patient: Wh, pressed: Wh }
+
+// A patient job takes only what costs nothing. A pressed one goes on to more fuel if the diesel is
+// running, and otherwise to the battery.
+fn job_limits(sources: Sources, gap: Int, battery: Battery, reason: Reason) -> JobLimits {
+  is_running = reason is :covering
+
+  // A running diesel can't give less than its least, and what the battery can't take is spilled.
+  least_output = if is_running { min_output } else { 0 }
+  would_spill = least_output - gap - battery.can_take()
+  JobLimits {
+    patient: max(sources.surplus, would_spill),
+    pressed: if is_running { sources.with_diesel } else { sources.with_battery },
+  }
+}
+
+// Gives each job in turn all that it can take within its limit.
+fn choose_early_work(jobs: Jobs, gaps: [Int], priorities: Priorities, limits: JobLimits) -> Loads {
+  claim exact_total(result) <= max(limits.patient, limits.pressed)
+  claim every customer: Customer { result.get(customer) <= jobs.could_do_early(customer) }
+  claim every customer: Customer {
+    result.get(customer) == jobs.could_do_early(customer)
+      or exact_total(result) >= min(limits.patient, limits.pressed)
+  }
+
+  var work = Loads {}
+  for customer in priorities.in_order() {
+    limit = if is_worth_delaying(jobs, customer, gaps) { limits.patient } else { limits.pressed }
+    work.set(customer, min(jobs.could_do_early(customer), max(limit - work.total(), 0)))
+  }
+
+  work
+}
+
+// Returns whether a surplus could still do the job: either one is forecast, or the deadline is
+// further off than the operator looks.
+fn is_worth_delaying(jobs: Jobs, customer: Customer, gaps: [Int]) -> Bool {
+  job = job_of(customer)
+  steps_left = job.steps_left(jobs.now)
+  steps_left > gaps.size
+    or gaps[..steps_left].sum(gap => (-gap).clamp(0, job.rate)) >= jobs.remaining.get(customer)
 }
 
 // Returns the charge that gets through `gaps` without drawing on the reserve, if the diesel runs
@@ -167,7 +218,7 @@ fn charge_needed(gaps: [Int], battery: Battery, reserve: Wh, wait: Size) -> Wh? 
 
 // Returns the energy that's left in this step once the gap is filled and the battery has moved as
 // far as it can toward `target`. It's negative if there isn't enough for that.
-fn spare_power(gap: Int, battery: Battery, target: Wh) -> Int {
+fn left_over(gap: Int, battery: Battery, target: Wh) -> Int {
   if battery.charge >= target { return battery.can_give(target) - gap }
   -min(intake_for(target - battery.charge), battery.can_take()) - gap
 }
