@@ -13,8 +13,8 @@
    Nor does it wait while power that it could use is spilled.
 7. Early work never draws the battery below the diesel reserve and the last reserve together.
 8. Each step is run with the reserves, priorities and number of batteries that are on the screen, and
-   I pay for each battery for just the steps in which I had it. That number is what was built until I
-   press `]` or `[`, and it always is in a study.
+   I pay for each battery for just the steps in which I had it. Until I press `]` or `[`, a year has
+   the batteries that were built, and so does every year of a study.
 9. Every blackout is in the report, with its cause, and each sentence of its story is true. The diesel
    is never called too small for a cut that charged batteries could have covered. The forecast is never
    blamed for a step that was at least as good as it said, and an F's story always shows a figure that
