@@ -1,5 +1,4 @@
-// The state of the interface, and what students can do to it. There's nothing about the screen
-// here.
+// The state of the interface, and what students can do to it. Nothing here draws or reads keys.
 import ./choices { Choices, Dial, Turn }
 import ./costs { Prices }
 import ./customers { Customer }
